@@ -1,0 +1,43 @@
+// Points, segments and upright rectangles.
+
+import vectors { Vec2, vec2 }
+
+pub type Point = Vec2<F64>
+
+// A length below this counts as zero, since its square would underflow.
+pub const negligible_length = 1e-150
+
+pub data Segment { from: Point, to: Point }
+
+pub fn Segment.distance_to(self, point: Point) -> F64 {
+  along = @to - @from
+  offset = point - @from
+  projection = offset.dot(along)
+  length_squared = along.length_squared()
+  if projection <= 0.0 { return offset.length() }
+  if projection >= length_squared { return (point - @to).length() }
+  (offset - along * (projection / length_squared)).length()
+}
+
+// A rectangle whose sides are parallel to the axes.
+pub data Rect { min: Point, max: Point }
+
+// Returns the smallest rectangle that holds the points.
+pub fn Rect.around(points: [Point]) -> Rect {
+  require points.size > 0
+
+  var bounds = Rect { min: points[0], max: points[0] }
+  for point in points { bounds = bounds.union(Rect { min: point, max: point }) }
+  bounds
+}
+
+pub fn Rect.union(self, other: Rect) -> Rect {
+  Rect { min: @min.min(other.min), max: @max.max(other.max) }
+}
+
+pub fn Rect.center(self) -> Point { (@min + @max) * 0.5 }
+
+pub fn Rect.extent(self) -> Point { @max - @min }
+
+// Returns the corners in order around the rectangle, starting from `min`.
+pub fn Rect.corners(self) -> [Point; 4] { [@min, vec2(@max.x, @min.y), @max, vec2(@min.x, @max.y)] }

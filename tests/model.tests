@@ -1,0 +1,63 @@
+// A slow, plain account of clearance, written from the spec. It calls none of the package's code.
+
+import math { pi }
+import vectors { Vec2, vec2 }
+
+pub type Point = Vec2<F64>
+
+pub fn box_corners(center: Point, width: F64, height: F64, degrees: F64) -> List<Point> {
+  sin = (degrees * pi / 180.0).sin()
+  cos = (degrees * pi / 180.0).cos()
+  [(-0.5, -0.5), (0.5, -0.5), (0.5, 0.5), (-0.5, 0.5)].map(((across, up)) => {
+    x = across * width
+    y = up * height
+    vec2(center.x + x * cos - y * sin, center.y + x * sin + y * cos)
+  })
+}
+
+// Returns the distance from a filled box to the segment from a to b, which is 0 if they meet.
+pub fn box_to_segment(box: [Point], a: Point, b: Point) -> F64 {
+  if winding(box, a) != 0 { return 0.0 }
+  var least = F64.infinity()
+  for i, corner in box {
+    least = min(least, segment_to_segment(corner, box[(i + 1) % 4], a, b))
+  }
+
+  least
+}
+
+// Returns how many times a ring goes around a point.
+pub fn winding(ring: [Point], point: Point) -> Int {
+  var turns = 0
+  for i, a in ring {
+    b = ring[(i + 1) % ring.size]
+    if a.y <= point.y < b.y and side(a, b, point) > 0.0 { turns += 1 }
+    if b.y <= point.y < a.y and side(a, b, point) < 0.0 { turns -= 1 }
+  }
+
+  turns
+}
+
+fn segment_to_segment(a: Point, b: Point, c: Point, d: Point) -> F64 {
+  if straddles(a, b, c, d) and straddles(c, d, a, b) { return 0.0 }
+  min(
+    min(point_to_segment(a, c, d), point_to_segment(b, c, d)),
+    min(point_to_segment(c, a, b), point_to_segment(d, a, b)),
+  )
+}
+
+// Whether c and d are on opposite sides of the line through a and b. The test of their ranges keeps
+// rounding from joining two segments that lie apart on one line.
+fn straddles(a: Point, b: Point, c: Point, d: Point) -> Bool {
+  side(a, b, c).sign() * side(a, b, d).sign() < 0.0
+    and max(a.x, b.x) >= min(c.x, d.x)
+    and max(a.y, b.y) >= min(c.y, d.y)
+}
+
+fn point_to_segment(point: Point, a: Point, b: Point) -> F64 {
+  if (point - a).dot(b - a) <= 0.0 { return (point - a).length() }
+  if (point - b).dot(a - b) <= 0.0 { return (point - b).length() }
+  side(a, b, point).abs() / (b - a).length()
+}
+
+fn side(a: Point, b: Point, point: Point) -> F64 { (b - a).cross(point - a) }
