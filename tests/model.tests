@@ -15,6 +15,15 @@ pub fn box_corners(center: Point, width: F64, height: F64, degrees: F64) -> List
   })
 }
 
+pub fn box_to_ring(box: [Point], ring: [Point]) -> F64 {
+  var least = F64.infinity()
+  for i, a in ring {
+    least = min(least, box_to_segment(box, a, ring[(i + 1) % ring.size]))
+  }
+
+  least
+}
+
 // Returns the distance from a filled box to the segment from a to b, which is 0 if they meet.
 pub fn box_to_segment(box: [Point], a: Point, b: Point) -> F64 {
   if winding(box, a) != 0 { return 0.0 }

@@ -1,0 +1,124 @@
+// A closed ring of edges, indexed so that a query visits few of them.
+//
+// The index is a strip tree. It halves the ring's edges again and again, and keeps how far each run
+// of them strays from its chord. That doesn't depend on direction, so it serves boxes at any angle.
+
+import ./footprint { Footprint }
+import ./geometry { Point, Rect, Segment }
+
+// A connected run of edges between the ends of `chord`, which stays within `spread` of it.
+pub data Wall { chord: Segment, spread: F64 }
+
+// Returns a clearance that the box can't exceed, if it's at `center` and is clear of the wall. So a
+// negative answer means that it isn't clear. For a single edge, this is the exact gap.
+pub fn Wall.limit(self, box: Footprint, center: Point) -> F64 { box.gap(center, @chord) + @spread }
+
+// The wall with the lowest limit that a query has found.
+pub data Nearest { wall: Wall, gap: F64 }
+
+// The edges from one of a ring's points to a later one.
+data Run { first: Int, last: Int }
+
+fn Run.middle(self) -> Int { (@first + @last) / 2 }
+
+fn Run.is_one_edge(self) -> Bool { @last - @first <= 1 }
+
+fn Run.halves(self) -> (Run, Run) {
+  (Run { first: @first, last: @middle() }, Run { first: @middle(), last: @last })
+}
+
+pub type Ring {
+  // The first point is repeated at the end.
+  points: List<Point>,
+  // No two runs are halved at the same point, so each one's spread is kept at its middle's index.
+  spreads: List<F64>,
+  pub readonly bounds: Rect,
+}
+
+pub fn Ring.new(points: [Point]) -> Ring {
+  require points.size > 0
+
+  var ring = Ring {
+    points: points + [points[0]],
+    spreads: List.filled(points.size, 0.0),
+    bounds: Rect.around(points),
+  }
+
+  ring.measure_spreads(ring.whole())
+  ring
+}
+
+fn Ring.measure_spreads(edit self, run: Run) {
+  if run.is_one_edge() { return }
+  chord = @chord(run)
+  var spread = 0.0
+  for point in @points[run.first + 1..run.last] { spread = max(spread, chord.distance_to(point)) }
+  @spreads[run.middle()] = spread
+
+  (early, late) = run.halves()
+  @measure_spreads(early)
+  @measure_spreads(late)
+}
+
+fn Ring.whole(self) -> Run { Run { first: 0, last: @points.size - 1 } }
+
+fn Ring.chord(self, run: Run) -> Segment {
+  Segment { from: @points[run.first], to: @points[run.last] }
+}
+
+fn Ring.wall(self, run: Run) -> Wall {
+  Wall { chord: @chord(run), spread: if run.is_one_edge() { 0.0 } else { @spreads[run.middle()] } }
+}
+
+// Returns the wall that's nearest to the box. If the gap is positive, it's the exact distance from
+// the box to the ring. Otherwise they touch.
+pub fn Ring.nearest(self, box: Footprint, center: Point) -> Nearest {
+  var nearest = Nearest { wall: @wall(@whole()), gap: F64.infinity() }
+  @find_nearer(box, center, edit nearest)
+  nearest
+}
+
+// Replaces `nearest` if one of this ring's walls is nearer.
+pub fn Ring.find_nearer(self, box: Footprint, center: Point, edit nearest: Nearest) {
+  @search_run(@whole(), box.gap(center, @chord(@whole())), box, center, edit nearest)
+}
+
+fn Ring.search_run(
+  self,
+  run: Run,
+  chord_gap: F64,
+  box: Footprint,
+  center: Point,
+  edit nearest: Nearest,
+) {
+  wall = @wall(run)
+  limit = chord_gap + wall.spread
+  if limit < nearest.gap { nearest = Nearest { wall, gap: limit } }
+  if run.is_one_edge() or chord_gap - wall.spread >= nearest.gap { return }
+
+  // The nearer half goes first, since it often rules out the other.
+  var (near, far) = run.halves()
+  var near_gap = box.gap(center, @chord(near)), far_gap = box.gap(center, @chord(far))
+  if far_gap < near_gap {
+    swap(edit near, edit far)
+    swap(edit near_gap, edit far_gap)
+  }
+
+  @search_run(near, near_gap, box, center, edit nearest)
+  @search_run(far, far_gap, box, center, edit nearest)
+}
+
+// Returns how many times the ring goes counterclockwise around a point. A point on the ring, or
+// within a rounding error of it, may count as being on either side.
+pub fn Ring.winding(self, point: Point) -> Int { @crossings(@whole(), point) }
+
+fn Ring.crossings(self, run: Run, point: Point) -> Int {
+  // A run can't pass on the other side of a point that's beyond its spread, so its chord will do.
+  wall = @wall(run)
+  if run.is_one_edge() or wall.chord.distance_to(point) > wall.spread {
+    return wall.chord.ray_crossing(point)
+  }
+
+  (early, late) = run.halves()
+  @crossings(early, point) + @crossings(late, point)
+}

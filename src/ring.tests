@@ -1,0 +1,53 @@
+import random { Rng }
+import vectors { vec2 }
+import ../tests/model
+import ../tests/shapes { between, random_point }
+
+fn random_ring(edit rng: Rng) -> List<Point> {
+  if rng.below(2) == 0 { return shapes.scribble(edit rng, 1 + rng.below(12)) }
+  shapes.blob(edit rng, vec2(0.0, 0.0), 40.0, 3 + rng.below(100))
+}
+
+test "the index finds the same distance as a look at every edge" (seed: u64) {
+  var rng = random.new(seed)
+  points = random_ring(edit rng)
+  ring = Ring.new(points)
+  for _ in 0..10 {
+    center = random_point(edit rng, 50.0)
+    (width, height) = (between(edit rng, 0.0, 30.0), between(edit rng, 0.0, 5.0))
+    degrees = between(edit rng, -180.0, 180.0)
+    box = Footprint.new(width, height, degrees)
+
+    nearest = ring.nearest(box, center)
+    expected = model.box_to_ring(model.box_corners(center, width, height, degrees), points)
+    expect max(nearest.gap, 0.0).is_near(expected, 1e-12)
+    expect nearest.wall.limit(box, center) == nearest.gap
+  }
+}
+
+test "a wall that's found in one spot limits the clearance in every other" (seed: u64) {
+  var rng = random.new(seed)
+  points = random_ring(edit rng)
+  ring = Ring.new(points)
+  for _ in 0..10 {
+    box = Footprint.new(between(edit rng, 0.0, 40.0), 0.5, between(edit rng, 0.0, 180.0))
+    center = random_point(edit rng, 40.0)
+    other = center + random_point(edit rng, 15.0)
+    clearance = model.box_to_ring(box.corners(other), points)
+    expect clearance <= max(ring.nearest(box, center).wall.limit(box, other), 0.0) + 1e-12
+  }
+}
+
+test "the index finds the same winding as a look at every edge" (seed: u64) {
+  var rng = random.new(seed)
+  points = random_ring(edit rng)
+  ring = Ring.new(points)
+  for _ in 0..10 {
+    // Some of the points are level with a vertex, where a crossing could be counted twice.
+    var point = random_point(edit rng, 50.0)
+    if rng.below(2) == 0 { point.y = points[rng.below(points.size)].y }
+    if model.box_to_ring([point; 4], points) > 1e-9 {
+      expect ring.winding(point) == model.winding(points, point)
+    }
+  }
+}
