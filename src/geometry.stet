@@ -43,6 +43,24 @@ pub fn Rect.union(self, other: Rect) -> Rect {
   Rect { min: @min.min(other.min), max: @max.max(other.max) }
 }
 
+// If the two don't meet, the result is inside out, and has no area.
+pub fn Rect.intersection(self, other: Rect) -> Rect {
+  Rect { min: @min.max(other.min), max: @max.min(other.max) }
+}
+
+pub fn Rect.has_area(self) -> Bool { @min.x < @max.x and @min.y < @max.y }
+
+pub fn Rect.meets(self, other: Rect) -> Bool {
+  @min.x <= other.max.x
+    and other.min.x <= @max.x
+    and @min.y <= other.max.y
+    and other.min.y <= @max.y
+}
+
+pub fn Rect.contains(self, point: Point) -> Bool {
+  @min.x <= point.x <= @max.x and @min.y <= point.y <= @max.y
+}
+
 pub fn Rect.center(self) -> Point { (@min + @max) * 0.5 }
 
 pub fn Rect.extent(self) -> Point { @max - @min }

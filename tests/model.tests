@@ -5,6 +5,27 @@ import vectors { Vec2, vec2 }
 
 pub type Point = Vec2<F64>
 
+// A shape, and the corners of the viewport if there is one.
+pub data Scene { outline: List<Point>, holes: List<List<Point>> = [], view: List<Point>? = none }
+
+// Returns the distance from a box to the nearest thing that it mustn't touch, or 0 if it isn't
+// wholly inside the shape and the viewport.
+pub fn Scene.clearance(self, box: [Point]) -> F64 {
+  if winding(@outline, box[0]) % 2 == 0 { return 0.0 }
+  var least = box_to_ring(box, @outline)
+  for hole in @holes {
+    if winding(hole, box[0]) != 0 { return 0.0 }
+    least = min(least, box_to_ring(box, hole))
+  }
+
+  if @view is some(view) {
+    if winding(view, box[0]) == 0 { return 0.0 }
+    least = min(least, box_to_ring(box, view))
+  }
+
+  least
+}
+
 pub fn box_corners(center: Point, width: F64, height: F64, degrees: F64) -> List<Point> {
   sin = (degrees * pi / 180.0).sin()
   cos = (degrees * pi / 180.0).cos()

@@ -1,8 +1,9 @@
-// Rings for the tests to use.
+// Rings and scenes for the tests to use.
 
 import math { tau }
 import random { Rng }
 import vectors { Vec2, vec2 }
+import ./model { Scene }
 
 pub type Point = Vec2<F64>
 
@@ -10,6 +11,30 @@ pub fn between(edit rng: Rng, low: F64, high: F64) -> F64 { low + rng.float() * 
 
 pub fn random_point(edit rng: Rng, reach: F64) -> Point {
   vec2(between(edit rng, -reach, reach), between(edit rng, -reach, reach))
+}
+
+pub fn rectangle(x0: F64, y0: F64, x1: F64, y1: F64) -> List<Point> {
+  [vec2(x0, y0), vec2(x1, y0), vec2(x1, y1), vec2(x0, y1)]
+}
+
+// A scene within 40 of the origin. Its holes may overlap each other and the outline.
+pub fn random_scene(edit rng: Rng) -> Scene {
+  is_tangled = rng.below(3) == 0
+  var scene = Scene { outline: blob(edit rng, vec2(0.0, 0.0), 40.0, 3 + rng.below(20)) }
+  if is_tangled { scene.outline = scribble(edit rng, 3 + rng.below(6)) }
+  for _ in 0..rng.below(5) {
+    center = random_point(edit rng, 25.0)
+    radius = between(edit rng, 1.0, 15.0)
+    hole = blob(edit rng, center, radius, 3 + rng.below(5))
+    scene.holes.push(if is_tangled and rng.below(3) == 0 { scribble(edit rng, 4) } else { hole })
+  }
+
+  if rng.below(2) == 0 {
+    (x, y) = (F64(rng.below(6) - 5) * 10.0, F64(rng.below(6) - 5) * 10.0)
+    scene.view = rectangle(x, y, x + between(edit rng, 20.0, 80.0), y + 50.0)
+  }
+
+  scene
 }
 
 // A ring that doesn't cross itself, whose points are from a third of `radius` to all of it away.

@@ -1,0 +1,64 @@
+// The visible part of a shape, which is inside its outline and the viewport, and outside its holes.
+
+import ./footprint { Footprint }
+import ./geometry { Point, Rect }
+import ./ring { Nearest, Ring }
+
+pub type Region {
+  outline: Ring,
+  holes: List<Ring>,
+  // The viewport, cut down to the outline's bounds so that a huge one costs no accuracy. The cut
+  // changes no clearance, since the outline is always at least as near as its bounds.
+  frame: Ring,
+  // A distance that's larger than any rounding error in this region's gaps.
+  pub readonly margin: F64,
+}
+
+// Returns none if it's plain from the outline's bounds that nothing is visible.
+pub fn Region.new(outline: [Point], holes: [List<Point>], viewport: Rect?) -> Region? {
+  if outline.size < 3 { return none }
+  var bounds = Rect.around(outline)
+  if viewport is some(view) { bounds = bounds.intersection(view) }
+  if not bounds.has_area() { return none }
+
+  in_view = holes.filter_map(hole => {
+    if hole.size > 0 and Rect.around(hole).meets(bounds) { some(Ring.new(hole)) } else { none }
+  })
+
+  Region {
+    outline: Ring.new(outline),
+    holes: in_view,
+    frame: Ring.new(bounds.corners()),
+    margin: rounding_margin(outline, holes),
+  }
+}
+
+// A gap takes a few dozen operations on numbers no larger than the coordinates, and this allows
+// for several hundred roundings. The floor keeps it far above the lengths that underflow.
+pub fn rounding_margin(outline: [Point], holes: [List<Point>]) -> F64 {
+  var largest = 1e-100
+  for point in outline { largest = max(largest, point.max_abs_component()) }
+  for hole in holes {
+    for point in hole { largest = max(largest, point.max_abs_component()) }
+  }
+
+  largest * 1e-13
+}
+
+pub fn Region.bounds(self) -> Rect { @frame.bounds }
+
+// Where rings cross themselves or each other, fill rules disagree. This accepts only the points
+// that the even-odd and the nonzero rule both fill.
+pub fn Region.contains(self, point: Point) -> Bool {
+  @frame.bounds.contains(point)
+    and @outline.winding(point) % 2 != 0
+    and @holes.all(hole => hole.winding(point) == 0)
+}
+
+// Returns the wall that's nearest to the box, whichever side of it the box is on.
+pub fn Region.nearest(self, box: Footprint, center: Point) -> Nearest {
+  var nearest = @frame.nearest(box, center)
+  @outline.find_nearer(box, center, edit nearest)
+  for hole in @holes { hole.find_nearer(box, center, edit nearest) }
+  nearest
+}
