@@ -12,6 +12,15 @@ pub fn Footprint.new(width: F64, height: F64, degrees: F64) -> Footprint {
   Footprint { half: vec2(width / 2.0, height / 2.0), baseline: vec2(angle.cos(), angle.sin()) }
 }
 
+pub fn Footprint.point() -> Footprint {
+  Footprint { half: vec2(0.0, 0.0), baseline: vec2(1.0, 0.0) }
+}
+
+// Returns how far the rectangle extends from its center along x and y.
+pub fn Footprint.reach(self) -> Point {
+  @baseline.abs() * @half.x + @baseline.perpendicular().abs() * @half.y
+}
+
 // Returns the corners in order around the rectangle.
 pub fn Footprint.corners(self, center: Point) -> [Point; 4] {
   along = @baseline * @half.x

@@ -26,6 +26,31 @@ pub fn Scene.clearance(self, box: [Point]) -> F64 {
   least
 }
 
+// Returns the most clearance that can be found for a box by trying a grid over the test scenes, and
+// climbing from `hint` and from the best points of the grid. The true best is at least this.
+pub fn Scene.best_found(self, width: F64, height: F64, degrees: F64, hint: Point) -> F64 {
+  box = box_corners(vec2(0.0, 0.0), width, height, degrees)
+  grid = List.filled_by(225, i => vec2(F64(i % 15 - 7), F64(i / 15 - 7)) * 5.0)
+  ranked = grid.map(center => (@clearance_at(box, center), center)).sorted_by(spot => -spot.0)
+  max(@climb(box, hint), max(@climb(box, ranked[0].1), @climb(box, ranked[2].1)))
+}
+
+fn Scene.climb(self, box: [Point], start: Point) -> F64 {
+  var center = start, best = @clearance_at(box, start), step = 4.0
+  for i in 0..150 {
+    // Turning by the golden angle tries a new direction each time.
+    next = center + vec2((F64(i) * 2.4).cos(), (F64(i) * 2.4).sin()) * step
+    clearance = @clearance_at(box, next)
+    if clearance > best { (center, best) = (next, clearance) } else { step *= 0.92 }
+  }
+
+  best
+}
+
+fn Scene.clearance_at(self, box: [Point], center: Point) -> F64 {
+  @clearance(box.map(corner => corner + center))
+}
+
 pub fn box_corners(center: Point, width: F64, height: F64, degrees: F64) -> List<Point> {
   sin = (degrees * pi / 180.0).sin()
   cos = (degrees * pi / 180.0).cos()

@@ -17,6 +17,10 @@ pub fn rectangle(x0: F64, y0: F64, x1: F64, y1: F64) -> List<Point> {
   [vec2(x0, y0), vec2(x1, y0), vec2(x1, y1), vec2(x0, y1)]
 }
 
+pub fn circle(center: Point, radius: F64, count: Size) -> List<Point> {
+  List.filled_by(count, i => center + direction(F64(i) / F64(count)) * radius)
+}
+
 // A scene within 40 of the origin. Its holes may overlap each other and the outline.
 pub fn random_scene(edit rng: Rng) -> Scene {
   is_tangled = rng.below(3) == 0

@@ -1,0 +1,87 @@
+import arrays
+import random
+import ../tests/model { Scene }
+import ../tests/shapes { between, circle, random_point, rectangle }
+
+fn region_of(scene: Scene) -> Region? {
+  Region.new(scene.outline, scene.holes, scene.view.map(corners => Rect.around(corners)))
+}
+
+fn spot_in(scene: Scene, box: Footprint, precision: F64) -> Spot? {
+  roomiest_spot(try region_of(scene), box, precision)
+}
+
+test "a box is centered in a long strip, at once and at any precision" {
+  strip = Scene { outline: rectangle(0.0, 0.0, 1e6, 10.0) }
+  spot = spot_in(strip, Footprint.new(20.0, 4.0, 0.0), each(1.0, 1e-6))
+  expect spot == Spot { center: vec2(5e5, 5.0), clearance: 3.0 }
+}
+
+test "a slanted corridor is settled without cells as small as the precision" {
+  corridor = Scene {
+    outline: [vec2(0.0, 0.0), vec2(4e3, 3e3), vec2(3994.0, 3008.0), vec2(-6.0, 8.0)],
+  }
+
+  box = Footprint.new(20.0, 4.0, 3.0.atan2(4.0).to_degrees())
+  expect (spot_in(corridor, box, 1e-8)?.clearance else 0.0).is_near(3.0, 1e-8)
+}
+
+test "a box in a triangle gets the clearance that geometry gives" {
+  // The corner at (2 + c + 2, 1 + c + 1) is c from the line 3x + 4y = 120.
+  triangle = Scene { outline: [vec2(0.0, 0.0), vec2(40.0, 0.0), vec2(0.0, 30.0)] }
+  spot = spot_in(triangle, Footprint.new(4.0, 2.0, 0.0), 1e-9)
+  expect (spot?.clearance else 0.0).is_near(100.0 / 12.0, 1e-9)
+}
+
+test "a point in a ring goes halfway across the band" {
+  origin = vec2(0.0, 0.0)
+  ring = Scene { outline: circle(origin, 40.0, 360), holes: [circle(origin, 20.0, 360)] }
+  spot = spot_in(ring, Footprint.point(), 0.01) else panic("a point fits")
+  expect spot.center.length().is_near(30.0, 0.02) and spot.clearance.is_near(10.0, 0.02)
+}
+
+test "a box that would touch both sides doesn't fit" {
+  diamond = Scene { outline: [vec2(1.0, 0.0), vec2(0.0, 1.0), vec2(-1.0, 0.0), vec2(0.0, -1.0)] }
+  expect spot_in(diamond, Footprint.new(1.0, 1.0, each(0.0, 90.0)), 1e-11) is none
+  expect spot_in(diamond, Footprint.new(1.0, 1.0 - 1e-9, 0.0), 1e-11) is not none
+}
+
+test "a box doesn't cover a small hole, though all its corners would be inside" {
+  pond = Scene { outline: rectangle(0.0, 0.0, 12.0, 6.0), holes: [rectangle(5.9, 2.9, 6.1, 3.1)] }
+  expect spot_in(pond, Footprint.new(10.0, 4.0, 0.0), 0.001) is none
+}
+
+test "no point of a cell has more clearance than its bound" (seed: u64) {
+  var rng = random.new(seed)
+  scene = shapes.random_scene(edit rng)
+  region = region_of(scene) else return
+  box = Footprint.new(between(edit rng, 0.0, 15.0), 1.0, between(edit rng, 0.0, 180.0))
+  var search = Search { region, box }
+  for _ in 0..10 {
+    low = random_point(edit rng, 30.0)
+    extent = random_point(edit rng, if rng.below(2) == 0 { 3.0 } else { 30.0 }).abs()
+    corners = Rect { min: low, max: low + extent }.corners()
+    cell = Cell.new(arrays.map(corners, corner => search.sample(corner)), box)
+    for _ in 0..5 {
+      center = low + extent.times(vec2(rng.float(), rng.float()))
+      expect scene.clearance(box.corners(center)) <= max(cell.bound, 0.0) + 1e-12
+    }
+  }
+}
+
+test "the spot fits, and the model finds none that's better by the precision" (seed: u64) {
+  var rng = random.new(seed)
+  scene = shapes.random_scene(edit rng)
+  (width, height) = (between(edit rng, 0.0, 35.0), between(edit rng, 0.1, 8.0))
+  degrees = F64(rng.below(12)) * 15.0
+  precision = [1.0, 0.01, 1e-6][rng.below(3)]
+
+  spot = spot_in(scene, Footprint.new(width, height, degrees), precision)
+  if spot is some(found) {
+    clearance = scene.clearance(model.box_corners(found.center, width, height, degrees))
+    expect clearance > 0.0 and clearance.is_near(found.clearance, 1e-12)
+  }
+
+  rival = scene.best_found(width, height, degrees, spot?.center else vec2(0.0, 0.0))
+  expect rival <= (spot?.clearance else 0.0) + precision
+}
