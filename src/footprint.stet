@@ -1,7 +1,7 @@
 // The rectangle that a label covers, and how far it is from a segment.
 
 import vectors { vec2 }
-import ./geometry { Point, Segment, negligible_length }
+import ./geometry { Point, Rect, Segment, negligible_length }
 
 // A turned rectangle that has no position yet. `half` is half of its width and height, and
 // `baseline` is the unit vector along its width.
@@ -14,6 +14,14 @@ pub fn Footprint.new(width: F64, height: F64, degrees: F64) -> Footprint {
 
 pub fn Footprint.point() -> Footprint {
   Footprint { half: vec2(0.0, 0.0), baseline: vec2(1.0, 0.0) }
+}
+
+pub fn Footprint.line(length: F64, baseline: Point) -> Footprint {
+  Footprint { half: vec2(length / 2.0, 0.0), baseline }
+}
+
+pub fn Footprint.covering(rect: Rect) -> Footprint {
+  Footprint { half: rect.extent() * 0.5, baseline: vec2(1.0, 0.0) }
 }
 
 // Returns how far the rectangle extends from its center along x and y.

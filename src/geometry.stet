@@ -27,6 +27,14 @@ pub fn Segment.ray_crossing(self, point: Point) -> Int {
   if x <= point.x { 0 } else if @from.y < @to.y { 1 } else { -1 }
 }
 
+// Returns the fraction of the way along this segment at which the other's line crosses it.
+pub fn Segment.cut_by(self, other: Segment) -> F64? {
+  along = other.to - other.from
+  start = along.cross(@from - other.from)
+  end = along.cross(@to - other.from)
+  if start < 0.0 < end or end < 0.0 < start { start / (start - end) } else { none }
+}
+
 // A rectangle whose sides are parallel to the axes.
 pub data Rect { min: Point, max: Point }
 

@@ -1,7 +1,7 @@
 // The visible part of a shape, which is inside its outline and the viewport, and outside its holes.
 
 import ./footprint { Footprint }
-import ./geometry { Point, Rect }
+import ./geometry { Point, Rect, Segment }
 import ./ring { Nearest, Ring }
 
 pub type Region {
@@ -61,4 +61,13 @@ pub fn Region.nearest(self, box: Footprint, center: Point) -> Nearest {
   @outline.find_nearer(box, center, edit nearest)
   for hole in @holes { hole.find_nearer(box, center, edit nearest) }
   nearest
+}
+
+// Returns the edges that touch the box, or would but for rounding. The viewport's sides count too.
+pub fn Region.edges_near(self, box: Footprint, center: Point) -> List<Segment> {
+  var edges = List<Segment>()
+  @outline.collect_edges(box, center, @margin, edit edges)
+  @frame.collect_edges(box, center, @margin, edit edges)
+  for hole in @holes { hole.collect_edges(box, center, @margin, edit edges) }
+  edges
 }

@@ -1,11 +1,7 @@
 import random
 import vectors { vec2 }
 import ../tests/model { Scene }
-import ../tests/shapes { between, random_point, rectangle }
-
-fn region_of(scene: Scene) -> Region? {
-  Region.new(scene.outline, scene.holes, scene.view.map(corners => Rect.around(corners)))
-}
+import ../tests/shapes { between, random_point, rectangle, region_of }
 
 test "a region gives the model's clearance" (seed: u64) {
   var rng = random.new(seed)

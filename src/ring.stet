@@ -108,6 +108,27 @@ fn Ring.search_run(
   @search_run(far, far_gap, box, center, edit nearest)
 }
 
+// Adds each edge that's within `distance` of the box to `edges`.
+pub fn Ring.collect_edges(
+  self,
+  box: Footprint,
+  center: Point,
+  distance: F64,
+  edit edges: List<Segment>,
+) {
+  var runs: List<Run> = [@whole()]
+  while runs.pop() is some(run) {
+    wall = @wall(run)
+    if box.gap(center, wall.chord) - wall.spread > distance { continue }
+    if run.is_one_edge() {
+      edges.push(wall.chord)
+    } else {
+      (early, late) = run.halves()
+      runs.extend([late, early])
+    }
+  }
+}
+
 // Returns how many times the ring goes counterclockwise around a point. A point on the ring, or
 // within a rounding error of it, may count as being on either side.
 pub fn Ring.winding(self, point: Point) -> Int { @crossings(@whole(), point) }

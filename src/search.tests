@@ -1,11 +1,7 @@
 import arrays
 import random
 import ../tests/model { Scene }
-import ../tests/shapes { between, circle, random_point, rectangle }
-
-fn region_of(scene: Scene) -> Region? {
-  Region.new(scene.outline, scene.holes, scene.view.map(corners => Rect.around(corners)))
-}
+import ../tests/shapes { between, circle, random_point, rectangle, region_of }
 
 fn spot_in(scene: Scene, box: Footprint, precision: F64) -> Spot? {
   roomiest_spot(try region_of(scene), box, precision)

@@ -3,9 +3,15 @@
 import math { tau }
 import random { Rng }
 import vectors { Vec2, vec2 }
+import ../src/geometry { Rect }
+import ../src/region { Region }
 import ./model { Scene }
 
 pub type Point = Vec2<F64>
+
+pub fn region_of(scene: Scene) -> Region? {
+  Region.new(scene.outline, scene.holes, scene.view.map(corners => Rect.around(corners)))
+}
 
 pub fn between(edit rng: Rng, low: F64, high: F64) -> F64 { low + rng.float() * (high - low) }
 

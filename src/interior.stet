@@ -1,0 +1,60 @@
+// Finds a point inside a region, however thin the region is.
+
+import ./footprint { Footprint }
+import ./geometry { Point, Segment }
+import ./region { Region }
+import ./search { Spot }
+
+// A callout's point only has to look central, so its search resolves this fraction of the region's
+// bounds. That also limits the time that's spent on a shape with no area.
+const resolution = 1.0 / 256.0
+
+// Returns none only if the region is nowhere thicker than a few of its margins.
+pub fn interior_point(region: Region) -> Point? {
+  precision = max(
+    region.bounds().extent().max_abs_component() * resolution,
+    search.finest_precision(region.margin),
+  )
+
+  spot = search.roomiest_spot(region, Footprint.point(), precision) else spot_beside_an_edge(region)
+  spot?.center
+}
+
+// A sliver can slip between the search's samples, but it has to border on an edge. What lies beside
+// an edge only changes where another one crosses it, so one look at each stretch is enough.
+fn spot_beside_an_edge(region: Region) -> Spot? {
+  for edge in region.edges_near(Footprint.covering(region.bounds()), region.bounds().center()) {
+    along = (edge.to - edge.from).normalize() else continue
+    for middle in stretch_middles(region, edge, along) {
+      spot = step_away(region, middle, along.perpendicular())
+        else step_away(region, middle, -along.perpendicular())
+
+      if spot is not none { return spot }
+    }
+  }
+
+  none
+}
+
+// Cuts an edge wherever another crosses it, and returns the middle of each piece.
+fn stretch_middles(region: Region, edge: Segment, along: Point) -> List<Point> {
+  line = Footprint.line((edge.to - edge.from).length(), along)
+  var cuts =
+    region.edges_near(line, edge.from.mix(edge.to, 0.5)).filter_map(other => edge.cut_by(other))
+  cuts.extend([0.0, 1.0])
+  cuts.sort()
+  List.filled_by(cuts.size - 1, i => edge.from.mix(edge.to, (cuts[i] + cuts[i + 1]) / 2.0))
+}
+
+// Moves off an edge by doubling steps, for as long as that gains clearance inside the region.
+fn step_away(region: Region, start: Point, direction: Point) -> Spot? {
+  var best: Spot? = none, distance = region.margin * 2.0
+  loop {
+    center = start + direction * distance
+    if not region.contains(center) { return best }
+    clearance = region.nearest(Footprint.point(), center).gap
+    if clearance <= (best?.clearance else region.margin) { return best }
+    best = Spot { center, clearance }
+    distance *= 2.0
+  }
+}

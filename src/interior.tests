@@ -1,0 +1,79 @@
+import random
+import vectors { vec2 }
+import ../tests/model { Scene }
+import ../tests/shapes { circle, rectangle, region_of }
+
+fn point_in(scene: Scene) -> Point? { interior_point(try region_of(scene)) }
+
+fn is_inside(scene: Scene, point: Point?) -> Bool {
+  point is some(at) and scene.clearance([at; 4]) > 0.0
+}
+
+test "the point is near the middle of the roomiest part" {
+  flag = Scene {
+    outline: [
+      vec2(0.0, 0.0),
+      vec2(1.0, 0.0),
+      vec2(1.0, 80.0),
+      vec2(20.0, 80.0),
+      vec2(20.0, 100.0),
+      vec2(0.0, 100.0),
+    ],
+  }
+
+  point = point_in(flag) else panic("the flag is visible")
+  expect (point - vec2(10.0, 90.0)).length() < 1.0
+}
+
+test "a point is found in a ring that's a billionth as thick as it is wide" {
+  origin = vec2(0.0, 0.0)
+  ring = Scene { outline: circle(origin, 1.0, 50), holes: [circle(origin, 1.0 - 1e-9, 50)] }
+  expect is_inside(ring, point_in(ring))
+  expect ring.clearance([point_in(ring) else origin; 4]) > 1e-10
+}
+
+test "a point is found in a sliver whose edges all have their middles out of sight" {
+  sliver = Scene {
+    outline: [vec2(0.0, 0.0), vec2(1000.0, 700.0), vec2(1000.0, 700.000001)],
+    view: rectangle(801.0, 0.0, 900.0, 1000.0),
+  }
+
+  expect is_inside(sliver, point_in(sliver))
+}
+
+test "a point is found in a speck that's left between overlapping holes" {
+  speck = Scene {
+    outline: rectangle(0.0, 0.0, 10.0, 10.0),
+    holes: [
+      rectangle(-1.0, -1.0, 3.1, 11.0),
+      rectangle(3.100001, -1.0, 11.0, 11.0),
+      rectangle(-1.0, -1.0, 11.0, 7.3),
+      rectangle(-1.0, 7.300001, 11.0, 11.0),
+    ],
+  }
+
+  expect is_inside(speck, point_in(speck))
+}
+
+test "there's no point where nothing with an area is visible" {
+  square = rectangle(0.0, 0.0, 10.0, 10.0)
+  triangle = [vec2(0.0, 0.0), vec2(10.0, 0.0), vec2(0.0, 10.0)]
+  hole = rectangle(2.0, 2.0, 8.0, 8.0)
+  expect point_in(Scene { outline: square, holes: [square] }) is none
+  expect point_in(Scene { outline: square, holes: [hole], view: hole }) is none
+  expect point_in(Scene { outline: triangle, view: rectangle(5.0, 5.0, 9.0, 9.0) }) is none
+  expect point_in(Scene { outline: [vec2(0.0, 0.0), vec2(3.0, 1.0), vec2(9.0, 3.0)] }) is none
+}
+
+test "the search and the look beside the edges each find a point if the model does" (seed: u64) {
+  var rng = random.new(seed)
+  scene = shapes.random_scene(edit rng)
+  beside_an_edge = if region_of(scene) is some(region) { spot_beside_an_edge(region) } else { none }
+  for point in [point_in(scene), beside_an_edge?.center] {
+    if point is none {
+      expect scene.best_found(0.0, 0.0, 0.0, vec2(0.0, 0.0)) < 1e-10
+    } else {
+      expect is_inside(scene, point)
+    }
+  }
+}
