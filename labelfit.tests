@@ -1,0 +1,142 @@
+import random { Rng }
+import ./tests/model { Scene }
+import ./tests/shapes { between, circle, rectangle }
+
+fn box(width: F64, height: F64, degrees: F64 = 0.0) -> Alternative {
+  Alternative { width, height, degrees }
+}
+
+fn field(alternatives: [Alternative]) -> Shape {
+  Shape { outline: rectangle(0.0, 0.0, 40.0, 100.0), alternatives }
+}
+
+fn view(x0: F64, y0: F64, x1: F64, y1: F64) -> Rect {
+  Rect { min: point(x0, y0), max: point(x1, y1) }
+}
+
+fn label_of(placement: Placement) -> Label {
+  :label(label) = placement else panic("expected a label")
+  label
+}
+
+test "a label gets its position, its corners and its clearance" {
+  expect label_of(place(field([box(20.0, 10.0)]), 0.1)) == Label {
+    alternative: 0,
+    center: point(20.0, 50.0),
+    corners: [point(10.0, 45.0), point(30.0, 45.0), point(30.0, 55.0), point(10.0, 55.0)],
+    clearance: 10.0,
+  }
+}
+
+test "the first alternative that fits is used, though a later one would have more room" {
+  (wide, turned, small) = (box(90.0, 10.0), box(90.0, 10.0, 90.0), box(9.0, 1.0))
+  expect label_of(place(field([wide, turned, small]), 0.1)).alternative == 1
+  expect label_of(place(field([wide, small, turned]), 0.1)).alternative == 1
+}
+
+test "a positive angle turns x toward y" {
+  band = [point(0.0, 10.0), point(10.0, 0.0), point(100.0, 90.0), point(90.0, 100.0)]
+  alternatives = [box(80.0, 6.0, -45.0), box(80.0, 6.0, each(45.0, 225.0, -315.0, 360e9 + 45.0))]
+  expect label_of(place(Shape { outline: band, alternatives }, 0.1)).alternative == 1
+}
+
+test "a ring's label goes in its band, and not at its center" {
+  origin = point(0.0, 0.0)
+  ring = Shape {
+    outline: circle(origin, 40.0, 64),
+    holes: [circle(origin, 20.0, 64)],
+    alternatives: [box(24.0, 6.0)],
+  }
+
+  label = label_of(place(ring, 0.01))
+  expect label.center.x.abs() < 2.0 and 28.0 < label.center.y.abs() < 30.0
+}
+
+test "a label is centered in the part that's visible" {
+  far = each(500.0, 1e300, F64.infinity())
+  label = label_of(place(field([box(20.0, 10.0)]), 0.1, view(-far, 80.0, far, far)))
+  expect label.center == point(20.0, 90.0) and label.clearance == 5.0
+}
+
+test "a shape gets a callout if nothing fits" {
+  expect place(field([box(40.0, 10.0), box(1e100, 1e100)]), 0.1) == :callout(point(20.0, 50.0))
+  expect place(field([]), 0.1, view(0.0, 0.0, 2.0, 2.0)) == :callout(point(1.0, 1.0))
+}
+
+test "each shape gets one result, in order, whatever is wrong with the others" {
+  small = [box(2.0, 1.0)]
+  placements = place_all(
+    [
+      Shape { outline: rectangle(0.0, 0.0, F64.nan(), 1.0), alternatives: small },
+      field(small),
+      Shape { outline: rectangle(200.0, 0.0, 300.0, 50.0), alternatives: small },
+      field([]),
+      Shape { outline: [], alternatives: small },
+    ],
+    0.1,
+    view(0.0, 0.0, 100.0, 100.0),
+  )
+
+  expect placements[..] is [:invalid(:bad_coordinate), :label(_), :hidden, :callout(_), :hidden]
+}
+
+test "unusable numbers are refused, with the reason" {
+  bad = each(F64.nan(), F64.infinity(), -F64.infinity())
+  good = box(2.0, 1.0)
+  for vertex in [point(bad, 1.0), point(1.0, bad), point(2e100, 1.0)] {
+    expect place(Shape { ..field([good]), holes: [[vertex]] }, 0.1) == :invalid(:bad_coordinate)
+  }
+
+  for wrong in [box(bad, 1.0), box(1.0, bad), box(1.0, 1.0, bad), box(-1.0, 1.0), box(1.0, -1.0)] {
+    expect place(field([good, wrong]), 0.1) == :invalid(:bad_alternative(1))
+  }
+
+  for wrong in [view(F64.nan(), 0.0, 9.0, 9.0), view(0.0, 9.0, 9.0, 0.0)] {
+    expect place(field([good]), 0.1, wrong) == :invalid(:bad_viewport)
+  }
+}
+
+test "a precision that floats can't give is refused, and the finest that they can is accepted" {
+  shape = field([box(2.0, 1.0, 30.0)])
+  :invalid(:bad_precision(finest)) = place(shape, each(0.0, -1.0, 1e-15, F64.nan())) else {
+    panic("expected a refusal")
+  }
+
+  expect finest <= 1e-10 and place(shape, finest) is :label(_)
+  expect "{Problem.bad_precision(0.5)}" == "the precision has to be at least 0.5 for this shape"
+}
+
+fn random_alternatives(edit rng: Rng) -> List<Alternative> {
+  List.filled_by(rng.below(4), _ => {
+    box(between(edit rng, 5.0, 50.0), between(edit rng, 1.0, 15.0), F64(rng.below(12)) * 15.0)
+  })
+}
+
+test "a placement keeps every rule, as the model sees them" (seed: u64) {
+  var rng = random.new(seed)
+  scene = shapes.random_scene(edit rng)
+  alternatives = random_alternatives(edit rng)
+  precision = [0.5, 1e-4][rng.below(2)]
+  shape = Shape { outline: scene.outline, holes: scene.holes, alternatives }
+  origin = point(0.0, 0.0)
+
+  var passed_over = alternatives.size
+  match place(shape, precision, scene.view.map(corners => Rect.around(corners))) {
+    :label(label) => {
+      Alternative { width, height, degrees } = alternatives[label.alternative]
+      corners = model.box_corners(label.center, width, height, degrees)
+      for i, corner in corners { expect (corner - label.corners[i]).length() < 1e-12 }
+      expect scene.clearance(corners) > 0.0
+      expect scene.clearance(corners).is_near(label.clearance, 1e-12)
+      expect scene.best_found(width, height, degrees, label.center) <= label.clearance + precision
+      passed_over = label.alternative
+    }
+    :callout(anchor) => expect scene.clearance([anchor; 4]) > 0.0
+    :hidden => expect scene.best_found(0.0, 0.0, 0.0, origin) < 1e-10
+    :invalid(problem) => panic("{problem}")
+  }
+
+  for skipped in alternatives[..passed_over] {
+    expect scene.best_found(skipped.width, skipped.height, skipped.degrees, origin) <= precision
+  }
+}
