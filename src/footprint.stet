@@ -68,6 +68,16 @@ pub fn Footprint.gap(self, center: Point, segment: Segment) -> F64 {
   min(to_ends, Segment { from, to }.distance_to(corner))
 }
 
+// Returns a lower limit on the gap to any segment inside `rect`, which is how far apart the two
+// rectangles are along the axis of either that separates them most.
+pub fn Footprint.least_gap(self, center: Point, rect: Rect) -> F64 {
+  offset = rect.center() - center
+  rect_half = rect.extent() * 0.5
+  upright = offset.abs() - rect_half - @reach()
+  turned = @in_own_axes(offset).abs() - @half - Footprint { ..self, half: rect_half }.reach()
+  max(max(upright.x, upright.y), max(turned.x, turned.y))
+}
+
 fn Footprint.in_own_axes(self, offset: Point) -> Point {
   vec2(@baseline.dot(offset), @baseline.cross(offset))
 }

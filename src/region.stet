@@ -2,11 +2,12 @@
 
 import ./footprint { Footprint }
 import ./geometry { Point, Rect, Segment }
+import ./holes { Holes }
 import ./ring { Nearest, Ring }
 
 pub type Region {
   outline: Ring,
-  holes: List<Ring>,
+  holes: Holes,
   // The viewport, cut down to the outline's bounds so that a huge one costs no accuracy. The cut
   // changes no clearance, since the outline is always at least as near as its bounds.
   frame: Ring,
@@ -27,7 +28,7 @@ pub fn Region.new(outline: [Point], holes: [List<Point>], viewport: Rect?) -> Re
 
   Region {
     outline: Ring.new(outline),
-    holes: in_view,
+    holes: Holes.new(in_view),
     frame: Ring.new(bounds.corners()),
     margin: rounding_margin(outline, holes),
   }
@@ -50,16 +51,14 @@ pub fn Region.bounds(self) -> Rect { @frame.bounds }
 // Where rings cross themselves or each other, fill rules disagree. This accepts only the points
 // that the even-odd and the nonzero rule both fill.
 pub fn Region.contains(self, point: Point) -> Bool {
-  @frame.bounds.contains(point)
-    and @outline.winding(point) % 2 != 0
-    and @holes.all(hole => hole.winding(point) == 0)
+  @frame.bounds.contains(point) and @outline.winding(point) % 2 != 0 and not @holes.cover(point)
 }
 
 // Returns the wall that's nearest to the box, whichever side of it the box is on.
 pub fn Region.nearest(self, box: Footprint, center: Point) -> Nearest {
   var nearest = @frame.nearest(box, center)
   @outline.find_nearer(box, center, edit nearest)
-  for hole in @holes { hole.find_nearer(box, center, edit nearest) }
+  @holes.find_nearer(box, center, edit nearest)
   nearest
 }
 
@@ -68,6 +67,6 @@ pub fn Region.edges_near(self, box: Footprint, center: Point) -> List<Segment> {
   var edges = List<Segment>()
   @outline.collect_edges(box, center, @margin, edit edges)
   @frame.collect_edges(box, center, @margin, edit edges)
-  for hole in @holes { hole.collect_edges(box, center, @margin, edit edges) }
+  @holes.collect_edges(box, center, @margin, edit edges)
   edges
 }

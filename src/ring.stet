@@ -5,6 +5,7 @@
 
 import ./footprint { Footprint }
 import ./geometry { Point, Rect, Segment }
+import ./span { Span }
 
 // A connected run of edges between the ends of `chord`, which stays within `spread` of it.
 pub data Wall { chord: Segment, spread: F64 }
@@ -16,21 +17,10 @@ pub fn Wall.limit(self, box: Footprint, center: Point) -> F64 { box.gap(center, 
 // The wall with the lowest limit that a query has found.
 pub data Nearest { wall: Wall, gap: F64 }
 
-// The edges from one of a ring's points to a later one.
-data Run { first: Int, last: Int }
-
-fn Run.middle(self) -> Int { (@first + @last) / 2 }
-
-fn Run.is_one_edge(self) -> Bool { @last - @first <= 1 }
-
-fn Run.halves(self) -> (Run, Run) {
-  (Run { first: @first, last: @middle() }, Run { first: @middle(), last: @last })
-}
-
 pub type Ring {
   // The first point is repeated at the end.
   points: List<Point>,
-  // No two runs are halved at the same point, so each one's spread is kept at its middle's index.
+  // Each run is a Span of edges, where edge i goes from point i to the next.
   spreads: List<F64>,
   pub readonly bounds: Rect,
 }
@@ -48,11 +38,13 @@ pub fn Ring.new(points: [Point]) -> Ring {
   ring
 }
 
-fn Ring.measure_spreads(edit self, run: Run) {
-  if run.is_one_edge() { return }
+fn Ring.measure_spreads(edit self, run: Span) {
+  claim terminates
+
+  if run.is_single() { return }
   chord = @chord(run)
   var spread = 0.0
-  for point in @points[run.first + 1..run.last] { spread = max(spread, chord.distance_to(point)) }
+  for point in @points[run.start + 1..run.end] { spread = max(spread, chord.distance_to(point)) }
   @spreads[run.middle()] = spread
 
   (early, late) = run.halves()
@@ -60,14 +52,14 @@ fn Ring.measure_spreads(edit self, run: Run) {
   @measure_spreads(late)
 }
 
-fn Ring.whole(self) -> Run { Run { first: 0, last: @points.size - 1 } }
+fn Ring.whole(self) -> Span { Span { start: 0, end: @points.size - 1 } }
 
-fn Ring.chord(self, run: Run) -> Segment {
-  Segment { from: @points[run.first], to: @points[run.last] }
+fn Ring.chord(self, run: Span) -> Segment {
+  Segment { from: @points[run.start], to: @points[run.end] }
 }
 
-fn Ring.wall(self, run: Run) -> Wall {
-  Wall { chord: @chord(run), spread: if run.is_one_edge() { 0.0 } else { @spreads[run.middle()] } }
+fn Ring.wall(self, run: Span) -> Wall {
+  Wall { chord: @chord(run), spread: if run.is_single() { 0.0 } else { @spreads[run.middle()] } }
 }
 
 // Returns the wall that's nearest to the box. If the gap is positive, it's the exact distance from
@@ -85,16 +77,18 @@ pub fn Ring.find_nearer(self, box: Footprint, center: Point, edit nearest: Neare
 
 fn Ring.search_run(
   self,
-  run: Run,
+  run: Span,
   chord_gap: F64,
   box: Footprint,
   center: Point,
   edit nearest: Nearest,
 ) {
+  claim terminates
+
   wall = @wall(run)
   limit = chord_gap + wall.spread
   if limit < nearest.gap { nearest = Nearest { wall, gap: limit } }
-  if run.is_one_edge() or chord_gap - wall.spread >= nearest.gap { return }
+  if run.is_single() or chord_gap - wall.spread >= nearest.gap { return }
 
   // The nearer half goes first, since it often rules out the other.
   var (near, far) = run.halves()
@@ -116,11 +110,11 @@ pub fn Ring.collect_edges(
   distance: F64,
   edit edges: List<Segment>,
 ) {
-  var runs: List<Run> = [@whole()]
+  var runs: List<Span> = [@whole()]
   while runs.pop() is some(run) {
     wall = @wall(run)
     if box.gap(center, wall.chord) - wall.spread > distance { continue }
-    if run.is_one_edge() {
+    if run.is_single() {
       edges.push(wall.chord)
     } else {
       (early, late) = run.halves()
@@ -133,10 +127,12 @@ pub fn Ring.collect_edges(
 // within a rounding error of it, may count as being on either side.
 pub fn Ring.winding(self, point: Point) -> Int { @crossings(@whole(), point) }
 
-fn Ring.crossings(self, run: Run, point: Point) -> Int {
+fn Ring.crossings(self, run: Span, point: Point) -> Int {
+  claim terminates
+
   // A run can't pass on the other side of a point that's beyond its spread, so its chord will do.
   wall = @wall(run)
-  if run.is_one_edge() or wall.chord.distance_to(point) > wall.spread {
+  if run.is_single() or wall.chord.distance_to(point) > wall.spread {
     return wall.chord.ray_crossing(point)
   }
 

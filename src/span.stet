@@ -1,0 +1,17 @@
+// A range of items, which is a node in a tree that halves a list again and again.
+//
+// No two spans of a tree are halved at the same index. So the tree needs no links, and what's known
+// about each span of several items can be kept in a list, at the index of its middle.
+
+// The items from `start` up to `end`, which isn't included.
+pub data Span { start: Size, end: Size }
+
+pub fn Span.size(self) -> Int { @end - @start }
+
+pub fn Span.is_single(self) -> Bool { @size() <= 1 }
+
+pub fn Span.middle(self) -> Size { (@start + @end) / 2 }
+
+pub fn Span.halves(self) -> (Span, Span) {
+  (Span { start: @start, end: @middle() }, Span { start: @middle(), end: @end })
+}

@@ -1,0 +1,96 @@
+// Places labels in large and awkward shapes, checks the answers and prints how long each took.
+
+import labelfit { Alternative, Placement, Point, Rect, Shape, point }
+import math { tau }
+import random
+
+const origin = Point { x: 0.0, y: 0.0 }
+
+data WrongAnswer { title: Text }
+
+fn polar(center: Point, count: Size, radius_at: fn(F64) -> F64) -> List<Point> {
+  List.filled_by(count, i => {
+    angle = tau * F64(i) / F64(count)
+    center + point(angle.cos(), angle.sin()) * radius_at(angle)
+  })
+}
+
+// A coast with bays at every scale, from about 600 to 1,400 away from the origin.
+fn coast(count: Size) -> List<Point> {
+  polar(origin, count, angle => {
+    var radius = 1000.0, waves = 3.0, height = 160.0
+    while waves < F64(count) {
+      radius += height * (angle * waves + height).sin()
+      waves *= 2.0
+      height *= 0.6
+    }
+
+    radius
+  })
+}
+
+// A square of 300 by 300 ponds, 10 apart, with a clearing of 5 by 5.
+fn marsh(alternatives: [Alternative]) -> Shape {
+  var holes = List<List<Point>>()
+  for row in 0..300 {
+    for column in 0..300 {
+      if 70 <= row < 75 and 200 <= column < 205 { continue }
+      holes.push(polar(point(F64(column) * 10.0 + 5.0, F64(row) * 10.0 + 5.0), 8, _ => 2.0))
+    }
+  }
+
+  // Real holes come in no useful order.
+  var rng = random.new(1)
+  rng.shuffle(edit holes)
+  outline = Rect { min: origin, max: point(3000.0, 3000.0) }.corners()
+  Shape { outline, holes, alternatives }
+}
+
+fn run(title: Str, shapes: [Shape], precision: F64, is_right: fn(Placement) -> Bool) {
+  start = Clock.monotonic()
+  placements = labelfit.place_all(shapes, precision)
+  Console.print("{title}: {(Clock.monotonic() - start).ms()} ms")
+  if placements.size != shapes.size or not placements.all(is_right) { fail WrongAnswer { title } }
+}
+
+fn has_clearance(placement: Placement, expected: F64, tolerance: F64) -> Bool {
+  placement is :label(label) and label.clearance.is_near(expected, tolerance)
+}
+
+fn main() {
+  name = Alternative { width: 40.0, height: 10.0 }
+  banners =
+    List.filled_by(6, i => Alternative { width: 2200.0, height: 200.0, degrees: F64(i) * 30.0 })
+
+  counties =
+    List.filled_by(10_000, i => Shape { outline: coast(50 + i % 100), alternatives: [name] })
+  run("10,000 shapes of 100 points", counties, 1.0, placement => placement is :label(_))
+
+  island = Shape { outline: coast(1_000_000), alternatives: banners + [name] }
+  run("a coast of 1,000,000 points, after 6 misfits", [island], 0.01, placement => {
+    placement is :label(label) and label.alternative == 6
+  })
+
+  disk = Shape { outline: polar(origin, 1_000_000, _ => 1000.0), alternatives: [name] }
+  run("a circle of 1,000,000 points", [disk], 1e-6, placement => {
+    has_clearance(placement, 1000.0 - 20.0.hypot(5.0), 1e-5)
+  })
+
+  dot = Alternative { width: 0.0, height: 0.0 }
+  band = Shape {
+    outline: polar(origin, 100_000, _ => 1000.0),
+    holes: [polar(origin, 100_000, _ => 900.0)],
+    alternatives: [dot],
+  }
+
+  run("a ring that's equally good all round", [band], 1e-3, placement => {
+    has_clearance(placement, 50.0, 1e-3)
+  })
+
+  hairline = Alternative { width: 2500.0, height: 1e-6, degrees: 45.0 }
+  narrow = Shape { outline: coast(100_000), alternatives: [hairline] }
+  run("a hairline that doesn't fit", [narrow], 1e-6, placement => placement is :callout(_))
+
+  // The clearing is 56 wide, and nowhere else has room.
+  run("90,000 holes", [marsh([name])], 0.01, placement => has_clearance(placement, 8.0, 0.01))
+}
