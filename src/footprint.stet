@@ -24,6 +24,8 @@ pub fn Footprint.covering(rect: Rect) -> Footprint {
   Footprint { half: rect.extent() * 0.5, baseline: vec2(1.0, 0.0) }
 }
 
+pub fn Footprint.inner_radius(self) -> F64 { min(@half.x, @half.y) }
+
 // Returns how far the rectangle extends from its center along x and y.
 pub fn Footprint.reach(self) -> Point {
   @baseline.abs() * @half.x + @baseline.perpendicular().abs() * @half.y

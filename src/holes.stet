@@ -1,8 +1,8 @@
 // A shape's holes, grouped by position so that a query skips those that are far away.
 
 import ./footprint { Footprint }
-import ./geometry { Point, Rect, Segment }
-import ./ring { Nearest, Ring }
+import ./geometry { Point, Rect }
+import ./ring { Nearby, Nearest, Ring }
 import ./span { Span }
 
 pub type Holes {
@@ -74,20 +74,13 @@ fn Holes.search_span(self, span: Span, box: Footprint, center: Point, edit neare
   if far_gap < nearest.gap { @search_span(far, box, center, edit nearest) }
 }
 
-// Adds each edge that's within `distance` of the box to `edges`.
-pub fn Holes.collect_edges(
-  self,
-  box: Footprint,
-  center: Point,
-  distance: F64,
-  edit edges: List<Segment>,
-) {
+pub fn Holes.collect_edges(self, edit nearby: Nearby) {
   if @rings.is_empty() { return }
   var spans: List<Span> = [@whole()]
-  while spans.pop() is some(span) {
-    if box.least_gap(center, @bounds(span)) > distance { continue }
+  while not nearby.is_full() and spans.pop() is some(span) {
+    if nearby.box.least_gap(nearby.center, @bounds(span)) > nearby.distance { continue }
     if span.is_single() {
-      @rings[span.start].collect_edges(box, center, distance, edit edges)
+      @rings[span.start].collect_edges(edit nearby)
     } else {
       (early, late) = span.halves()
       spans.extend([late, early])

@@ -30,8 +30,8 @@ test "the groups give the same answers as a look at every hole" (seed: u64) {
     holes.find_nearer(box, center, edit nearest)
     expect max(nearest.gap, 0.0).is_near(expected, 1e-12)
 
-    var edges = List<Segment>()
-    holes.collect_edges(box, center, 3.0, edit edges)
-    expect edges.size == close_edges
+    var nearby = Nearby { box, center, distance: 3.0, most: rng.below(40) }
+    holes.collect_edges(edit nearby)
+    expect nearby.edges.size == min(close_edges, nearby.most)
   }
 }

@@ -3,7 +3,7 @@
 import ./footprint { Footprint }
 import ./geometry { Point, Rect, Segment }
 import ./holes { Holes }
-import ./ring { Nearest, Ring }
+import ./ring { Nearby, Nearest, Ring }
 
 pub type Region {
   outline: Ring,
@@ -63,10 +63,15 @@ pub fn Region.nearest(self, box: Footprint, center: Point) -> Nearest {
 }
 
 // Returns the edges that touch the box, or would but for rounding. The viewport's sides count too.
-pub fn Region.edges_near(self, box: Footprint, center: Point) -> List<Segment> {
-  var edges = List<Segment>()
-  @outline.collect_edges(box, center, @margin, edit edges)
-  @frame.collect_edges(box, center, @margin, edit edges)
-  @holes.collect_edges(box, center, @margin, edit edges)
-  edges
+pub fn Region.edges_near(
+  self,
+  box: Footprint,
+  center: Point,
+  most: Int = Int.max_value(),
+) -> List<Segment> {
+  var nearby = Nearby { box, center, distance: @margin, most }
+  @outline.collect_edges(edit nearby)
+  @frame.collect_edges(edit nearby)
+  @holes.collect_edges(edit nearby)
+  nearby.edges
 }

@@ -17,6 +17,17 @@ pub fn Wall.limit(self, box: Footprint, center: Point) -> F64 { box.gap(center, 
 // The wall with the lowest limit that a query has found.
 pub data Nearest { wall: Wall, gap: F64 }
 
+// A query for the edges that are within `distance` of a box, which stops once it has `most`.
+pub data Nearby {
+  box: Footprint,
+  center: Point,
+  distance: F64,
+  most: Int,
+  edges: List<Segment> = [],
+}
+
+pub fn Nearby.is_full(self) -> Bool { @edges.size >= @most }
+
 pub type Ring {
   // The first point is repeated at the end.
   points: List<Point>,
@@ -102,20 +113,13 @@ fn Ring.search_run(
   @search_run(far, far_gap, box, center, edit nearest)
 }
 
-// Adds each edge that's within `distance` of the box to `edges`.
-pub fn Ring.collect_edges(
-  self,
-  box: Footprint,
-  center: Point,
-  distance: F64,
-  edit edges: List<Segment>,
-) {
+pub fn Ring.collect_edges(self, edit nearby: Nearby) {
   var runs: List<Span> = [@whole()]
-  while runs.pop() is some(run) {
+  while not nearby.is_full() and runs.pop() is some(run) {
     wall = @wall(run)
-    if box.gap(center, wall.chord) - wall.spread > distance { continue }
+    if nearby.box.gap(nearby.center, wall.chord) - wall.spread > nearby.distance { continue }
     if run.is_single() {
-      edges.push(wall.chord)
+      nearby.edges.push(wall.chord)
     } else {
       (early, late) = run.halves()
       runs.extend([late, early])

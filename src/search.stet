@@ -8,8 +8,12 @@ import arrays
 import vectors { vec2 }
 import ./footprint { Footprint }
 import ./geometry { Point, Rect }
+import ./pieces
 import ./region { Region }
 import ./ring { Wall }
+
+// A cell that more edges cross than this is cheaper to split than to cut into pieces.
+const most_cuts = 8
 
 pub data Spot { center: Point, clearance: F64 }
 
@@ -21,7 +25,13 @@ data Sample { at: Point, score: F64, wall: Wall }
 data Cell { corners: [Sample; 4], bound: F64 }
 
 // The best spot so far has no center until the box has fitted somewhere.
-type Search { region: read Region, box: Footprint, center: Point? = none, clearance: F64 = 0.0 }
+type Search {
+  region: read Region,
+  box: Footprint,
+  precision: F64,
+  center: Point? = none,
+  clearance: F64 = 0.0,
+}
 
 // Rounding uses up a few margins of any precision, and the search needs some left in order to end.
 pub fn finest_precision(margin: F64) -> F64 { margin * 8.0 }
@@ -35,17 +45,16 @@ pub fn roomiest_spot(region: Region, box: Footprint, precision: F64) -> Spot? {
   if not room.has_area() { return none }
 
   // The middle is tried first so that it wins a tie, as it does all along a plain strip.
-  var search = Search { region, box }
+  var search = Search { region, box, precision }
   _ = search.sample(room.center())
 
   var cells = Heap<Cell>()
   corners = arrays.map(room.corners(), corner => search.sample(corner))
-  cells.push(Cell.new(corners, box), is_more_promising)
+  cells.push(search.cell(corners), is_more_promising)
 
-  tolerance = precision - region.margin
-  while cells.pop(is_more_promising) is some(cell) and cell.bound > search.clearance + tolerance {
+  while cells.pop(is_more_promising) is some(cell) and cell.bound > search.target() {
     for half in search.split(cell) {
-      if half.bound > search.clearance + tolerance { cells.push(half, is_more_promising) }
+      if half.bound > search.target() { cells.push(half, is_more_promising) }
     }
   }
 
@@ -54,12 +63,15 @@ pub fn roomiest_spot(region: Region, box: Footprint, precision: F64) -> Spot? {
 
 fn is_more_promising(a: Cell, b: Cell) -> Bool { a.bound > b.bound }
 
+// A cell is only worth splitting if its bound is above this.
+fn Search.target(self) -> F64 { @clearance + @precision - @region.margin }
+
 // Tries the box at a point, and keeps that spot if it's the best so far.
 fn Search.sample(edit self, at: Point) -> Sample {
   if not @region.contains(at) {
     // The center would have to reach an edge, and then go on until the box was clear of it.
     nearest = @region.nearest(Footprint.point(), at)
-    return Sample { at, score: -nearest.gap - min(@box.half.x, @box.half.y), wall: nearest.wall }
+    return Sample { at, score: -nearest.gap - @box.inner_radius(), wall: nearest.wall }
   }
 
   // The margin keeps a rounding error from making a box that touches an edge seem to fit.
@@ -80,40 +92,75 @@ fn Search.split(edit self, cell: Cell) -> [Cell; 2] {
   if extent.x >= extent.y {
     low = @sample(vec2(middle.x, a.at.y))
     high = @sample(vec2(middle.x, c.at.y))
-    [Cell.new([a, low, high, d], @box), Cell.new([low, b, c, high], @box)]
+    [@cell([a, low, high, d]), @cell([low, b, c, high])]
   } else {
     left = @sample(vec2(a.at.x, middle.y))
     right = @sample(vec2(c.at.x, middle.y))
-    [Cell.new([a, b, right, left], @box), Cell.new([left, right, c, d], @box)]
+    [@cell([a, b, right, left]), @cell([left, right, c, d])]
   }
 }
 
-fn Cell.new(corners: [Sample; 4], box: Footprint) -> Cell {
-  Cell { corners, bound: min(bound_by_scores(corners), bound_by_walls(corners, box)) }
-}
+// Bounds a cell, and only goes on to a costlier bound if the cell is still worth splitting.
+fn Search.cell(edit self, corners: [Sample; 4]) -> Cell {
+  points = arrays.map(corners, corner => corner.at)
+  rect = Rect { min: points[0], max: points[2] }
 
-// Every point of a cell is within half its diagonal of some corner.
-fn bound_by_scores(corners: [Sample; 4]) -> F64 {
+  // Every point of the cell is within half its diagonal of some corner.
+  radius = rect.extent().length() / 2.0
   [a, b, c, d] = corners
-  max(max(a.score, b.score), max(c.score, d.score)) + (c.at - a.at).length() / 2.0
+  var bound = max(max(a.score, b.score), max(c.score, d.score)) + radius
+
+  if bound > @target() {
+    bound = min(bound, bound_by_walls(arrays.map(corners, corner => corner.wall), points, @box))
+  }
+
+  // Splitting would settle the outside of the shape only once the radius was down to this.
+  settling_radius = @target() + @box.inner_radius()
+  if bound > @target()
+      and radius > 16.0 * settling_radius
+      and @bound_by_pieces(rect) is some(tighter) {
+    bound = min(bound, tighter)
+  }
+
+  Cell { corners, bound }
 }
 
+// Bounds the clearance over the convex polygon with these corners.
+//
 // The clearance is at most the mean of any two walls' limits. That mean is convex, so it's highest
-// at one of the cell's corners. Between two facing walls it hardly varies, so this bound settles a
-// whole corridor at once, where the other needs cells as small as the precision all along it.
-fn bound_by_walls(corners: [Sample; 4], box: Footprint) -> F64 {
-  limits =
-    arrays.map(corners, seen => arrays.map(corners, corner => seen.wall.limit(box, corner.at)))
+// at a corner. Between two facing walls it hardly varies, so this settles a whole corridor at once,
+// where the scores would need cells as small as the precision all along it.
+fn bound_by_walls(walls: [Wall], corners: [Point], box: Footprint) -> F64 {
+  count = corners.size
+  limits = List.filled_by(walls.size * count, i => walls[i / count].limit(box, corners[i % count]))
   var bound = F64.infinity()
-  for one in 0..4 {
-    for other in one..4 {
+  for one in 0..walls.size {
+    for other in one..walls.size {
       var highest = -F64.infinity()
-      for corner in 0..4 {
-        highest = max(highest, limits[one][corner] + limits[other][corner])
+      for at in 0..count {
+        highest = max(highest, limits[one * count + at] + limits[other * count + at])
       }
 
       bound = min(bound, highest / 2.0)
     }
+  }
+
+  bound
+}
+
+// A wall doesn't know which side of it is outside, so the room on both sides of a sliver would keep
+// its cells alive. This cuts a cell along the edges that cross it, and bounds only the pieces that
+// are inside. It returns none if there are too many edges.
+fn Search.bound_by_pieces(edit self, rect: Rect) -> F64? {
+  edges = @region.edges_near(Footprint.covering(rect), rect.center(), most_cuts + 1)
+  if edges.size > most_cuts { return none }
+
+  var bound = -F64.infinity()
+  for piece in pieces.cut(rect, edges) {
+    if not @region.contains(piece.middle()) { continue }
+    var walls = edges.map(edge => Wall { chord: edge, spread: 0.0 })
+    walls.push(@sample(piece.middle()).wall)
+    bound = max(bound, bound_by_walls(walls, piece.corners, @box))
   }
 
   bound

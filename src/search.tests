@@ -22,6 +22,16 @@ test "a slanted corridor is settled without cells as small as the precision" {
   expect (spot_in(corridor, box, 1e-8)?.clearance else 0.0).is_near(3.0, 1e-8)
 }
 
+test "a long sliver is settled without cells as small as the box" {
+  // The triangle is 1e-3 across at its wide end, and a circle of nearly that diameter fits there.
+  sliver = Scene { outline: [vec2(0.0, 0.0), vec2(4e3, 3e3), vec2(4e3 - 6e-4, 3e3 + 8e-4)] }
+  expect (spot_in(sliver, Footprint.point(), 1e-8)?.clearance else 0.0).is_near(5e-4, 1e-8)
+  expect spot_in(sliver, Footprint.new(0.01, 0.0, 0.0), 1e-8) is none
+
+  line = Scene { outline: [vec2(0.0, 0.0), vec2(100.0, 70.0), vec2(200.0, 140.0)] }
+  expect spot_in(line, Footprint.new(each(0.0, 10.0), 0.0, each(0.0, 35.0)), 1e-9) is none
+}
+
 test "a box in a triangle gets the clearance that geometry gives" {
   // The corner at (2 + c + 2, 1 + c + 1) is c from the line 3x + 4y = 120.
   triangle = Scene { outline: [vec2(0.0, 0.0), vec2(40.0, 0.0), vec2(0.0, 30.0)] }
@@ -52,15 +62,16 @@ test "no point of a cell has more clearance than its bound" (seed: u64) {
   scene = shapes.random_scene(edit rng)
   region = region_of(scene) else return
   box = Footprint.new(between(edit rng, 0.0, 15.0), 1.0, between(edit rng, 0.0, 180.0))
-  var search = Search { region, box }
   for _ in 0..10 {
     low = random_point(edit rng, 30.0)
     extent = random_point(edit rng, if rng.below(2) == 0 { 3.0 } else { 30.0 }).abs()
-    corners = Rect { min: low, max: low + extent }.corners()
-    cell = Cell.new(arrays.map(corners, corner => search.sample(corner)), box)
+    rect = Rect { min: low, max: low + extent }
+    var search = Search { region, box, precision: 1e-6 }
+    cell = search.cell(arrays.map(rect.corners(), corner => search.sample(corner)))
+    bound = min(cell.bound, search.bound_by_pieces(rect) else cell.bound)
     for _ in 0..5 {
       center = low + extent.times(vec2(rng.float(), rng.float()))
-      expect scene.clearance(box.corners(center)) <= max(cell.bound, 0.0) + 1e-12
+      expect scene.clearance(box.corners(center)) <= max(bound, 0.0) + 1e-12
     }
   }
 }

@@ -1,0 +1,28 @@
+import vectors { vec2 }
+
+type Small = Int where -2 <= it <= 6
+type Edges = List<(Small, Small, Small, Small)> where it.size <= 8
+
+fn Piece.area(self) -> F64 {
+  var twice = 0.0
+  for i, corner in @corners { twice += corner.cross(@corners[(i + 1) % @corners.size]) }
+  twice / 2.0
+}
+
+test "the pieces fill the rectangle, and each is on one side of every edge" (drawn: Edges) {
+  edges = drawn.map(((x0, y0, x1, y1)) => {
+    Segment { from: vec2(F64(x0), F64(y0)), to: vec2(F64(x1), F64(y1)) }
+  })
+
+  var area = 0.0
+  for piece in cut(Rect { min: vec2(0.0, 0.0), max: vec2(4.0, 3.0) }, edges) {
+    expect piece.area() > -1e-12
+    area += piece.area()
+    for edge in edges {
+      sides = piece.corners.map(corner => (edge.to - edge.from).cross(corner - edge.from))
+      expect sides.all(side => side > -1e-12) or sides.all(side => side < 1e-12)
+    }
+  }
+
+  expect area.is_near(12.0, 1e-12)
+}
