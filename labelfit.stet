@@ -6,6 +6,7 @@
 
 pub module
 
+import ./src/audit
 import ./src/footprint { Footprint }
 import ./src/geometry
 import ./src/interior
@@ -80,7 +81,15 @@ pub fn place_all(shapes: [Shape], precision: F64, viewport: Rect? = none) -> Lis
 // Places the first alternative that's found to fit, with a clearance that's within `precision` of
 // the best possible for it. One is only passed over if its best clearance is at most `precision`.
 pub fn place(shape: Shape, precision: F64, viewport: Rect? = none) -> Placement {
+  claim is_safe(result, shape, viewport)
+
   if find_problem(shape, precision, viewport) is some(problem) { return :invalid(problem) }
+  placement = choose(shape, precision, viewport)
+  if not is_safe(placement, shape, viewport) { panic("the search left the visible shape") }
+  placement
+}
+
+fn choose(shape: Shape, precision: F64, viewport: Rect?) -> Placement {
   region = Region.new(shape.outline, shape.holes, viewport) else return :hidden
   if first_fit(region, shape.alternatives, precision) is some(label) { return :label(label) }
   if interior.interior_point(region) is some(anchor) { :callout(anchor) } else { :hidden }
@@ -96,6 +105,17 @@ fn first_fit(region: Region, alternatives: [Alternative], precision: F64) -> Lab
   }
 
   none
+}
+
+// Whether a label, or a callout's point, lies wholly inside the visible part of the shape.
+fn is_safe(placement: Placement, shape: Shape, viewport: Rect?) -> Bool {
+  (box, center) = match placement {
+    :label(label) => (shape.alternatives[label.alternative].footprint(), label.center)
+    :callout(anchor) => (Footprint.point(), anchor)
+    :hidden | :invalid(_) => return true
+  }
+
+  audit.is_clear(box, center, shape.outline, shape.holes, viewport)
 }
 
 fn Alternative.footprint(self) -> Footprint { Footprint.new(@width, @height, @degrees) }

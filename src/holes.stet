@@ -20,6 +20,7 @@ pub fn Holes.new(take rings: List<Ring>) -> Holes {
 // Sorts a span's rings along its longer side, so that halving it separates them.
 fn Holes.group(edit self, span: Span) {
   claim terminates
+  decreases span.size()  // allow(deep-input): each call halves the span.
 
   if span.is_single() { return }
   var bounds = @rings[span.start].bounds
@@ -44,6 +45,7 @@ pub fn Holes.cover(self, point: Point) -> Bool { @rings.size > 0 and @span_cover
 
 fn Holes.span_covers(self, span: Span, point: Point) -> Bool {
   claim terminates
+  decreases span.size()  // allow(deep-input): each call halves the span.
 
   if not @bounds(span).contains(point) { return false }
   if span.is_single() { return @rings[span.start].winding(point) != 0 }
@@ -58,6 +60,7 @@ pub fn Holes.find_nearer(self, box: Footprint, center: Point, edit nearest: Near
 
 fn Holes.search_span(self, span: Span, box: Footprint, center: Point, edit nearest: Nearest) {
   claim terminates
+  decreases span.size()  // allow(deep-input): each call halves the span.
 
   if span.is_single() {
     return @rings[span.start].find_nearer(box, center, edit nearest)

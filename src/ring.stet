@@ -51,6 +51,7 @@ pub fn Ring.new(points: [Point]) -> Ring {
 
 fn Ring.measure_spreads(edit self, run: Span) {
   claim terminates
+  decreases run.size()  // allow(deep-input): each call halves the run.
 
   if run.is_single() { return }
   chord = @chord(run)
@@ -95,6 +96,7 @@ fn Ring.search_run(
   edit nearest: Nearest,
 ) {
   claim terminates
+  decreases run.size()  // allow(deep-input): each call halves the run.
 
   wall = @wall(run)
   limit = chord_gap + wall.spread
@@ -133,6 +135,7 @@ pub fn Ring.winding(self, point: Point) -> Int { @crossings(@whole(), point) }
 
 fn Ring.crossings(self, run: Span, point: Point) -> Int {
   claim terminates
+  decreases run.size()  // allow(deep-input): each call halves the run.
 
   // A run can't pass on the other side of a point that's beyond its spread, so its chord will do.
   wall = @wall(run)
