@@ -11,7 +11,7 @@ import ./src/footprint { Footprint }
 import ./src/geometry
 import ./src/interior
 import ./src/region { Region, rounding_margin }
-import ./src/search { finest_precision, roomiest_spot }
+import ./src/search { Spot, finest_precision, roomiest_spot }
 
 // Distances are squared along the way, and this keeps them from overflowing.
 pub const max_coordinate = 1e100
@@ -75,6 +75,9 @@ pub fn point(x: F64, y: F64) -> Point { Point { x, y } }
 
 // Returns one placement for each shape, in the same order. Shapes don't affect each other.
 pub fn place_all(shapes: [Shape], precision: F64, viewport: Rect? = none) -> List<Placement> {
+  claim result.size == shapes.size
+  claim every i, shape in shapes { identical(result[i], place(shape, precision, viewport)) }
+
   shapes.map(shape => place(shape, precision, viewport))
 }
 
@@ -82,6 +85,8 @@ pub fn place_all(shapes: [Shape], precision: F64, viewport: Rect? = none) -> Lis
 // the best possible for it. One is only passed over if its best clearance is at most `precision`.
 pub fn place(shape: Shape, precision: F64, viewport: Rect? = none) -> Placement {
   claim is_safe(result, shape, viewport)
+  claim (result is :invalid(_)) == (find_problem(shape, precision, viewport) is not none)
+  claim result is :invalid(_) or follows_preference(result, shape, precision, viewport)
 
   if find_problem(shape, precision, viewport) is some(problem) { return :invalid(problem) }
   placement = choose(shape, precision, viewport)
@@ -90,13 +95,27 @@ pub fn place(shape: Shape, precision: F64, viewport: Rect? = none) -> Placement 
 }
 
 fn choose(shape: Shape, precision: F64, viewport: Rect?) -> Placement {
+  require precision >= finest_precision(rounding_margin(shape.outline, shape.holes))
+
+  claim result is not :invalid(_) and follows_preference(result, shape, precision, viewport)
+
   region = Region.new(shape.outline, shape.holes, viewport) else return :hidden
   if first_fit(region, shape.alternatives, precision) is some(label) { return :label(label) }
   if interior.interior_point(region) is some(anchor) { :callout(anchor) } else { :hidden }
 }
 
 fn first_fit(region: Region, alternatives: [Alternative], precision: F64) -> Label? {
+  require precision >= finest_precision(region.margin)
+
+  claim if result is some(label) {
+    is_first_fit(label, region, alternatives, precision)
+  } else {
+    none_fit(region, alternatives, precision)
+  }
+
   for index, alternative in alternatives {
+    invariant none_fit(region, alternatives[..index], precision)
+
     box = alternative.footprint()
     if roomiest_spot(region, box, precision) is some(spot) {
       corners = box.corners(spot.center)
@@ -144,4 +163,42 @@ fn is_in_range(ring: [Point]) -> Bool {
 
 fn Alternative.is_usable(self) -> Bool {
   0.0 <= @width <= max_coordinate and 0.0 <= @height <= max_coordinate and @degrees.is_finite()
+}
+
+// The claims above are written in terms of these definitions, which are never compiled.
+
+// A label uses the first alternative that the search finds room for. A shape only goes without one
+// if the search found room for none, or its bounds are out of view.
+spec fn follows_preference(
+  placement: Placement,
+  shape: Shape,
+  precision: F64,
+  viewport: Rect?,
+) -> Bool {
+  region = Region.new(shape.outline, shape.holes, viewport) else return placement is :hidden
+  if placement is :label(label) {
+    is_first_fit(label, region, shape.alternatives, precision)
+  } else {
+    none_fit(region, shape.alternatives, precision)
+  }
+}
+
+spec fn is_first_fit(
+  label: Label,
+  region: Region,
+  alternatives: [Alternative],
+  precision: F64,
+) -> Bool {
+  used = alternatives.get(label.alternative) else return false
+  box = used.footprint()
+  none_fit(region, alternatives[..label.alternative], precision)
+    and roomiest_spot(region, box, precision) is some(spot)
+    and identical(spot, Spot { center: label.center, clearance: label.clearance })
+    and identical(label.corners, box.corners(label.center))
+}
+
+spec fn none_fit(region: Region, alternatives: [Alternative], precision: F64) -> Bool {
+  every alternative in alternatives {
+    roomiest_spot(region, alternative.footprint(), precision) is none
+  }
 }

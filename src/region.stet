@@ -17,6 +17,8 @@ pub type Region {
 
 // Returns none if it's plain from the outline's bounds that nothing is visible.
 pub fn Region.new(outline: [Point], holes: [List<Point>], viewport: Rect?) -> Region? {
+  claim if result is some(region) { identical(region.margin, rounding_margin(outline, holes)) }
+
   if outline.size < 3 { return none }
   var bounds = Rect.around(outline)
   if viewport is some(view) { bounds = bounds.intersection(view) }
