@@ -1,0 +1,139 @@
+// Labels a small map, and prints it as an SVG picture.
+
+import labelfit { Alternative, Label, Point, Rect, Shape, point }
+import markup
+
+// A monospaced letter is this wide, as a fraction of the font's size.
+const letter_width = 0.6
+const viewport = Rect { min: Point { x: 0.0, y: 0.0 }, max: Point { x: 860.0, y: 480.0 } }
+
+data Area { name: Text, outline: List<Point>, holes: List<List<Point>> = [] }
+
+// One way to set a name. The package only sees its box.
+data Setting { lines: List<Text>, font_size: F64, degrees: F64 }
+
+fn Setting.box(self) -> Alternative {
+  letters = @lines.map(line => line.char_count()).max() else 0
+  Alternative {
+    width: F64(letters) * letter_width * @font_size,
+    height: F64(@lines.size) * @font_size,
+    degrees: @degrees,
+  }
+}
+
+// Large type is preferred to small, then level to turned, and then one line to several.
+fn settings(name: Str) -> List<Setting> {
+  wrappings: List<List<Text>> = [[name], name.words().map(word => "{word}")]
+  var all = List<Setting>()
+  for font_size in [22.0, 14.0] {
+    for degrees in [0.0, -30.0, 30.0, -60.0, 60.0, -90.0] {
+      for lines in wrappings { all.push(Setting { lines, font_size, degrees }) }
+    }
+  }
+
+  all
+}
+
+fn main() {
+  areas = map()
+  shapes = areas.map(area => {
+    alternatives = settings(area.name).map(setting => setting.box())
+    Shape { outline: area.outline, holes: area.holes, alternatives }
+  })
+
+  var drawing = areas.map(area => draw_area(area))
+  for i, placement in labelfit.place_all(shapes, 0.25, viewport) {
+    name = areas[i].name
+    match placement {
+      :label(label) => drawing.push(draw_label(label, settings(name)[label.alternative]))
+      :callout(anchor) => drawing.push(draw_callout(anchor, name))
+      :hidden => {}
+      :invalid(problem) => Log.line("can't label {name}: {problem}")
+    }
+  }
+
+  picture: Html = """
+    <svg xmlns="http://www.w3.org/2000/svg" viewBox="0 0 {viewport.max.x} {viewport.max.y}" font-family="monospace" text-anchor="middle" fill="#23301f">
+    <rect width="100%" height="100%" fill="#cfe5f0"/>{drawing}
+    </svg>
+    """
+
+  Console.print(picture.text())
+}
+
+fn draw_area(area: Area) -> Html {
+  path = ([area.outline] + area.holes).map(ring => "M{coordinates(ring)}Z").join("")
+  "\n<path d='{path}' fill='#f1ecd3' fill-rule='evenodd' stroke='#7d8b6a'/>"
+}
+
+fn draw_label(label: Label, setting: Setting) -> Html {
+  var lines = List<Html>()
+  for i, line in setting.lines {
+    // The text's baseline is 0.8 of the way down its line.
+    y = (F64(i) + 0.8 - F64(setting.lines.size) / 2.0) * setting.font_size
+    lines.push("<text y='{y.to_fixed(1)}'>{line}</text>")
+  }
+
+  transform = "translate({coordinates([label.center])}) rotate({setting.degrees})"
+  """
+
+    <polygon points="{coordinates(label.corners)}" fill="#fff" opacity="0.6"/>
+    <g transform="{transform}" font-size="{setting.font_size}">{lines}</g>
+    """
+}
+
+fn draw_callout(anchor: Point, name: Str) -> Html {
+  """
+
+    <g transform="translate({coordinates([anchor])})" font-size="14" font-style="italic">
+    <circle r="2.5"/><path d="M0,0 16,-26" stroke="#23301f"/><text x="16" y="-31">{name}</text></g>
+    """
+}
+
+fn coordinates(points: [Point]) -> Text {
+  points.map(at => "{at.x.to_fixed(1)},{at.y.to_fixed(1)}").join(" ")
+}
+
+fn map() -> List<Area> {
+  [
+    Area { name: "Crescent Isle", outline: crescent(point(150.0, 140.0)) },
+    Area {
+      name: "Ring Atoll",
+      outline: island(point(410.0, 135.0), 125.0, 115.0, 0.0),
+      holes: [island(point(425.0, 118.0), 68.0, 56.0, 40.0)],
+    },
+    Area { name: "Long Spit", outline: island(point(610.0, 170.0), 150.0, 27.0, -62.0) },
+    Area {
+      name: "Land of Lakes",
+      outline: island(point(200.0, 375.0), 180.0, 88.0, 0.0),
+      holes: [
+        island(point(185.0, 365.0), 34.0, 22.0, 60.0),
+        island(point(100.0, 385.0), 26.0, 14.0, -20.0),
+        island(point(245.0, 330.0), 14.0, 9.0, 0.0),
+      ],
+    },
+    Area { name: "Little Holm", outline: island(point(475.0, 320.0), 42.0, 34.0, 10.0) },
+    Area { name: "Gull Rock", outline: island(point(500.0, 440.0), 16.0, 10.0, 20.0) },
+    Area { name: "The Mainland", outline: island(point(900.0, 490.0), 290.0, 230.0, -20.0) },
+    Area { name: "Far Away", outline: island(point(1200.0, 100.0), 90.0, 60.0, 0.0) },
+  ]
+}
+
+// A turned ellipse with a wavy shore.
+fn island(center: Point, half_length: F64, half_width: F64, degrees: F64) -> List<Point> {
+  List.filled_by(120, i => {
+    angle = F64(i) * 3.0
+    waves = 1.0 + 0.05 * heading(angle * 5.0 + half_length).y + 0.025 * heading(angle * 11.0).y
+    center + (heading(angle).times(point(half_length, half_width)) * waves).rotate(heading(degrees))
+  })
+}
+
+fn crescent(center: Point) -> List<Point> {
+  outer = List.filled_by(52, i => center + heading(50.0 + F64(i) * 5.0) * 120.0)
+  inner = List.filled_by(43, i => center + point(53.0, 0.0) + heading(285.0 - F64(i) * 5.0) * 95.0)
+  outer + inner
+}
+
+fn heading(degrees: F64) -> Point {
+  point(degrees.to_radians().cos(), degrees.to_radians().sin())
+}
