@@ -33,16 +33,23 @@ pub type Ring {
   points: List<Point>,
   // Each run is a Span of edges, where edge i goes from point i to the next.
   spreads: List<F64>,
+  // A run that strays no more than this is straight but for rounding, and counts as one wall. The
+  // search can settle a corridor between two long walls at once, but not one between many short
+  // ones.
+  straight_spread: F64,
   pub readonly bounds: Rect,
 }
 
 pub fn Ring.new(points: [Point]) -> Ring {
   require points.size > 0
 
+  bounds = Rect.around(points)
+  largest = max(bounds.min.max_abs_component(), bounds.max.max_abs_component())
   var ring = Ring {
     points: points + [points[0]],
     spreads: List.filled(points.size, 0.0),
-    bounds: Rect.around(points),
+    straight_spread: 4.0 * F64.epsilon() * largest,
+    bounds,
   }
 
   ring.measure_spreads(ring.whole())
@@ -74,8 +81,8 @@ fn Ring.wall(self, run: Span) -> Wall {
   Wall { chord: @chord(run), spread: if run.is_single() { 0.0 } else { @spreads[run.middle()] } }
 }
 
-// Returns the wall that's nearest to the box. If the gap is positive, it's the exact distance from
-// the box to the ring. Otherwise they touch.
+// Returns the wall that's nearest to the box. If the gap is positive, it's the distance from the
+// box to the ring, apart from rounding. Otherwise they touch.
 pub fn Ring.nearest(self, box: Footprint, center: Point) -> Nearest {
   var nearest = Nearest { wall: @wall(@whole()), gap: F64.infinity() }
   @find_nearer(box, center, edit nearest)
@@ -101,7 +108,7 @@ fn Ring.search_run(
   wall = @wall(run)
   limit = chord_gap + wall.spread
   if limit < nearest.gap { nearest = Nearest { wall, gap: limit } }
-  if run.is_single() or chord_gap - wall.spread >= nearest.gap { return }
+  if wall.spread <= @straight_spread or chord_gap - wall.spread >= nearest.gap { return }
 
   // The nearer half goes first, since it often rules out the other.
   var (near, far) = run.halves()

@@ -87,6 +87,13 @@ fn main() {
     has_clearance(placement, 50.0, 1e-3)
   })
 
+  bank = List.filled_by(100_000, i => point(0.8, 0.6) * F64(i))
+  far_bank = bank.reversed().map(vertex => vertex + point(-30.0, 40.0))
+  canal = Shape { outline: bank + far_bank, alternatives: [name] }
+  run("a straight canal of 200,000 points", [canal], 1e-6, placement => {
+    has_clearance(placement, 9.0, 1e-6)
+  })
+
   hairline = Alternative { width: 2500.0, height: 1e-6, degrees: 45.0 }
   narrow = Shape { outline: coast(100_000), alternatives: [hairline] }
   run("a hairline that doesn't fit", [narrow], 1e-6, placement => placement is :callout(_))
