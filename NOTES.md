@@ -16,3 +16,21 @@
 4. Each of my shapes gets exactly one result, in the order that I gave them.
 5. A callout points at a visible spot inside its shape, and a shape that I can see is never called
    hidden.
+
+## Other rules
+- A box that would touch an edge doesn't fit. Nor does one whose clearance is under 1e-13 of the
+  shape's largest coordinate, since rounding could hide a touch.
+- A shape counts as hidden if its visible part is nowhere thicker than a few times that distance,
+  or than about 1e-112. So does an outline of fewer than three points.
+- A callout's point is within 1/256 of the visible bounds' longer side of having the most clearance.
+  It doesn't depend on the precision.
+- Holes may overlap each other and the outline. Where a ring crosses itself, a label only goes where
+  the even-odd and the nonzero fill rule would both fill. It crosses no edge, even one with fill on
+  both sides.
+- A hole of one or two points is a dot or a line that labels avoid, and an empty one is ignored.
+- A shape has one outline. Each part of a multipolygon is a shape of its own.
+- A box may have no width or height, and a viewport's sides may be at infinity.
+- Unusable numbers make a shape invalid even if it's out of view. A bad viewport or precision makes
+  every shape invalid.
+- If the middle of the visible bounds is as good as any spot, as in a plain strip, the label goes
+  there. The same input always gives the same result.
