@@ -108,7 +108,8 @@ fn Ring.search_run(
   wall = @wall(run)
   limit = chord_gap + wall.spread
   if limit < nearest.gap { nearest = Nearest { wall, gap: limit } }
-  if wall.spread <= @straight_spread or chord_gap - wall.spread >= nearest.gap { return }
+  if run.is_single() or wall.spread <= @straight_spread { return }
+  if chord_gap - wall.spread >= nearest.gap { return }
 
   // The nearer half goes first, since it often rules out the other.
   var (near, far) = run.halves()
