@@ -4,10 +4,10 @@ that its label could be set in: line wrappings, sizes and angles, in order of pr
 the first box that fits as far as it can from every edge. If none fits, it gives you an interior
 point for a callout.
 
-Add it to a program with `stet add PATH/TO/THIS/FOLDER maps/labelfit`, and then:
+Add it to a program with `stet add PATH/TO/THIS/FOLDER local/labelfit`, and then:
 
 ```stet
-import maps/labelfit { Alternative, Rect, Shape, point }
+import local/labelfit { Alternative, Rect, Shape, point }
 
 fn main() {
   park = Shape {
