@@ -4,7 +4,6 @@
 // clearance anywhere in it, and the one with the highest bound is split next. The search ends when
 // no cell could beat the best spot by more than the precision.
 
-import arrays
 import vectors { vec2 }
 import ./footprint { Footprint }
 import ./geometry { Point, Rect }
@@ -49,8 +48,7 @@ pub fn roomiest_spot(region: Region, box: Footprint, precision: F64) -> Spot? {
   _ = search.sample(room.center())
 
   var cells = Heap<Cell>()
-  corners = arrays.map(room.corners(), corner => search.sample(corner))
-  cells.push(search.cell(corners), is_more_promising)
+  cells.push(search.first_cell(room), is_more_promising)
 
   while cells.pop(is_more_promising) is some(cell) and cell.bound > search.target() {
     for half in search.split(cell) {
@@ -84,6 +82,11 @@ fn Search.sample(edit self, at: Point) -> Sample {
   Sample { at, score: nearest.gap, wall: nearest.wall }
 }
 
+fn Search.first_cell(edit self, rect: Rect) -> Cell {
+  [a, b, c, d] = rect.corners()
+  @cell([@sample(a), @sample(b), @sample(c), @sample(d)])
+}
+
 // Halves a cell across its longer side.
 fn Search.split(edit self, cell: Cell) -> [Cell; 2] {
   [a, b, c, d] = cell.corners
@@ -102,16 +105,15 @@ fn Search.split(edit self, cell: Cell) -> [Cell; 2] {
 
 // Bounds a cell, and only goes on to a costlier bound if the cell is still worth splitting.
 fn Search.cell(edit self, corners: [Sample; 4]) -> Cell {
-  points = arrays.map(corners, corner => corner.at)
-  rect = Rect { min: points[0], max: points[2] }
+  [a, b, c, d] = corners
+  rect = Rect { min: a.at, max: c.at }
 
   // Every point of the cell is within half its diagonal of some corner.
   radius = rect.extent().length() / 2.0
-  [a, b, c, d] = corners
   var bound = max(max(a.score, b.score), max(c.score, d.score)) + radius
 
   if bound > @target() {
-    bound = min(bound, bound_by_walls(arrays.map(corners, corner => corner.wall), points, @box))
+    bound = min(bound, bound_by_walls([a.wall, b.wall, c.wall, d.wall], rect.corners(), @box))
   }
 
   // Splitting would settle the outside of the shape only once the radius was down to this.

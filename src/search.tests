@@ -1,4 +1,3 @@
-import arrays
 import random
 import ../tests/model { Scene }
 import ../tests/shapes { between, circle, random_point, rectangle, region_of }
@@ -67,7 +66,7 @@ test "no point of a cell has more clearance than its bound" (seed: u64) {
     extent = random_point(edit rng, if rng.below(2) == 0 { 3.0 } else { 30.0 }).abs()
     rect = Rect { min: low, max: low + extent }
     var search = Search { region, box, precision: 1e-6 }
-    cell = search.cell(arrays.map(rect.corners(), corner => search.sample(corner)))
+    cell = search.first_cell(rect)
     bound = min(cell.bound, search.bound_by_pieces(rect) else cell.bound)
     for _ in 0..5 {
       center = low + extent.times(vec2(rng.float(), rng.float()))
