@@ -67,7 +67,13 @@ test "there's no point where nothing with an area is visible" {
 
 test "the search and the look beside the edges each find a point if the model does" (seed: u64) {
   var rng = random.new(seed)
-  scene = shapes.random_scene(edit rng)
+  var scene = shapes.random_scene(edit rng)
+  if rng.below(3) == 0 {
+    // A small viewport often has none of the shape in it.
+    corner = shapes.random_point(edit rng, 35.0)
+    scene.view = rectangle(corner.x, corner.y, corner.x + 8.0, corner.y + 8.0)
+  }
+
   beside_an_edge = if region_of(scene) is some(region) { spot_beside_an_edge(region) } else { none }
   for point in [point_in(scene), beside_an_edge?.center] {
     if point is none {

@@ -56,6 +56,18 @@ test "a box doesn't cover a small hole, though all its corners would be inside" 
   expect spot_in(pond, Footprint.new(10.0, 4.0, 0.0), 0.001) is none
 }
 
+test "a sample's score limits the clearance around it, from inside or outside" {
+  region = region_of(Scene { outline: [vec2(0.0, 0.0), vec2(90.0, 0.0), vec2(0.0, 90.0)] }) else {
+    panic("the triangle is visible")
+  }
+
+  // The box lies along the slanted side, so its clearance grows exactly as fast as it moves away.
+  var search = Search { region, box: Footprint.new(20.0, 2.0, -45.0), precision: 0.1 }
+  spot = search.sample(vec2(40.0, 40.0))
+  other = search.sample(vec2(1.0, 1.0) * each(43.0, 44.9, 45.1, 50.0))
+  expect spot.score.is_near(other.score + (other.at - spot.at).length(), 1e-12)
+}
+
 test "no point of a cell has more clearance than its bound" (seed: u64) {
   var rng = random.new(seed)
   scene = shapes.random_scene(edit rng)
