@@ -52,6 +52,14 @@ test "a ring's label goes in its band, and not at its center" {
   expect label.center.x.abs() < 2.0 and 28.0 < label.center.y.abs() < 30.0
 }
 
+test "a label keeps away from a hole that's only a dot or a line" {
+  ends = [point(20.0, 30.0), point(25.0, 30.0)]
+  hole = copy ends[..each(1, 2)]
+  label = label_of(place(Shape { ..field([box(2.0, 30.0)]), holes: [hole] }, 0.01))
+  expect label.clearance.is_near(19.0, 0.01) and label.center.y > 60.0
+  expect place(Shape { ..field([box(30.0, 80.0)]), holes: [hole] }, 0.01) is :callout(_)
+}
+
 test "a label is centered in the part that's visible" {
   far = each(500.0, 1e300, F64.infinity())
   label = label_of(place(field([box(20.0, 10.0)]), 0.1, view(-far, 80.0, far, far)))
@@ -93,6 +101,44 @@ test "unusable numbers are refused, with the reason" {
 
   for wrong in [view(F64.nan(), 0.0, 9.0, 9.0), view(0.0, 9.0, 9.0, 0.0)] {
     expect place(field([good]), 0.1, wrong) == :invalid(:bad_viewport)
+  }
+}
+
+test "coordinates and sizes are accepted up to 1e100, and no further" {
+  (most, over) = (1e100, 1e100.nextafter(F64.infinity()))
+  world = Shape {
+    outline: rectangle(-most, -most, most, most),
+    holes: [[point(most, -most)]],
+    alternatives: [box(most, most)],
+  }
+
+  expect label_of(place(world, 1e90)).clearance.is_near(5e99, 1e90)
+  for wrong in [box(over, 1.0), box(1.0, over)] {
+    expect place(Shape { ..world, alternatives: [wrong] }, 1e90) == :invalid(:bad_alternative(0))
+  }
+
+  ring: List<Point> = [
+    each(point(over, 0.0), point(-over, 0.0), point(0.0, over), point(0.0, -over)),
+  ]
+  expect place(Shape { ..world, outline: world.outline + ring }, 1e90) == :invalid(:bad_coordinate)
+  expect place(Shape { ..world, holes: [[], ring] }, 1e90) == :invalid(:bad_coordinate)
+}
+
+test "unusable numbers make a shape invalid even if it's out of view" {
+  elsewhere = view(200.0, 0.0, 300.0, 100.0)
+  expect place(field([box(1.0, 1.0)]), 0.1, elsewhere) == :hidden
+  expect place(field([box(-1.0, 1.0)]), 0.1, elsewhere) == :invalid(:bad_alternative(0))
+  expect place(field([box(1.0, 1.0)]), 0.0, elsewhere) is :invalid(:bad_precision(_))
+}
+
+test "the finest precision follows the largest coordinate, in the outline or in a hole" {
+  ring: List<Point> = [each(point(1e9, 0.0), point(-1e9, 0.0), point(0.0, 1e9), point(0.0, -1e9))]
+  plain = field([box(2.0, 1.0)])
+  for shape in [
+    Shape { ..plain, outline: plain.outline + ring },
+    Shape { ..plain, holes: [[], ring] },
+  ] {
+    expect place(shape, 1e-4) is :invalid(:bad_precision(finest)) and finest.is_near(8e-4, 1e-12)
   }
 }
 
@@ -139,4 +185,27 @@ test "a placement keeps every rule, as the model sees them" (seed: u64) {
   for skipped in alternatives[..passed_over] {
     expect scene.best_found(skipped.width, skipped.height, skipped.degrees, origin) <= precision
   }
+}
+
+test "a callout is nearly as clear as any point, and is the same at every precision" (seed: u64) {
+  var rng = random.new(seed)
+  scene = shapes.random_scene(edit rng)
+  viewport = scene.view.map(corners => Rect.around(corners))
+
+  // The box almost never fits, and having tried it mustn't move the callout.
+  shape = Shape {
+    outline: scene.outline,
+    holes: scene.holes,
+    alternatives: [box(70.0, 60.0, 10.0)],
+  }
+
+  placement = place(Shape { ..shape, alternatives: [] }, 0.25, viewport)
+  for precision in [1e-9, 5.0, F64.infinity()] {
+    other = place(shape, precision, viewport)
+    expect other is :label(_) or other == placement
+  }
+
+  :callout(anchor) = placement else return
+  best = scene.best_found(0.0, 0.0, 0.0, anchor)
+  expect best <= scene.clearance([anchor; 4]) + scene.longer_visible_side() / 256.0
 }

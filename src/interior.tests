@@ -41,6 +41,18 @@ test "a point is found in a sliver whose edges all have their middles out of sig
   expect is_inside(sliver, point_in(sliver))
 }
 
+test "a point is found in a sliver that's only a few times as thick as rounding allows for" {
+  thickness = each(4.0, 10.0, 30.0, 100.0, 1000.0) * 1e-13 * 1000.0
+  sliver = Scene {
+    outline: model.box_corners(vec2(600.0, 700.0), 1000.0, thickness, 36.87),
+    view: rectangle(0.0, 510.0, 930.0, 1000.0),
+  }
+
+  region = region_of(sliver) else panic("the sliver is visible")
+  expect is_inside(sliver, spot_beside_an_edge(region)?.center)
+  expect is_inside(sliver, point_in(sliver))
+}
+
 test "a point is found in a speck that's left between overlapping holes" {
   speck = Scene {
     outline: rectangle(0.0, 0.0, 10.0, 10.0),

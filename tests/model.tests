@@ -35,6 +35,21 @@ pub fn Scene.best_found(self, width: F64, height: F64, degrees: F64, hint: Point
   max(@climb(box, hint), max(@climb(box, ranked[0].1), @climb(box, ranked[2].1)))
 }
 
+// Returns the longer side of the part of the outline's bounds that's in the viewport.
+pub fn Scene.longer_visible_side(self) -> F64 {
+  view = @view else @outline
+  max(
+    overlap(@outline.map(point => point.x), view.map(point => point.x)),
+    overlap(@outline.map(point => point.y), view.map(point => point.y)),
+  )
+}
+
+// Returns the length of the range that both lists span.
+fn overlap(these: [F64], those: [F64]) -> F64 {
+  (a, b) = (these.sorted(), those.sorted())
+  min(a[a.size - 1], b[b.size - 1]) - max(a[0], b[0])
+}
+
 fn Scene.climb(self, box: [Point], start: Point) -> F64 {
   var center = start, best = @clearance_at(box, start), step = 4.0
   for i in 0..150 {

@@ -54,6 +54,29 @@ test "a box that only just fits is strictly inside, however far from the origin"
   }
 }
 
+test "a box that only just fits is clear of a hole whose points are far away" (seed: u64) {
+  var rng = random.new(seed)
+  degrees = between(edit rng, 0.0, 360.0)
+  across = point(-degrees.to_radians().sin(), degrees.to_radians().cos())
+
+  // The hole takes the outer 3 of the strip's 10. Its edge is known far less well than the
+  // outline's.
+  scene = Scene {
+    outline: model.box_corners(point(0.0, 0.0), 30.0, 10.0, degrees),
+    holes: [model.box_corners(across * 7.0, 2e10, 10.0, degrees)],
+  }
+
+  precision = finest_precision(scene)
+  for room in [-1e-6, -1e-7, 0.0, 1e-7, 1e-6, 1.1 * precision] {
+    box = Alternative { width: 20.0, height: 7.0 - 2.0 * room, degrees }
+    if place_in(scene, box, precision) is :label(label) {
+      expect is_strictly_inside(scene, label.corners)
+    } else {
+      expect room <= precision
+    }
+  }
+}
+
 test "at any scale and the finest precision, labels and callouts are strictly inside" (seed: u64) {
   var rng = random.new(seed)
   plain = shapes.random_scene(edit rng)

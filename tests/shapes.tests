@@ -27,7 +27,8 @@ pub fn circle(center: Point, radius: F64, count: Size) -> List<Point> {
   List.filled_by(count, i => center + direction(F64(i) / F64(count)) * radius)
 }
 
-// A scene within 40 of the origin. Its holes may overlap each other and the outline.
+// A scene within 40 of the origin. Its holes may overlap each other and the outline, and some are
+// only a dot or a line.
 pub fn random_scene(edit rng: Rng) -> Scene {
   is_tangled = rng.below(3) == 0
   var scene = Scene { outline: blob(edit rng, vec2(0.0, 0.0), 40.0, 3 + rng.below(20)) }
@@ -35,7 +36,7 @@ pub fn random_scene(edit rng: Rng) -> Scene {
   for _ in 0..rng.below(5) {
     center = random_point(edit rng, 25.0)
     radius = between(edit rng, 1.0, 15.0)
-    hole = blob(edit rng, center, radius, 3 + rng.below(5))
+    hole = blob(edit rng, center, radius, 1 + rng.below(7))
     scene.holes.push(if is_tangled and rng.below(3) == 0 { scribble(edit rng, 4) } else { hole })
   }
 
