@@ -73,5 +73,7 @@ pub fn Rect.center(self) -> Point { (@min + @max) * 0.5 }
 
 pub fn Rect.extent(self) -> Point { @max - @min }
 
+pub fn Rect.radius(self) -> F64 { @extent().length() / 2.0 }
+
 // Returns the corners in order around the rectangle, starting from `min`.
 pub fn Rect.corners(self) -> [Point; 4] { [@min, vec2(@max.x, @min.y), @max, vec2(@min.x, @max.y)] }

@@ -11,22 +11,42 @@ pub fn Piece.middle(self) -> Point {
   sum / F64(@corners.size)
 }
 
-// Each cut follows the whole line that its edge lies on.
-pub fn cut(rect: Rect, edges: [Segment]) -> List<Piece> {
+// Each cut follows the whole line that its edge lies on. A corner that's within `tolerance` of a
+// line counts as on it. Otherwise rounding would let each copy of an edge split the last one's
+// shavings again, and their number could double each time.
+pub fn cut(rect: Rect, edges: [Segment], tolerance: F64) -> List<Piece> {
   var pieces: List<Piece> = [Piece { corners: rect.corners() }]
   for edge in edges {
     along = (edge.to - edge.from).normalize() else continue
-    pieces = pieces.flat_map(piece => piece.split(edge.from, along))
+    line = Line { through: edge.from, along, tolerance }
+    var others = List<Piece>()
+    for edit piece in pieces {
+      if piece.straddles(line) { others.push(piece.split_off(line)) }
+    }
+
+    pieces.append(others)
   }
 
   pieces
 }
 
-// Returns the parts on each side of a line, or just this piece if the line misses it.
-fn Piece.split(self, on_line: Point, along: Point) -> List<Piece> {
-  sides = @corners.map(corner => along.cross(corner - on_line))
-  if sides.all(side => side >= 0.0) or sides.all(side => side <= 0.0) { return [self] }
+// `along` has a length of 1.
+data Line { through: Point, along: Point, tolerance: F64 }
 
+// Returns how far a point is to the left of the line, which is negative if it's to the right.
+fn Line.side(self, point: Point) -> F64 {
+  side = @along.cross(point - @through)
+  if side.abs() <= @tolerance { 0.0 } else { side }
+}
+
+fn Piece.straddles(self, line: Line) -> Bool {
+  @corners.any(corner => line.side(corner) < 0.0)
+    and @corners.any(corner => line.side(corner) > 0.0)
+}
+
+// Keeps the part that's to the left of a line, and returns the part to the right.
+fn Piece.split_off(edit self, line: Line) -> Piece {
+  sides = @corners.map(corner => line.side(corner))
   var left = List<Point>(), right = List<Point>()
   for i, corner in @corners {
     if sides[i] >= 0.0 { left.push(corner) }
@@ -39,5 +59,6 @@ fn Piece.split(self, on_line: Point, along: Point) -> List<Piece> {
     }
   }
 
-  [Piece { corners: left }, Piece { corners: right }]
+  @corners = left
+  Piece { corners: right }
 }

@@ -15,7 +15,7 @@ test "the pieces fill the rectangle, and each is on one side of every edge" (dra
   })
 
   var area = 0.0
-  for piece in cut(Rect { min: vec2(0.0, 0.0), max: vec2(4.0, 3.0) }, edges) {
+  for piece in cut(Rect { min: vec2(0.0, 0.0), max: vec2(4.0, 3.0) }, edges, 1e-14) {
     expect piece.area() > -1e-12
     area += piece.area()
     for edge in edges {
@@ -25,4 +25,15 @@ test "the pieces fill the rectangle, and each is on one side of every edge" (dra
   }
 
   expect area.is_near(12.0, 1e-12)
+}
+
+test "copies of an edge cut no more pieces than the edge does" {
+  edge = Segment { from: vec2(-0.1, 0.7), to: vec2(4.3, 2.3) }
+  copies = List.filled_by(40, i => if i % 2 == 0 {
+    edge
+  } else {
+    Segment { from: edge.to, to: edge.from }
+  })
+
+  expect cut(Rect { min: vec2(0.0, 0.0), max: vec2(4.0, 3.0) }, copies, 1e-14).size == 2
 }

@@ -5,14 +5,15 @@
 // no cell could beat the best spot by more than the precision.
 
 import vectors { vec2 }
+import ./bundles
 import ./footprint { Footprint }
-import ./geometry { Point, Rect }
-import ./pieces
+import ./geometry { Point, Rect, Segment }
+import ./pieces { Piece }
 import ./region { Region }
 import ./ring { Wall }
 
-// A cell that more edges cross than this is cheaper to split than to cut into pieces.
-const most_cuts = 8
+// A cell that more bundles of edges cross than this is cheaper to split than to cut into pieces.
+const most_bundles = 8
 
 pub data Spot { center: Point, clearance: F64 }
 
@@ -109,18 +110,20 @@ fn Search.cell(edit self, corners: [Sample; 4]) -> Cell {
   rect = Rect { min: a.at, max: c.at }
 
   // Every point of the cell is within half its diagonal of some corner.
-  radius = rect.extent().length() / 2.0
+  radius = rect.radius()
   var bound = max(max(a.score, b.score), max(c.score, d.score)) + radius
 
   if bound > @target() {
     bound = min(bound, bound_by_walls([a.wall, b.wall, c.wall, d.wall], rect.corners(), @box))
   }
 
-  // Splitting would settle the outside of the shape only once the radius was down to this.
+  // Splitting would settle the outside of the shape only once the radius was down to this. The more
+  // cells that would take, the more cuts are worth making instead.
   settling_radius = @target() + @box.inner_radius()
+  most_cuts = (radius / settling_radius / 2.0).to_int_clamped(0, 1 << 40)
   if bound > @target()
-      and radius > 16.0 * settling_radius
-      and @bound_by_pieces(rect) is some(tighter) {
+      and most_cuts >= most_bundles
+      and @bound_by_pieces(rect, most_cuts) is some(tighter) {
     bound = min(bound, tighter)
   }
 
@@ -153,17 +156,50 @@ fn bound_by_walls(walls: [Wall], corners: [Point], box: Footprint) -> F64 {
 // A wall doesn't know which side of it is outside, so the room on both sides of a sliver would keep
 // its cells alive. This cuts a cell along the edges that cross it, and bounds only the pieces that
 // are inside. It returns none if there are too many edges.
-fn Search.bound_by_pieces(edit self, rect: Rect) -> F64? {
-  edges = @region.edges_near(Footprint.covering(rect), rect.center(), most_cuts + 1)
-  if edges.size > most_cuts { return none }
-
+fn Search.bound_by_pieces(edit self, rect: Rect, most_cuts: Size) -> F64? {
+  edges = try edges_to_cut_along(@region, rect, most_cuts)
+  walls = edges.map(edge => Wall { chord: edge, spread: 0.0 })
   var bound = -F64.infinity()
-  for piece in pieces.cut(rect, edges) {
+  for piece in pieces.cut(rect, edges, @region.margin / 16.0) {
     if not @region.contains(piece.middle()) { continue }
-    var walls = edges.map(edge => Wall { chord: edge, spread: 0.0 })
-    walls.push(@sample(piece.middle()).wall)
-    bound = max(bound, bound_by_walls(walls, piece.corners, @box))
+    middle = @sample(piece.middle())
+    bound = max(bound, bound_of_piece(@region, @box, piece, middle, walls))
   }
 
   bound
+}
+
+// `cuts` are the edges that cross the piece's cell.
+fn bound_of_piece(
+  region: Region,
+  box: Footprint,
+  piece: Piece,
+  middle: Sample,
+  cuts: [Wall],
+) -> F64 {
+  // Pairing every cut with every other would be slow, and those at the corners matter most.
+  var walls = piece.corners.filter_map(corner => cuts.min_by(cut => cut.limit(box, corner)))
+  walls.push(middle.wall)
+  bound = bound_by_walls(walls, piece.corners, box)
+
+  // A narrow corridor's far side may be just outside the cell. Finding it is costly, so that's left
+  // to splitting unless the piece is far longer than it has room.
+  if not (0.0 < bound < Rect.around(piece.corners).radius() / 64.0) { return bound }
+  for corner in piece.corners { walls.push(region.nearest(box, corner).wall) }
+  bound_by_walls(walls, piece.corners, box)
+}
+
+// Returns all the edges that cross a cell, or none if they're too many or make too many bundles. It
+// asks for a few at first, since a large cell may have millions.
+fn edges_to_cut_along(region: Region, rect: Rect, most_cuts: Size) -> List<Segment>? {
+  var most = min(most_bundles, most_cuts)
+  loop {
+    decreases most_cuts - most
+
+    edges = region.edges_near(Footprint.covering(rect), rect.center(), most + 1)
+    if bundles.exceed(edges, rect, most_bundles) { return none }
+    if edges.size <= most { return edges }
+    if most >= most_cuts { return none }
+    most = min(2 * most + 1, most_cuts)
+  }
 }

@@ -31,6 +31,60 @@ test "a long sliver is settled without cells as small as the box" {
   expect spot_in(line, Footprint.new(each(0.0, 10.0), 0.0, each(0.0, 35.0)), 1e-9) is none
 }
 
+// Each of the next three tests would run out of time if cells had to be as small as the precision.
+test "a shape that many copies of itself cover is settled at any precision" {
+  ring = model.box_corners(vec2(50.0, 20.0), 100.0, 40.0, each(0.0, 23.0))
+  covered = Scene { outline: ring, holes: List.filled(9, ring) }
+  retraced = Scene { outline: List.filled(10, ring).flat_map(lap => lap) }
+  box = Footprint.new(each(0.0, 5.0), 0.0, 23.0)
+  expect spot_in(each(covered, retraced), box, each(1e-4, 1e-9)) is none
+}
+
+test "a sliver is measured beside many edges that nearly coincide" {
+  // The holes leave 1e-5 along the bottom, and each lies one step beyond the last.
+  degrees = each(0.0, 23.0)
+  up = vec2(-degrees.to_radians().sin(), degrees.to_radians().cos())
+  step = each(0.0, 1e-13, 1e-9, 1e-6)
+  sliver = Scene {
+    outline: model.box_corners(vec2(0.0, 0.0), 100.0, 40.0, degrees),
+    holes: List.filled_by(12, i => {
+      model.box_corners(up * (1e-5 + F64(i) * step), 100.0 + F64(i) * step, 40.0, degrees)
+    }),
+  }
+
+  expect (spot_in(sliver, Footprint.point(), 1e-9)?.clearance else 0.0).is_near(5e-6, 1e-9)
+}
+
+test "a narrow corridor is settled though its sides are in different cells" {
+  // The line along the bottom widens the bounds, so that the first split runs up the corridor.
+  corridor = Scene {
+    outline: [
+      vec2(-60.0, 0.0),
+      vec2(60.0, 0.0),
+      vec2(2e-7, 0.0),
+      vec2(3e-7, 100.0),
+      vec2(-1e-7, 100.0),
+      vec2(-1e-7, 0.0),
+    ],
+  }
+
+  expect (spot_in(corridor, Footprint.point(), 1e-10)?.clearance else 0.0).is_near(2e-7, 1e-10)
+}
+
+test "giving each ring many times changes no clearance" (seed: u64) {
+  var rng = random.new(seed)
+  scene = shapes.random_scene(edit rng)
+  repeated = Scene {
+    outline: List.filled(9, scene.outline + [scene.outline[0]]).flat_map(lap => lap),
+    holes: List.filled(9, scene.holes).flat_map(holes => holes),
+    view: scene.view,
+  }
+
+  box = Footprint.new(between(edit rng, 0.0, 20.0), 0.0, F64(rng.below(12)) * 15.0)
+  expected = spot_in(scene, box, 1e-6)?.clearance else 0.0
+  expect (spot_in(repeated, box, 1e-6)?.clearance else 0.0).is_near(expected, 1e-6)
+}
+
 test "a box in a triangle gets the clearance that geometry gives" {
   // The corner at (2 + c + 2, 1 + c + 1) is c from the line 3x + 4y = 120.
   triangle = Scene { outline: [vec2(0.0, 0.0), vec2(40.0, 0.0), vec2(0.0, 30.0)] }
@@ -79,7 +133,7 @@ test "no point of a cell has more clearance than its bound" (seed: u64) {
     rect = Rect { min: low, max: low + extent }
     var search = Search { region, box, precision: 1e-6 }
     cell = search.first_cell(rect)
-    bound = min(cell.bound, search.bound_by_pieces(rect) else cell.bound)
+    bound = min(cell.bound, search.bound_by_pieces(rect, 1000) else cell.bound)
     for _ in 0..5 {
       center = low + extent.times(vec2(rng.float(), rng.float()))
       expect scene.clearance(box.corners(center)) <= max(bound, 0.0) + 1e-12

@@ -98,6 +98,10 @@ fn main() {
   narrow = Shape { outline: coast(100_000), alternatives: [hairline] }
   run("a hairline that doesn't fit", [narrow], 1e-6, placement => placement is :callout(_))
 
+  plot = polar(origin, 5, _ => 100.0)
+  covered = Shape { outline: plot, holes: List.filled(100, plot), alternatives: [dot] }
+  run("a shape under 100 copies of itself", [covered], 1e-9, placement => placement is :hidden)
+
   // The clearing is 56 wide, and nowhere else has room.
   run("90,000 holes", [marsh([name])], 0.01, placement => has_clearance(placement, 8.0, 0.01))
 }
