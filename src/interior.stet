@@ -6,22 +6,24 @@ import ./region { Region }
 import ./search { Spot }
 
 // A callout's point only has to look central, so its search resolves this fraction of the region's
-// bounds. That also limits the time that's spent on a shape with no area.
+// bounds.
 const resolution = 1.0 / 256.0
 
 // Returns none only if the region is nowhere thicker than a few of its margins.
 pub fn interior_point(region: Region) -> Point? {
-  precision = max(
-    region.bounds().extent().max_abs_component() * resolution,
-    search.finest_precision(region.margin),
-  )
+  finest = search.finest_precision(region.margin)
+  coarse = max(region.bounds().extent().max_abs_component() * resolution, finest)
 
-  spot = search.roomiest_spot(region, Footprint.point(), precision) else spot_beside_an_edge(region)
+  // The last search is the slowest, but it's the only one that can't miss a small pocket.
+  spot = search.roomiest_spot(region, Footprint.point(), coarse)
+    else spot_beside_an_edge(region)
+    else search.roomiest_spot(region, Footprint.point(), finest)
+
   spot?.center
 }
 
 // A sliver can slip between the search's samples, but it has to border on an edge. What lies beside
-// an edge only changes where another one crosses it, so one look at each stretch is enough.
+// an edge mostly changes where another one crosses it, so this takes one look at each stretch.
 fn spot_beside_an_edge(region: Region) -> Spot? {
   for edge in region.edges_near(Footprint.covering(region.bounds()), region.bounds().center()) {
     along = (edge.to - edge.from).normalize() else continue

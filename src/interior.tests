@@ -53,6 +53,26 @@ test "a point is found in a sliver that's only a few times as thick as rounding 
   expect is_inside(sliver, point_in(sliver))
 }
 
+test "a point is found in a hub whose every edge runs on into a spike that's too thin to use" {
+  hub = circle(vec2(0.0, 0.0), 0.01, each(3, 7, 12))
+  sides = List.filled_by(hub.size, i => {
+    (hub[(i + 1) % hub.size] - hub[i]).normalize() else panic("the corners differ")
+  })
+
+  thickness = each(0.0, 0.5, 1.5, 2.0, 5.0) * 1e-13 * 1000.0
+  var outline = List<Point>()
+  for i, along in sides {
+    next = (i + 1) % hub.size
+    tip = hub[i] + along * if i == 0 { 1000.0 } else { 300.0 }
+    root = hub[next] + sides[next] * (thickness / along.cross(sides[next]))
+    outline.extend([tip, tip + along.perpendicular() * thickness, root])
+  }
+
+  pinwheel = Scene { outline }
+  expect pinwheel.clearance([vec2(0.0, 0.0); 4]) > 0.004
+  expect is_inside(pinwheel, point_in(pinwheel))
+}
+
 test "a point is found in a speck that's left between overlapping holes" {
   speck = Scene {
     outline: rectangle(0.0, 0.0, 10.0, 10.0),
