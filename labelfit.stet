@@ -95,7 +95,7 @@ pub fn place(shape: Shape, precision: F64, viewport: Rect? = none) -> Placement 
 }
 
 fn choose(shape: Shape, precision: F64, viewport: Rect?) -> Placement {
-  require precision >= finest_precision(rounding_margin(shape.outline, shape.holes))
+  proved require precision >= finest_precision(rounding_margin(shape.outline, shape.holes))
 
   claim result is not :invalid(_) and follows_preference(result, shape, precision, viewport)
 
@@ -105,7 +105,7 @@ fn choose(shape: Shape, precision: F64, viewport: Rect?) -> Placement {
 }
 
 fn first_fit(region: Region, alternatives: [Alternative], precision: F64) -> Label? {
-  require precision >= finest_precision(region.margin)
+  proved require precision >= finest_precision(region.margin)
 
   claim if result is some(label) {
     is_first_fit(label, region, alternatives, precision)
@@ -127,7 +127,10 @@ fn first_fit(region: Region, alternatives: [Alternative], precision: F64) -> Lab
 // Whether a label, or a callout's point, lies wholly inside the visible part of the shape.
 fn is_safe(placement: Placement, shape: Shape, viewport: Rect?) -> Bool {
   (box, center) = match placement {
-    :label(label) => (shape.alternatives[label.alternative].footprint(), label.center)
+    :label(label) => {
+      used = shape.alternatives.get(label.alternative) else return false
+      (used.footprint(), label.center)
+    }
     :callout(anchor) => (Footprint.point(), anchor)
     :hidden | :invalid(_) => return true
   }

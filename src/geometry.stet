@@ -22,6 +22,8 @@ pub fn Segment.distance_to(self, point: Point) -> F64 {
 // Returns 1 if the segment crosses the ray from `point` along +x while going toward +y, -1 if it
 // crosses going the other way, and otherwise 0. Over a ring, these add up to the winding number.
 pub fn Segment.ray_crossing(self, point: Point) -> Int {
+  claim -1 <= result <= 1
+
   if (@from.y <= point.y) == (@to.y <= point.y) { return 0 }
   x = @from.x + (point.y - @from.y) / (@to.y - @from.y) * (@to.x - @from.x)
   if x <= point.x { 0 } else if @from.y < @to.y { 1 } else { -1 }

@@ -9,17 +9,20 @@ pub type Holes {
   // These are ordered so that the rings of each span lie close together.
   rings: List<Ring>,
   span_bounds: List<Rect>,
-}
+} where span_bounds.size == rings.size
 
 pub fn Holes.new(take rings: List<Ring>) -> Holes {
   var holes = Holes { span_bounds: rings.map(ring => ring.bounds), rings }
-  holes.group(holes.whole())
+  if holes.whole() is some(all) { holes.group(all) }
   holes
 }
 
 // Sorts a span's rings along its longer side, so that halving it separates them.
 fn Holes.group(edit self, span: Span) {
+  require span.end <= @rings.size
+
   claim terminates
+  claim @rings.size == old @rings.size
   decreases span.size()  // allow(deep-input): each call halves the span.
 
   if span.is_single() { return }
@@ -27,23 +30,34 @@ fn Holes.group(edit self, span: Span) {
   for ring in @rings[span.start..span.end] { bounds = bounds.union(ring.bounds) }
   @span_bounds[span.middle()] = bounds
 
-  axis = bounds.extent().dominant_axis()
-  @rings[span.start..span.end].sort_by(ring => ring.bounds.center().component(axis))
+  is_wide = bounds.extent().x >= bounds.extent().y
+  @rings[span.start..span.end].sort_by(ring => {
+    if is_wide { ring.bounds.center().x } else { ring.bounds.center().y }
+  })
+
   (early, late) = span.halves()
   @group(early)
   @group(late)
 }
 
-fn Holes.whole(self) -> Span { Span { start: 0, end: @rings.size } }
+fn Holes.whole(self) -> Span? {
+  if @rings.is_empty() { none } else { Span { start: 0, end: @rings.size } }
+}
 
 fn Holes.bounds(self, span: Span) -> Rect {
+  require span.end <= @rings.size
+
   if span.is_single() { @rings[span.start].bounds } else { @span_bounds[span.middle()] }
 }
 
 // Whether any hole goes around the point.
-pub fn Holes.cover(self, point: Point) -> Bool { @rings.size > 0 and @span_covers(@whole(), point) }
+pub fn Holes.cover(self, point: Point) -> Bool {
+  @whole() is some(all) and @span_covers(all, point)
+}
 
 fn Holes.span_covers(self, span: Span, point: Point) -> Bool {
+  require span.end <= @rings.size
+
   claim terminates
   decreases span.size()  // allow(deep-input): each call halves the span.
 
@@ -55,10 +69,12 @@ fn Holes.span_covers(self, span: Span, point: Point) -> Bool {
 
 // Replaces `nearest` if a wall of one of the holes is nearer.
 pub fn Holes.find_nearer(self, box: Footprint, center: Point, edit nearest: Nearest) {
-  if @rings.size > 0 { @search_span(@whole(), box, center, edit nearest) }
+  if @whole() is some(all) { @search_span(all, box, center, edit nearest) }
 }
 
 fn Holes.search_span(self, span: Span, box: Footprint, center: Point, edit nearest: Nearest) {
+  require span.end <= @rings.size
+
   claim terminates
   decreases span.size()  // allow(deep-input): each call halves the span.
 
@@ -78,15 +94,19 @@ fn Holes.search_span(self, span: Span, box: Footprint, center: Point, edit neare
 }
 
 pub fn Holes.collect_edges(self, edit nearby: Nearby) {
-  if @rings.is_empty() { return }
-  var spans: List<Span> = [@whole()]
-  while not nearby.is_full() and spans.pop() is some(span) {
-    if nearby.box.least_gap(nearby.center, @bounds(span)) > nearby.distance { continue }
-    if span.is_single() {
-      @rings[span.start].collect_edges(edit nearby)
-    } else {
-      (early, late) = span.halves()
-      spans.extend([late, early])
-    }
-  }
+  if @whole() is some(all) { @collect_span(all, edit nearby) }
+}
+
+fn Holes.collect_span(self, span: Span, edit nearby: Nearby) {
+  require span.end <= @rings.size
+
+  claim terminates
+  decreases span.size()  // allow(deep-input): each call halves the span.
+
+  if nearby.is_full() { return }
+  if nearby.box.least_gap(nearby.center, @bounds(span)) > nearby.distance { return }
+  if span.is_single() { return @rings[span.start].collect_edges(edit nearby) }
+  (early, late) = span.halves()
+  @collect_span(early, edit nearby)
+  @collect_span(late, edit nearby)
 }

@@ -9,6 +9,9 @@ import ./search { Spot }
 // bounds.
 const resolution = 1.0 / 256.0
 
+// A margin is 1e-13 of the largest coordinate, so this many doublings would leave any region.
+const most_doublings = 45
+
 // Returns none only if the region is nowhere thicker than a few of its margins.
 pub fn interior_point(region: Region) -> Point? {
   finest = search.finest_precision(region.margin)
@@ -51,7 +54,7 @@ fn stretch_middles(region: Region, edge: Segment, along: Point) -> List<Point> {
 // Moves off an edge by doubling steps, for as long as that gains clearance inside the region.
 fn step_away(region: Region, start: Point, direction: Point) -> Spot? {
   var best: Spot? = none, distance = region.margin * 2.0
-  loop {
+  for _ in 0..most_doublings {
     center = start + direction * distance
     if not region.contains(center) { return best }
     clearance = region.nearest(Footprint.point(), center).gap
@@ -59,4 +62,6 @@ fn step_away(region: Region, start: Point, direction: Point) -> Spot? {
     best = Spot { center, clearance }
     distance *= 2.0
   }
+
+  best
 }

@@ -38,7 +38,7 @@ pub type Ring {
   // ones.
   straight_spread: F64,
   pub readonly bounds: Rect,
-}
+} where spreads.size > 0 and points.size == spreads.size + 1
 
 pub fn Ring.new(points: [Point]) -> Ring {
   require points.size > 0
@@ -57,7 +57,10 @@ pub fn Ring.new(points: [Point]) -> Ring {
 }
 
 fn Ring.measure_spreads(edit self, run: Span) {
+  require run.end <= @spreads.size
+
   claim terminates
+  claim @spreads.size == old @spreads.size
   decreases run.size()  // allow(deep-input): each call halves the run.
 
   if run.is_single() { return }
@@ -71,13 +74,17 @@ fn Ring.measure_spreads(edit self, run: Span) {
   @measure_spreads(late)
 }
 
-fn Ring.whole(self) -> Span { Span { start: 0, end: @points.size - 1 } }
+fn Ring.whole(self) -> Span { Span { start: 0, end: @spreads.size } }
 
 fn Ring.chord(self, run: Span) -> Segment {
+  require run.end <= @spreads.size
+
   Segment { from: @points[run.start], to: @points[run.end] }
 }
 
 fn Ring.wall(self, run: Span) -> Wall {
+  require run.end <= @spreads.size
+
   Wall { chord: @chord(run), spread: if run.is_single() { 0.0 } else { @spreads[run.middle()] } }
 }
 
@@ -102,6 +109,8 @@ fn Ring.search_run(
   center: Point,
   edit nearest: Nearest,
 ) {
+  require run.end <= @spreads.size
+
   claim terminates
   decreases run.size()  // allow(deep-input): each call halves the run.
 
@@ -123,18 +132,21 @@ fn Ring.search_run(
   @search_run(far, far_gap, box, center, edit nearest)
 }
 
-pub fn Ring.collect_edges(self, edit nearby: Nearby) {
-  var runs: List<Span> = [@whole()]
-  while not nearby.is_full() and runs.pop() is some(run) {
-    wall = @wall(run)
-    if nearby.box.gap(nearby.center, wall.chord) - wall.spread > nearby.distance { continue }
-    if run.is_single() {
-      nearby.edges.push(wall.chord)
-    } else {
-      (early, late) = run.halves()
-      runs.extend([late, early])
-    }
-  }
+pub fn Ring.collect_edges(self, edit nearby: Nearby) { @collect_run(@whole(), edit nearby) }
+
+fn Ring.collect_run(self, run: Span, edit nearby: Nearby) {
+  require run.end <= @spreads.size
+
+  claim terminates
+  decreases run.size()  // allow(deep-input): each call halves the run.
+
+  if nearby.is_full() { return }
+  wall = @wall(run)
+  if nearby.box.gap(nearby.center, wall.chord) - wall.spread > nearby.distance { return }
+  if run.is_single() { return nearby.edges.push(wall.chord) }
+  (early, late) = run.halves()
+  @collect_run(early, edit nearby)
+  @collect_run(late, edit nearby)
 }
 
 // Returns how many times the ring goes counterclockwise around a point. A point on the ring, or
@@ -142,7 +154,10 @@ pub fn Ring.collect_edges(self, edit nearby: Nearby) {
 pub fn Ring.winding(self, point: Point) -> Int { @crossings(@whole(), point) }
 
 fn Ring.crossings(self, run: Span, point: Point) -> Int {
+  require run.end <= @spreads.size
+
   claim terminates
+  claim -run.size() <= result <= run.size()
   decreases run.size()  // allow(deep-input): each call halves the run.
 
   // A run can't pass on the other side of a point that's beyond its spread, so its chord will do.

@@ -39,7 +39,7 @@ pub fn finest_precision(margin: F64) -> F64 { margin * 8.0 }
 // Returns a spot whose clearance is within `precision` of the best. It only returns none if no spot
 // has more clearance than `precision`.
 pub fn roomiest_spot(region: Region, box: Footprint, precision: F64) -> Spot? {
-  require precision >= finest_precision(region.margin)
+  proved require not (precision < finest_precision(region.margin))
 
   room = Rect { min: region.bounds().min + box.reach(), max: region.bounds().max - box.reach() }
   if not room.has_area() { return none }
@@ -137,13 +137,22 @@ fn Search.cell(edit self, corners: [Sample; 4]) -> Cell {
 // where the scores would need cells as small as the precision all along it.
 fn bound_by_walls(walls: [Wall], corners: [Point], box: Footprint) -> F64 {
   count = corners.size
-  limits = List.filled_by(walls.size * count, i => walls[i / count].limit(box, corners[i % count]))
+  if count == 0 { return -F64.infinity() }
+
+  // Each wall has a row, with its limit at each corner.
+  var limits = List<F64>()
+  limits.reserve(16)  // A cell has four walls and four corners.
+  for wall in walls {
+    for corner in corners { limits.push(wall.limit(box, corner)) }
+  }
+
   var bound = F64.infinity()
-  for one in 0..walls.size {
-    for other in one..walls.size {
+  last_row = limits.size - count
+  for one in 0..=last_row by count {
+    for other in one..=last_row by count {
       var highest = -F64.infinity()
       for at in 0..count {
-        highest = max(highest, limits[one * count + at] + limits[other * count + at])
+        highest = max(highest, limits[one + at] + limits[other + at])
       }
 
       bound = min(bound, highest / 2.0)
@@ -184,7 +193,8 @@ fn bound_of_piece(
 
   // A narrow corridor's far side may be just outside the cell. Finding it is costly, so that's left
   // to splitting unless the piece is far longer than it has room.
-  if not (0.0 < bound < Rect.around(piece.corners).radius() / 64.0) { return bound }
+  is_narrow = piece.corners.any(corner => (corner - middle.at).length() > 64.0 * bound)
+  if not (bound > 0.0 and is_narrow) { return bound }
   for corner in piece.corners { walls.push(region.nearest(box, corner).wall) }
   bound_by_walls(walls, piece.corners, box)
 }

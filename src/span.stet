@@ -4,14 +4,18 @@
 // about each span of several items can be kept in a list, at the index of its middle.
 
 // The items from `start` up to `end`, which isn't included.
-pub data Span { start: Size, end: Size }
+pub data Span { start: Size, end: Size } where start < end
 
 pub fn Span.size(self) -> Int { @end - @start }
 
-pub fn Span.is_single(self) -> Bool { @size() <= 1 }
+pub fn Span.is_single(self) -> Bool { @size() == 1 }
 
 pub fn Span.middle(self) -> Size { (@start + @end) / 2 }
 
 pub fn Span.halves(self) -> (Span, Span) {
+  require not @is_single()
+
+  claim result.0.start == @start and result.0.end == result.1.start and result.1.end == @end
+
   (Span { start: @start, end: @middle() }, Span { start: @middle(), end: @end })
 }
