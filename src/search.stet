@@ -15,6 +15,12 @@ import ./ring { Wall }
 // A cell that more bundles of edges cross than this is cheaper to split than to cut into pieces.
 const most_bundles = 8
 
+// A cell is settled once it's as small as the margin, which takes under 90 splits. So no cell gets
+// this deep, and the limit is here so that the search ends whatever its floats do.
+const most_splits = 128
+
+type Splits = Int where 0 <= it <= most_splits
+
 pub data Spot { center: Point, clearance: F64 }
 
 // What was learned by trying the box at one point. If the box fits there, `score` is its clearance.
@@ -22,7 +28,7 @@ pub data Spot { center: Point, clearance: F64 }
 data Sample { at: Point, score: F64, wall: Wall }
 
 // The corners are in the order of Rect.corners.
-data Cell { corners: [Sample; 4], bound: F64 }
+data Cell { corners: [Sample; 4], bound: F64, splits_left: Splits }
 
 // The best spot so far has no center until the box has fitted somewhere.
 type Search {
@@ -41,6 +47,8 @@ pub fn finest_precision(margin: F64) -> F64 { margin * 8.0 }
 pub fn roomiest_spot(region: Region, box: Footprint, precision: F64) -> Spot? {
   proved require not (precision < finest_precision(region.margin))
 
+  claim terminates
+
   room = Rect { min: region.bounds().min + box.reach(), max: region.bounds().max - box.reach() }
   if not room.has_area() { return none }
 
@@ -52,12 +60,25 @@ pub fn roomiest_spot(region: Region, box: Footprint, precision: F64) -> Spot? {
   cells.push(search.first_cell(room), is_more_promising)
 
   while cells.pop(is_more_promising) is some(cell) and cell.bound > search.target() {
-    for half in search.split(cell) {
-      if half.bound > search.target() { cells.push(half, is_more_promising) }
-    }
+    decreases total_weight(cells.items())
+
+    if cell.splits_left > 0 { search.queue_halves(cell, edit cells) }
   }
 
   Spot { center: try search.center, clearance: search.clearance }
+}
+
+// A cell outweighs its two halves together.
+spec fn Cell.weight(self) -> Int {
+  claim result >= 1
+
+  3.power(@splits_left)
+}
+
+spec fn total_weight(cells: [Cell]) -> Int {
+  claim result >= 0
+
+  cells.sum(cell => cell.weight())
 }
 
 fn is_more_promising(a: Cell, b: Cell) -> Bool { a.bound > b.bound }
@@ -85,27 +106,50 @@ fn Search.sample(edit self, at: Point) -> Sample {
 
 fn Search.first_cell(edit self, rect: Rect) -> Cell {
   [a, b, c, d] = rect.corners()
-  @cell([@sample(a), @sample(b), @sample(c), @sample(d)])
+  @cell([@sample(a), @sample(b), @sample(c), @sample(d)], most_splits)
+}
+
+fn Search.queue_halves(edit self, cell: Cell, edit cells: Heap<Cell>) {
+  require cell.splits_left > 0
+
+  claim total_weight(cells.items()) < total_weight(old cells.items()) + cell.weight()
+
+  (early, late) = @split(cell)
+  prove early.weight() + late.weight() < cell.weight()
+  @queue(early, edit cells)
+  @queue(late, edit cells)
+}
+
+fn Search.queue(self, cell: Cell, edit cells: Heap<Cell>) {
+  claim total_weight(cells.items()) <= total_weight(old cells.items()) + cell.weight()
+
+  if cell.bound > @target() { cells.push(cell, is_more_promising) }
 }
 
 // Halves a cell across its longer side.
-fn Search.split(edit self, cell: Cell) -> [Cell; 2] {
+fn Search.split(edit self, cell: Cell) -> (Cell, Cell) {
+  require cell.splits_left > 0
+
+  claim result.0.splits_left == cell.splits_left - 1
+    and result.1.splits_left == cell.splits_left - 1
+
+  splits_left = cell.splits_left - 1
   [a, b, c, d] = cell.corners
   extent = c.at - a.at
   middle = (a.at + c.at) * 0.5
   if extent.x >= extent.y {
     low = @sample(vec2(middle.x, a.at.y))
     high = @sample(vec2(middle.x, c.at.y))
-    [@cell([a, low, high, d]), @cell([low, b, c, high])]
+    (@cell([a, low, high, d], splits_left), @cell([low, b, c, high], splits_left))
   } else {
     left = @sample(vec2(a.at.x, middle.y))
     right = @sample(vec2(c.at.x, middle.y))
-    [@cell([a, b, right, left]), @cell([left, right, c, d])]
+    (@cell([a, b, right, left], splits_left), @cell([left, right, c, d], splits_left))
   }
 }
 
 // Bounds a cell, and only goes on to a costlier bound if the cell is still worth splitting.
-fn Search.cell(edit self, corners: [Sample; 4]) -> Cell {
+fn Search.cell(edit self, corners: [Sample; 4], splits_left: Splits) -> Cell {
   [a, b, c, d] = corners
   rect = Rect { min: a.at, max: c.at }
 
@@ -127,7 +171,7 @@ fn Search.cell(edit self, corners: [Sample; 4]) -> Cell {
     bound = min(bound, tighter)
   }
 
-  Cell { corners, bound }
+  Cell { corners, bound, splits_left }
 }
 
 // Bounds the clearance over the convex polygon with these corners.

@@ -122,6 +122,25 @@ test "a sample's score limits the clearance around it, from inside or outside" {
   expect spot.score.is_near(other.score + (other.at - spot.at).length(), 1e-12)
 }
 
+test "a cell is settled long before it runs out of splits, at the finest precision" (seed: u64) {
+  var rng = random.new(seed)
+  region = region_of(shapes.random_scene(edit rng)) else return
+  box = Footprint.new(between(edit rng, 0.0, 15.0), 0.0, between(edit rng, 0.0, 180.0))
+  var search = Search { region, box, precision: finest_precision(region.margin) }
+
+  // This follows the better half all the way down, whether or not it's worth splitting.
+  var cell = search.first_cell(region.bounds())
+  for _ in 0..90 {
+    (early, late) = search.split(cell)
+    cell = if early.bound > late.bound { early } else { late }
+  }
+
+  expect cell.splits_left > 0
+  expect cell.corners.all(corner => {
+    corner.score + (cell.corners[2].at - cell.corners[0].at).length() <= search.target()
+  })
+}
+
 test "no point of a cell has more clearance than its bound" (seed: u64) {
   var rng = random.new(seed)
   scene = shapes.random_scene(edit rng)
