@@ -6,6 +6,10 @@
 
 pub module
 
+// One shape that panicked or never finished would cost `place_all` every other shape's result.
+must not panic
+must terminate
+
 import ./src/audit
 import ./src/footprint { Footprint }
 import ./src/geometry
@@ -59,6 +63,9 @@ pub type Problem =
   | bad_viewport
   // This holds the finest precision that floats can give at the shape's distance from the origin.
   | bad_precision(F64)
+  // The spot that was found failed a last check against every edge, which would be a bug in this
+  // package. No input is known to give this.
+  | failed_check
 
 Problem is Shown {
   fn text(self) -> Text {
@@ -67,6 +74,8 @@ Problem is Shown {
       :bad_alternative(index) => "alternative {index} needs a finite angle, and a width and height from 0 to {max_coordinate}"
       :bad_viewport => "the viewport's min has to be at most its max, in both x and y"
       :bad_precision(finest) => "the precision has to be at least {finest} for this shape"
+      :failed_check =>
+        "the spot that was found isn't clear of the edges, which is a bug in labelfit"
     }
   }
 }
@@ -85,13 +94,25 @@ pub fn place_all(shapes: [Shape], precision: F64, viewport: Rect? = none) -> Lis
 // the best possible for it. One is only passed over if its best clearance is at most `precision`.
 pub fn place(shape: Shape, precision: F64, viewport: Rect? = none) -> Placement {
   claim is_safe(result, shape, viewport)
-  claim (result is :invalid(_)) == (find_problem(shape, precision, viewport) is not none)
+  claim if find_problem(shape, precision, viewport) is some(problem) {
+    identical(result, :invalid(problem))
+  } else {
+    identical(result, checked(choose(shape, precision, viewport), shape, viewport))
+  }
+
   claim result is :invalid(_) or follows_preference(result, shape, precision, viewport)
 
   if find_problem(shape, precision, viewport) is some(problem) { return :invalid(problem) }
-  placement = choose(shape, precision, viewport)
-  if not is_safe(placement, shape, viewport) { panic("the search left the visible shape") }
-  placement
+  checked(choose(shape, precision, viewport), shape, viewport)
+}
+
+fn checked(placement: Placement, shape: Shape, viewport: Rect?) -> Placement {
+  claim identical(
+    result,
+    if is_safe(placement, shape, viewport) { placement } else { :invalid(:failed_check) },
+  )
+
+  if is_safe(placement, shape, viewport) { placement } else { :invalid(:failed_check) }
 }
 
 fn choose(shape: Shape, precision: F64, viewport: Rect?) -> Placement {

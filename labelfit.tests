@@ -152,6 +152,20 @@ test "a precision that floats can't give is refused, and the finest that they ca
   expect "{Problem.bad_precision(0.5)}" == "the precision has to be at least 0.5 for this shape"
 }
 
+test "an answer that fails the last check is withheld, and says so" {
+  shape = field([box(20.0, 10.0)])
+  label = label_of(place(shape, 0.1))
+  expect checked(:label(label), shape, none) == :label(label)
+
+  wrong: Placement = each(
+    Placement.label(Label { ..label, center: point(10.0, 50.0) }),
+    Placement.label(Label { ..label, alternative: 1 }),
+    Placement.callout(point(50.0, 50.0)),
+  )
+
+  expect checked(wrong, shape, none) == :invalid(:failed_check)
+}
+
 fn random_alternatives(edit rng: Rng) -> List<Alternative> {
   List.filled_by(rng.below(4), _ => {
     box(between(edit rng, 5.0, 50.0), between(edit rng, 1.0, 15.0), F64(rng.below(12)) * 15.0)

@@ -21,9 +21,8 @@ pub fn Holes.new(take rings: List<Ring>) -> Holes {
 fn Holes.group(edit self, span: Span) {
   require span.end <= @rings.size
 
-  claim terminates
   claim @rings.size == old @rings.size
-  decreases span.size()  // allow(deep-input): each call halves the span.
+  decreases span.height()
 
   if span.is_single() { return }
   var bounds = @rings[span.start].bounds
@@ -58,8 +57,7 @@ pub fn Holes.cover(self, point: Point) -> Bool {
 fn Holes.span_covers(self, span: Span, point: Point) -> Bool {
   require span.end <= @rings.size
 
-  claim terminates
-  decreases span.size()  // allow(deep-input): each call halves the span.
+  decreases span.height()
 
   if not @bounds(span).contains(point) { return false }
   if span.is_single() { return @rings[span.start].winding(point) != 0 }
@@ -75,8 +73,7 @@ pub fn Holes.find_nearer(self, box: Footprint, center: Point, edit nearest: Near
 fn Holes.search_span(self, span: Span, box: Footprint, center: Point, edit nearest: Nearest) {
   require span.end <= @rings.size
 
-  claim terminates
-  decreases span.size()  // allow(deep-input): each call halves the span.
+  decreases span.height()
 
   if span.is_single() {
     return @rings[span.start].find_nearer(box, center, edit nearest)
@@ -100,8 +97,7 @@ pub fn Holes.collect_edges(self, edit nearby: Nearby) {
 fn Holes.collect_span(self, span: Span, edit nearby: Nearby) {
   require span.end <= @rings.size
 
-  claim terminates
-  decreases span.size()  // allow(deep-input): each call halves the span.
+  decreases span.height()
 
   if nearby.is_full() { return }
   if nearby.box.least_gap(nearby.center, @bounds(span)) > nearby.distance { return }

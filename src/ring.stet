@@ -59,9 +59,8 @@ pub fn Ring.new(points: [Point]) -> Ring {
 fn Ring.measure_spreads(edit self, run: Span) {
   require run.end <= @spreads.size
 
-  claim terminates
   claim @spreads.size == old @spreads.size
-  decreases run.size()  // allow(deep-input): each call halves the run.
+  decreases run.height()
 
   if run.is_single() { return }
   chord = @chord(run)
@@ -111,8 +110,7 @@ fn Ring.search_run(
 ) {
   require run.end <= @spreads.size
 
-  claim terminates
-  decreases run.size()  // allow(deep-input): each call halves the run.
+  decreases run.height()
 
   wall = @wall(run)
   limit = chord_gap + wall.spread
@@ -137,8 +135,7 @@ pub fn Ring.collect_edges(self, edit nearby: Nearby) { @collect_run(@whole(), ed
 fn Ring.collect_run(self, run: Span, edit nearby: Nearby) {
   require run.end <= @spreads.size
 
-  claim terminates
-  decreases run.size()  // allow(deep-input): each call halves the run.
+  decreases run.height()
 
   if nearby.is_full() { return }
   wall = @wall(run)
@@ -156,9 +153,8 @@ pub fn Ring.winding(self, point: Point) -> Int { @crossings(@whole(), point) }
 fn Ring.crossings(self, run: Span, point: Point) -> Int {
   require run.end <= @spreads.size
 
-  claim terminates
   claim -run.size() <= result <= run.size()
-  decreases run.size()  // allow(deep-input): each call halves the run.
+  decreases run.height()
 
   // A run can't pass on the other side of a point that's beyond its spread, so its chord will do.
   wall = @wall(run)

@@ -10,12 +10,16 @@ pub fn Span.size(self) -> Int { @end - @start }
 
 pub fn Span.is_single(self) -> Bool { @size() == 1 }
 
+// Returns how many times the span can be halved, which limits a recursion's depth.
+pub fn Span.height(self) -> Int { (@size() - 1).bit_width() }
+
 pub fn Span.middle(self) -> Size { (@start + @end) / 2 }
 
 pub fn Span.halves(self) -> (Span, Span) {
   require not @is_single()
 
   claim result.0.start == @start and result.0.end == result.1.start and result.1.end == @end
+  claim result.0.height() < @height() and result.1.height() < @height()
 
   (Span { start: @start, end: @middle() }, Span { start: @middle(), end: @end })
 }
