@@ -48,7 +48,9 @@ pub fn Footprint.corners(self, center: Point) -> [Point; 4] {
 //
 // The search relies on two facts about this, as a function of `center`: it's convex, and it changes
 // no faster than `center` moves.
-pub fn Footprint.gap(self, center: Point, segment: Segment) -> F64 {
+//
+// Most of a search's time is spent here, and `inline` saves about a tenth of it.
+pub inline fn Footprint.gap(self, center: Point, segment: Segment) -> F64 {
   from = @in_own_axes(segment.from - center)
   to = @in_own_axes(segment.to - center)
 

@@ -77,5 +77,17 @@ pub fn Rect.extent(self) -> Point { @max - @min }
 
 pub fn Rect.radius(self) -> F64 { @extent().length() / 2.0 }
 
+pub fn Rect.is_wide(self) -> Bool { @extent().x >= @extent().y }
+
+// Halves the rectangle across its longer side.
+pub fn Rect.halves(self) -> (Rect, Rect) {
+  middle = @center()
+  if @is_wide() {
+    (Rect { ..self, max: vec2(middle.x, @max.y) }, Rect { ..self, min: vec2(middle.x, @min.y) })
+  } else {
+    (Rect { ..self, max: vec2(@max.x, middle.y) }, Rect { ..self, min: vec2(@min.x, middle.y) })
+  }
+}
+
 // Returns the corners in order around the rectangle, starting from `min`.
 pub fn Rect.corners(self) -> [Point; 4] { [@min, vec2(@max.x, @min.y), @max, vec2(@min.x, @max.y)] }

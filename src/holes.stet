@@ -29,7 +29,7 @@ fn Holes.group(edit self, span: Span) {
   for ring in @rings[span.start..span.end] { bounds = bounds.union(ring.bounds) }
   @span_bounds[span.middle()] = bounds
 
-  is_wide = bounds.extent().x >= bounds.extent().y
+  is_wide = bounds.is_wide()
   @rings[span.start..span.end].sort_by(ring => {
     if is_wide { ring.bounds.center().x } else { ring.bounds.center().y }
   })

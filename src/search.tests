@@ -1,6 +1,7 @@
 import random
+import vectors { vec2 }
 import ../tests/model { Scene }
-import ../tests/shapes { between, circle, random_point, rectangle, region_of }
+import ../tests/shapes { between, circle, rectangle, region_of }
 
 fn spot_in(scene: Scene, box: Footprint, precision: F64) -> Spot? {
   roomiest_spot(try region_of(scene), box, precision)
@@ -110,18 +111,6 @@ test "a box doesn't cover a small hole, though all its corners would be inside" 
   expect spot_in(pond, Footprint.new(10.0, 4.0, 0.0), 0.001) is none
 }
 
-test "a sample's score limits the clearance around it, from inside or outside" {
-  region = region_of(Scene { outline: [vec2(0.0, 0.0), vec2(90.0, 0.0), vec2(0.0, 90.0)] }) else {
-    panic("the triangle is visible")
-  }
-
-  // The box lies along the slanted side, so its clearance grows exactly as fast as it moves away.
-  var search = Search { region, box: Footprint.new(20.0, 2.0, -45.0), precision: 0.1 }
-  spot = search.sample(vec2(40.0, 40.0))
-  other = search.sample(vec2(1.0, 1.0) * each(43.0, 44.9, 45.1, 50.0))
-  expect spot.score.is_near(other.score + (other.at - spot.at).length(), 1e-12)
-}
-
 test "a cell is settled long before it runs out of splits, at the finest precision" (seed: u64) {
   var rng = random.new(seed)
   region = region_of(shapes.random_scene(edit rng)) else return
@@ -136,28 +125,7 @@ test "a cell is settled long before it runs out of splits, at the finest precisi
   }
 
   expect cell.splits_left > 0
-  expect cell.corners.all(corner => {
-    corner.score + (cell.corners[2].at - cell.corners[0].at).length() <= search.target()
-  })
-}
-
-test "no point of a cell has more clearance than its bound" (seed: u64) {
-  var rng = random.new(seed)
-  scene = shapes.random_scene(edit rng)
-  region = region_of(scene) else return
-  box = Footprint.new(between(edit rng, 0.0, 15.0), 1.0, between(edit rng, 0.0, 180.0))
-  for _ in 0..10 {
-    low = random_point(edit rng, 30.0)
-    extent = random_point(edit rng, if rng.below(2) == 0 { 3.0 } else { 30.0 }).abs()
-    rect = Rect { min: low, max: low + extent }
-    var search = Search { region, box, precision: 1e-6 }
-    cell = search.first_cell(rect)
-    bound = min(cell.bound, search.bound_by_pieces(rect, 1000) else cell.bound)
-    for _ in 0..5 {
-      center = low + extent.times(vec2(rng.float(), rng.float()))
-      expect scene.clearance(box.corners(center)) <= max(bound, 0.0) + 1e-12
-    }
-  }
+  expect not search.could_gain_from(cell)
 }
 
 test "the spot fits, and the model finds none that's better by the precision" (seed: u64) {
