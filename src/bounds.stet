@@ -18,6 +18,9 @@ const most_bundles = 8
 pub data Sample { at: Point, is_inside: Bool, score: F64, wall: Wall }
 
 pub fn Sample.new(region: Region, box: Footprint, at: Point) -> Sample {
+  claim identical(result.at, at) and result.is_inside == region.contains(at)
+  claim if result.is_inside { identical(result.score, region.nearest(box, at).gap) }
+
   if region.contains(at) {
     nearest = region.nearest(box, at)
     return Sample { at, is_inside: true, score: nearest.gap, wall: nearest.wall }

@@ -28,6 +28,11 @@ type Search {
   center: Point? = none,
   clearance: F64 = 0.0,
 }
+  claim if @center is some(center) {
+    fits(@region, @box, center, @clearance)
+  } else {
+    identical(@clearance, 0.0)
+  }
 
 // Rounding uses up a few margins of any precision, and the search needs some left for itself.
 pub fn finest_precision(margin: F64) -> F64 { margin * 8.0 }
@@ -37,7 +42,8 @@ pub fn finest_precision(margin: F64) -> F64 { margin * 8.0 }
 pub fn roomiest_spot(region: Region, box: Footprint, precision: F64) -> Spot? {
   proved require not (precision < finest_precision(region.margin))
 
-  claim terminates
+  claim if result is some(spot) { fits(region, box, spot.center, spot.clearance) }
+  claim is_unbeaten(region, box, precision, result?.clearance else 0.0)
 
   room = room_for(region, box)
   if not room.has_area() { return none }
@@ -49,12 +55,18 @@ pub fn roomiest_spot(region: Region, box: Footprint, precision: F64) -> Spot? {
   var cells = Heap<Cell>()
   cells.push(search.first_cell(room), is_more_promising)
 
-  while cells.pop(is_more_promising) is some(cell) {
+  while search.next_cell(edit cells) is some(cell) {
+    invariant search.is_for(region, box, precision)
+    invariant every waiting in cells.items() { search.knows(waiting) }
+    invariant every best: F64 {
+      if best >= search.clearance and search.rules_out_all(cells.items(), best) {
+        rules_out(region, box, precision, room, most_splits, best)
+      }
+    }
+
     decreases total_weight(cells.items())
 
-    if search.could_gain_from(cell) and cell.splits_left > 0 {
-      search.queue_halves(cell, edit cells)
-    }
+    search.visit(cell, edit cells)
   }
 
   Spot { center: try search.center, clearance: search.clearance }
@@ -76,6 +88,10 @@ fn Search.could_gain_from(self, cell: Cell) -> Bool {
 
 // Tries the box at a point, and keeps that spot if it's the best so far.
 fn Search.sample(edit self, at: Point) -> Sample {
+  claim @follows(old self)
+  claim identical(result, Sample.new(@region, @box, at)) and identical(result.at, at)
+  claim @has_tried(result)
+
   sample = Sample.new(@region, @box, at)
 
   // The margin keeps a rounding error from making a box that touches an edge seem to fit.
@@ -88,19 +104,30 @@ fn Search.sample(edit self, at: Point) -> Sample {
 }
 
 fn Search.cell(edit self, corners: [Sample; 4], splits_left: Splits) -> Cell {
+  claim @follows(old self)
+  claim identical(result.corners, corners) and result.splits_left == splits_left
+  claim is_bound(@region, @box, corners, result.bound)
+
   estimate = estimate_cell(@region, @box, corners, @clearance + @precision - @region.margin)
   if estimate.lead is some(lead) { _ = @sample(lead) }
   Cell { corners, bound: estimate.bound, splits_left }
 }
 
 fn Search.first_cell(edit self, rect: Rect) -> Cell {
+  claim @follows(old self)
+  claim @knows(result) and identical(result.rect(), rect) and result.splits_left == most_splits
+
   [a, b, c, d] = rect.corners()
   @cell([@sample(a), @sample(b), @sample(c), @sample(d)], most_splits)
 }
 
 fn Search.split(edit self, cell: Cell) -> (Cell, Cell) {
   require cell.splits_left > 0
+  proved require @knows(cell)
 
+  claim @follows(old self)
+  claim @knows(result.0) and @knows(result.1)
+  claim identical((result.0.rect(), result.1.rect()), cell.rect().halves())
   claim result.0.splits_left == cell.splits_left - 1
     and result.1.splits_left == cell.splits_left - 1
 
@@ -116,11 +143,38 @@ fn Search.split(edit self, cell: Cell) -> (Cell, Cell) {
   }
 }
 
-fn Search.queue_halves(edit self, cell: Cell, edit cells: Heap<Cell>) {
-  require cell.splits_left > 0
+fn Search.next_cell(self, edit cells: Heap<Cell>) -> Cell? {
+  proved require every waiting in cells.items() { @knows(waiting) }
+
+  claim every waiting in cells.items() { @knows(waiting) }
+  claim if result is some(cell) { @knows(cell) } else { (old cells.items()).is_empty() }
+  claim if result is some(cell) {
+    total_weight(cells.items()) + cell.weight() == total_weight(old cells.items())
+      and every best: F64 {
+        if @rules_out_all(cells.items(), best) and @rules_out_cell(cell, best) {
+          @rules_out_all(old cells.items(), best)
+        }
+      }
+  }
+
+  cells.pop(is_more_promising)
+}
+
+// Replaces a cell with its halves, unless it's settled.
+fn Search.visit(edit self, cell: Cell, edit cells: Heap<Cell>) {
+  proved require @knows(cell) and every waiting in cells.items() { @knows(waiting) }
+
+  claim @follows(old self)
+  claim every waiting in cells.items() { @knows(waiting) }
+  claim every best: F64 {
+    if best >= @clearance and @rules_out_all(cells.items(), best) {
+      @rules_out_all(old cells.items(), best) and @rules_out_cell(cell, best)
+    }
+  }
 
   claim total_weight(cells.items()) < total_weight(old cells.items()) + cell.weight()
 
+  if not @could_gain_from(cell) or cell.splits_left == 0 { return }
   (early, late) = @split(cell)
   prove early.weight() + late.weight() < cell.weight()
   @queue(early, edit cells)
@@ -128,9 +182,116 @@ fn Search.queue_halves(edit self, cell: Cell, edit cells: Heap<Cell>) {
 }
 
 fn Search.queue(self, cell: Cell, edit cells: Heap<Cell>) {
+  proved require @knows(cell) and every waiting in cells.items() { @knows(waiting) }
+
+  claim every waiting in cells.items() { @knows(waiting) }
+  claim every best: F64 {
+    if best >= @clearance and @rules_out_all(cells.items(), best) {
+      @rules_out_all(old cells.items(), best) and @rules_out_cell(cell, best)
+    }
+  }
+
   claim total_weight(cells.items()) <= total_weight(old cells.items()) + cell.weight()
 
   if @could_gain_from(cell) { cells.push(cell, is_more_promising) }
+}
+
+// The claims above are written in terms of these definitions, which are never compiled.
+
+// With its center here, the box is inside the region, and this far from the nearest wall.
+pub spec fn fits(region: Region, box: Footprint, center: Point, clearance: F64) -> Bool {
+  region.contains(center)
+    and identical(clearance, region.nearest(box, center).gap)
+    and clearance > 0.0
+    and clearance - region.margin > 0.0
+}
+
+// The bounds leave no spot that would beat this clearance, or any higher, by more than the
+// precision.
+pub spec fn is_unbeaten(region: Region, box: Footprint, precision: F64, clearance: F64) -> Bool {
+  opaque
+
+  room = room_for(region, box)
+  not room.has_area() or every best: F64 {
+    if best >= clearance { rules_out(region, box, precision, room, most_splits, best) }
+  }
+}
+
+// A rectangle is ruled out if its bound is low enough, or both its halves are ruled out. One that
+// can't be split is far smaller than the margin, so it's enough that its corners are no better.
+spec fn rules_out(
+  region: Region,
+  box: Footprint,
+  precision: F64,
+  rect: Rect,
+  splits_left: Int,
+  best: F64,
+) -> Bool {
+  decreases splits_left
+
+  corners = samples_of(region, box, rect)
+  if any bound: F64 {
+    is_bound(region, box, corners, bound) and not (bound - (precision - region.margin) > best)
+  } {
+    return true
+  }
+
+  if splits_left <= 0 {
+    return every corner in corners { not beats(corner, best, region.margin) }
+  }
+
+  (early, late) = rect.halves()
+  rules_out(region, box, precision, early, splits_left - 1, best)
+    and rules_out(region, box, precision, late, splits_left - 1, best)
+}
+
+spec fn samples_of(region: Region, box: Footprint, rect: Rect) -> [Sample; 4] {
+  corners = rect.corners()
+  [
+    Sample.new(region, box, corners[0]),
+    Sample.new(region, box, corners[1]),
+    Sample.new(region, box, corners[2]),
+    Sample.new(region, box, corners[3]),
+  ]
+}
+
+spec fn is_bound(region: Region, box: Footprint, corners: [Sample; 4], bound: F64) -> Bool {
+  any target: F64 {
+    identical(bound, estimate_cell(region, box, corners, target).bound)
+  }
+}
+
+spec fn beats(sample: Sample, best: F64, margin: F64) -> Bool {
+  sample.is_inside and sample.score > best and sample.score - margin > best
+}
+
+spec fn Search.is_for(self, region: Region, box: Footprint, precision: F64) -> Bool {
+  identical(@region, region) and identical(@box, box) and identical(@precision, precision)
+}
+
+spec fn Search.follows(self, earlier: Search) -> Bool {
+  @is_for(earlier.region, earlier.box, earlier.precision) and @clearance >= earlier.clearance
+}
+
+spec fn Search.has_tried(self, sample: Sample) -> Bool {
+  not beats(sample, @clearance, @region.margin)
+}
+
+// The cell's samples and bound are those of its rectangle, and the search has seen its corners.
+spec fn Search.knows(self, cell: Cell) -> Bool {
+  opaque
+
+  identical(cell.corners, samples_of(@region, @box, cell.rect()))
+    and is_bound(@region, @box, cell.corners, cell.bound)
+    and every corner in cell.corners { @has_tried(corner) }
+}
+
+spec fn Search.rules_out_cell(self, cell: Cell, best: F64) -> Bool {
+  rules_out(@region, @box, @precision, cell.rect(), cell.splits_left, best)
+}
+
+spec fn Search.rules_out_all(self, cells: [Cell], best: F64) -> Bool {
+  every cell in cells { @rules_out_cell(cell, best) }
 }
 
 // A cell outweighs its two halves together.
