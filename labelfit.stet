@@ -15,7 +15,7 @@ import ./src/footprint { Footprint }
 import ./src/geometry
 import ./src/interior
 import ./src/region { Region, rounding_margin }
-import ./src/search { Spot, finest_precision, roomiest_spot }
+import ./src/search { Spot, finest_precision, fits, is_unbeaten, roomiest_spot }
 
 // Distances are squared along the way, and this keeps them from overflowing.
 pub const max_coordinate = 1e100
@@ -100,7 +100,10 @@ pub fn place(shape: Shape, precision: F64, viewport: Rect? = none) -> Placement 
     identical(result, checked(choose(shape, precision, viewport), shape, viewport))
   }
 
+  claim is_acceptable(shape, precision, viewport)
+    == (result is not :invalid(_) or result is :invalid(:failed_check))
   claim result is :invalid(_) or follows_preference(result, shape, precision, viewport)
+  claim wastes_no_room(result, shape, precision, viewport)
 
   if find_problem(shape, precision, viewport) is some(problem) { return :invalid(problem) }
   checked(choose(shape, precision, viewport), shape, viewport)
@@ -119,6 +122,7 @@ fn choose(shape: Shape, precision: F64, viewport: Rect?) -> Placement {
   proved require precision >= finest_precision(rounding_margin(shape.outline, shape.holes))
 
   claim result is not :invalid(_) and follows_preference(result, shape, precision, viewport)
+  claim wastes_no_room(result, shape, precision, viewport)
 
   region = Region.new(shape.outline, shape.holes, viewport) else return :hidden
   if first_fit(region, shape.alternatives, precision) is some(label) { return :label(label) }
@@ -134,7 +138,15 @@ fn first_fit(region: Region, alternatives: [Alternative], precision: F64) -> Lab
     none_fit(region, alternatives, precision)
   }
 
+  claim if result is some(label) {
+    is_roomiest(label, region, alternatives, precision)
+  } else {
+    none_have_room(region, alternatives, precision)
+  }
+
   for index, alternative in alternatives {
+    invariant none_have_room(region, alternatives[..index], precision)
+
     box = alternative.footprint()
     if roomiest_spot(region, box, precision) is some(spot) {
       corners = box.corners(spot.center)
@@ -163,6 +175,9 @@ fn Alternative.footprint(self) -> Footprint { Footprint.new(@width, @height, @de
 
 // Each test is written so that a NaN fails it.
 fn find_problem(shape: Shape, precision: F64, viewport: Rect?) -> Problem? {
+  claim (result is none) == is_acceptable(shape, precision, viewport)
+  claim result is not some(:failed_check)
+
   if not (is_in_range(shape.outline) and shape.holes.all(hole => is_in_range(hole))) {
     return :bad_coordinate
   }
@@ -223,4 +238,53 @@ spec fn none_fit(region: Region, alternatives: [Alternative], precision: F64) ->
   every alternative in alternatives {
     roomiest_spot(region, alternative.footprint(), precision) is none
   }
+}
+
+// Nothing much better was there to be had, as far as the search's bounds can tell.
+spec fn wastes_no_room(
+  placement: Placement,
+  shape: Shape,
+  precision: F64,
+  viewport: Rect?,
+) -> Bool {
+  if placement is :invalid(_) { return true }
+  region = Region.new(shape.outline, shape.holes, viewport) else return placement is :hidden
+  match placement {
+    :label(label) => is_roomiest(label, region, shape.alternatives, precision)
+    :callout(anchor) => none_have_room(region, shape.alternatives, precision)
+      and interior.is_central(region, anchor)
+      and identical(interior.interior_point(region), some(anchor))
+    :hidden | :invalid(_) => interior.is_empty(region)
+  }
+}
+
+spec fn is_roomiest(
+  label: Label,
+  region: Region,
+  alternatives: [Alternative],
+  precision: F64,
+) -> Bool {
+  used = alternatives.get(label.alternative) else return false
+  fits(region, used.footprint(), label.center, label.clearance)
+    and is_unbeaten(region, used.footprint(), precision, label.clearance)
+    and none_have_room(region, alternatives[..label.alternative], precision)
+}
+
+spec fn none_have_room(region: Region, alternatives: [Alternative], precision: F64) -> Bool {
+  every alternative in alternatives { is_unbeaten(region, alternative.footprint(), precision, 0.0) }
+}
+
+// The limits that README.md gives, written apart from the code that tests them.
+spec fn is_acceptable(shape: Shape, precision: F64, viewport: Rect?) -> Bool {
+  is_within_limits(shape.outline)
+    and (every hole in shape.holes { is_within_limits(hole) })
+    and (every box in shape.alternatives {
+      0.0 <= box.width <= 1e100 and 0.0 <= box.height <= 1e100 and box.degrees.is_finite()
+    })
+    and (if viewport is some(view) { view.min.x <= view.max.x and view.min.y <= view.max.y })
+    and precision >= rounding_margin(shape.outline, shape.holes) * 8.0
+}
+
+spec fn is_within_limits(ring: [Point]) -> Bool {
+  every vertex in ring { vertex.x.abs() <= 1e100 and vertex.y.abs() <= 1e100 }
 }

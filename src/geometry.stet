@@ -81,6 +81,12 @@ pub fn Rect.is_wide(self) -> Bool { @extent().x >= @extent().y }
 
 // Halves the rectangle across its longer side.
 pub fn Rect.halves(self) -> (Rect, Rect) {
+  claim every point: Point {
+    if @contains(point) and not @center().x.is_nan() and not @center().y.is_nan() {
+      result.0.contains(point) or result.1.contains(point)
+    }
+  }
+
   middle = @center()
   if @is_wide() {
     (Rect { ..self, max: vec2(middle.x, @max.y) }, Rect { ..self, min: vec2(middle.x, @min.y) })

@@ -3,7 +3,7 @@
 import ./footprint { Footprint }
 import ./geometry { Point, Segment }
 import ./region { Region }
-import ./search { Spot }
+import ./search { Spot, fits, is_unbeaten }
 
 // A callout's point only has to look central, so its search resolves this fraction of the region's
 // bounds.
@@ -14,6 +14,8 @@ const most_doublings = 45
 
 // Returns none only if the region is nowhere thicker than a few of its margins.
 pub fn interior_point(region: Region) -> Point? {
+  claim if result is some(point) { is_central(region, point) } else { is_empty(region) }
+
   finest = search.finest_precision(region.margin)
   coarse = max(region.bounds().extent().max_abs_component() * resolution, finest)
 
@@ -28,6 +30,8 @@ pub fn interior_point(region: Region) -> Point? {
 // A sliver can slip between the search's samples, but it has to border on an edge. What lies beside
 // an edge mostly changes where another one crosses it, so this takes one look at each stretch.
 fn spot_beside_an_edge(region: Region) -> Spot? {
+  claim if result is some(spot) { is_interior(region, spot.center) }
+
   for edge in region.edges_near(Footprint.covering(region.bounds()), region.bounds().center()) {
     along = (edge.to - edge.from).normalize() else continue
     for middle in stretch_middles(region, edge, along) {
@@ -53,15 +57,38 @@ fn stretch_middles(region: Region, edge: Segment, along: Point) -> List<Point> {
 
 // Moves off an edge by doubling steps, for as long as that gains clearance inside the region.
 fn step_away(region: Region, start: Point, direction: Point) -> Spot? {
+  claim if result is some(spot) { is_interior(region, spot.center) }
+
   var best: Spot? = none, distance = region.margin * 2.0
   for _ in 0..most_doublings {
+    invariant if best is some(spot) { is_interior(region, spot.center) and spot.clearance > 0.0 }
+
     center = start + direction * distance
     if not region.contains(center) { return best }
     clearance = region.nearest(Footprint.point(), center).gap
-    if clearance <= (best?.clearance else region.margin) { return best }
+    if not (clearance > (best?.clearance else region.margin)) { return best }
     best = Spot { center, clearance }
     distance *= 2.0
   }
 
   best
+}
+
+// The claims above are written in terms of these definitions, which are never compiled.
+
+spec fn is_interior(region: Region, point: Point) -> Bool {
+  region.contains(point) and region.nearest(Footprint.point(), point).gap > 0.0
+}
+
+// The point is inside, and no other beats it by more than 1/256 of the bounds' longer side.
+pub spec fn is_central(region: Region, point: Point) -> Bool {
+  longer_side = region.bounds().extent().max_abs_component()
+  tolerance = max(longer_side * 0.00390625, region.margin * 8.0)
+  clearance = region.nearest(Footprint.point(), point).gap
+  is_interior(region, point) and is_unbeaten(region, Footprint.point(), tolerance, clearance)
+}
+
+// No point is more than 8 margins from the nearest edge.
+pub spec fn is_empty(region: Region) -> Bool {
+  is_unbeaten(region, Footprint.point(), region.margin * 8.0, 0.0)
 }

@@ -14,6 +14,7 @@ pub type Region {
   // A distance that's larger than any rounding error in this region's gaps.
   pub readonly margin: F64,
 }
+  claim not (@margin < 0.0)
 
 // Returns none if it's plain from the outline's bounds that nothing is visible.
 pub fn Region.new(outline: [Point], holes: [List<Point>], viewport: Rect?) -> Region? {
@@ -39,10 +40,23 @@ pub fn Region.new(outline: [Point], holes: [List<Point>], viewport: Rect?) -> Re
 // A gap takes a few dozen operations on numbers no larger than the coordinates, and this allows
 // for several hundred roundings. The floor keeps it far above the lengths that underflow.
 pub fn rounding_margin(outline: [Point], holes: [List<Point>]) -> F64 {
+  claim not (result < 0.0)
+
   var largest = 1e-100
-  for point in outline { largest = max(largest, point.max_abs_component()) }
+  for point in outline {
+    invariant not (largest < 0.0)
+
+    largest = max(largest, point.max_abs_component())
+  }
+
   for hole in holes {
-    for point in hole { largest = max(largest, point.max_abs_component()) }
+    invariant not (largest < 0.0)
+
+    for point in hole {
+      invariant not (largest < 0.0)
+
+      largest = max(largest, point.max_abs_component())
+    }
   }
 
   largest * 1e-13
