@@ -145,8 +145,6 @@ fn first_fit(region: Region, alternatives: [Alternative], precision: F64) -> Lab
   }
 
   for index, alternative in alternatives {
-    invariant none_have_room(region, alternatives[..index], precision)
-
     box = alternative.footprint()
     if roomiest_spot(region, box, precision) is some(spot) {
       corners = box.corners(spot.center)

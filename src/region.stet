@@ -43,20 +43,12 @@ pub fn rounding_margin(outline: [Point], holes: [List<Point>]) -> F64 {
   claim not (result < 0.0)
 
   var largest = 1e-100
-  for point in outline {
-    invariant not (largest < 0.0)
-
-    largest = max(largest, point.max_abs_component())
-  }
+  for point in outline { largest = max(largest, point.max_abs_component()) }
 
   for hole in holes {
     invariant not (largest < 0.0)
 
-    for point in hole {
-      invariant not (largest < 0.0)
-
-      largest = max(largest, point.max_abs_component())
-    }
+    for point in hole { largest = max(largest, point.max_abs_component()) }
   }
 
   largest * 1e-13

@@ -56,8 +56,7 @@ pub fn roomiest_spot(region: Region, box: Footprint, precision: F64) -> Spot? {
   cells.push(search.first_cell(room), is_more_promising)
 
   while search.next_cell(edit cells) is some(cell) {
-    invariant search.is_for(region, box, precision)
-    invariant every waiting in cells.items() { search.knows(waiting) }
+    // Whatever the best clearance ends up as, only the queued cells remain to be ruled out.
     invariant every best: F64 {
       if best >= search.clearance and search.rules_out_all(cells.items(), best) {
         rules_out(region, box, precision, room, most_splits, best)
@@ -94,7 +93,8 @@ fn Search.sample(edit self, at: Point) -> Sample {
 
   sample = Sample.new(@region, @box, at)
 
-  // The margin keeps a rounding error from making a box that touches an edge seem to fit.
+  // The margin keeps a rounding error from making a box that touches an edge seem to fit. The
+  // plain comparison adds nothing in floats, but shows the prover that the best never gets worse.
   if sample.is_inside and sample.score > @clearance and sample.score - @region.margin > @clearance {
     @center = at
     @clearance = sample.score
@@ -143,6 +143,7 @@ fn Search.split(edit self, cell: Cell) -> (Cell, Cell) {
   }
 }
 
+// Removes the most promising cell from the queue.
 fn Search.next_cell(self, edit cells: Heap<Cell>) -> Cell? {
   proved require every waiting in cells.items() { @knows(waiting) }
 
@@ -176,7 +177,6 @@ fn Search.visit(edit self, cell: Cell, edit cells: Heap<Cell>) {
 
   if not @could_gain_from(cell) or cell.splits_left == 0 { return }
   (early, late) = @split(cell)
-  prove early.weight() + late.weight() < cell.weight()
   @queue(early, edit cells)
   @queue(late, edit cells)
 }
