@@ -53,6 +53,14 @@ test "a point is found in a sliver that's only a few times as thick as rounding 
   expect is_inside(sliver, point_in(sliver))
 }
 
+test "the look beside an edge moves well away from it" {
+  region = region_of(Scene { outline: rectangle(-50.0, -50.0, 50.0, 50.0) }) else {
+    panic("the square is visible")
+  }
+
+  expect spot_beside_an_edge(region) is some(spot) and spot.clearance > 25.0
+}
+
 test "a point is found in a hub whose every edge runs on into a spike that's too thin to use" {
   hub = circle(vec2(0.0, 0.0), 0.01, each(3, 7, 12))
   sides = List.filled_by(hub.size, i => {

@@ -28,6 +28,15 @@ test "the overlap of two holes is still a hole" {
   expect not region.contains(vec2(5.0, 5.0)) and region.contains(vec2(8.0, 2.0))
 }
 
+test "a ring that goes around twice leaves its inside empty, as an outline or as a hole" {
+  twice = rectangle(2.0, 2.0, 8.0, 8.0) + rectangle(2.0, 2.0, 8.0, 8.0)
+  scene = each(
+    Scene { outline: twice },
+    Scene { outline: rectangle(0.0, 0.0, 10.0, 10.0), holes: [twice] },
+  )
+  expect region_of(scene) is some(region) and not region.contains(vec2(5.0, 5.0))
+}
+
 test "there's no region if the viewport only touches the shape, or the outline is too short" {
   square = rectangle(0.0, 0.0, 10.0, 10.0)
   expect region_of(Scene { outline: square, view: rectangle(10.0, 0.0, 20.0, 10.0) }) is none

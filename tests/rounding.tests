@@ -77,6 +77,15 @@ test "a box that only just fits is clear of a hole whose points are far away" (s
   }
 }
 
+test "a shape is labeled down to a size of 1e-112, and a much smaller one is hidden" {
+  dot = Alternative { width: 0.0, height: 0.0 }
+  small = Scene { outline: rectangle(0.0, 0.0, 1e-112, 1e-112) }
+  expect place_in(small, dot, 1.0) is :label(label) and is_strictly_inside(small, label.corners)
+
+  side = each(1e-114, 1e-160, 1e-300)
+  expect place_in(Scene { outline: rectangle(0.0, 0.0, side, side) }, dot, 1.0) == :hidden
+}
+
 test "at any scale and the finest precision, labels and callouts are strictly inside" (seed: u64) {
   var rng = random.new(seed)
   plain = shapes.random_scene(edit rng)
