@@ -44,6 +44,10 @@ pub data Rect { min: Point, max: Point }
 pub fn Rect.around(points: [Point]) -> Rect {
   require points.size > 0
 
+  claim if points.all(point => not point.x.is_nan() and not point.y.is_nan()) {
+    every point in points { result.contains(point) }
+  }
+
   var bounds = Rect { min: points[0], max: points[0] }
   for point in points { bounds = bounds.union(Rect { min: point, max: point }) }
   bounds

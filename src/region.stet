@@ -19,6 +19,11 @@ pub type Region {
 // Returns none if it's plain from the outline's bounds that nothing is visible.
 pub fn Region.new(outline: [Point], holes: [List<Point>], viewport: Rect?) -> Region? {
   claim if result is some(region) { identical(region.margin, rounding_margin(outline, holes)) }
+  claim if outline.size >= 3 {
+    around = Rect.around(outline)
+    visible = if viewport is some(view) { around.intersection(view) } else { around }
+    (result is none) == not visible.has_area()
+  }
 
   if outline.size < 3 { return none }
   var bounds = Rect.around(outline)
