@@ -8,6 +8,10 @@
   own, `:hidden` and `:invalid`.
 - **How hard is a box tried before the next one?** Here a box is only passed over if no spot gives
   it more clearance than the precision. A tighter fit may be found, or missed.
+- **What does a shape get if its answer fails the last check?** Only a bug could cause that. Here it
+  gets `:invalid(:failed_check)`, so that the bug is seen and the other shapes keep their results.
+- **Should a search give up after some amount of work?** Here it never does, since that would break
+  rules 2 and 3. README.md lists the inputs that are known to be slow.
 
 ## Rules that must always hold
 1. A label lies wholly inside its shape and the viewport, and touches no hole.
@@ -22,8 +26,9 @@
   shape's largest coordinate, since rounding could hide a touch.
 - A shape counts as hidden if its visible part is nowhere thicker than a few times that distance,
   or than about 1e-112. So does an outline of fewer than three points.
-- A callout's point is within 1/256 of the visible bounds' longer side of having the most clearance.
-  It doesn't depend on the precision.
+- A callout's point is within 1/256 of the visible bounds' longer side of having the most clearance,
+  or within the finest precision if that's more. It doesn't depend on the precision that's asked for.
+- The finest precision is 8e-13 of the largest coordinate in the outline or any hole, in view or not.
 - Holes may overlap each other and the outline. Where a ring crosses itself, a label only goes where
   the even-odd and the nonzero fill rule would both fill. It crosses no edge, even one with fill on
   both sides.

@@ -42,7 +42,7 @@ viewport)` returns one for each shape, in order. The viewport can be left out.
 | `:label(label)` | It has the index of the `alternative` used, and the box's `center`, `corners` and `clearance`. |
 | `:callout(point)` | No alternative was found to fit. The point is inside the visible part of the shape. |
 | `:hidden` | No part of the shape that has an area is in the viewport. |
-| `:invalid(problem)` | A number can't be used, such as a NaN, a negative size or an inside-out viewport. |
+| `:invalid(problem)` | A number can't be used, such as a NaN, a negative size or an inside-out viewport. Or the problem is `:failed_check`, which would be a bug in this package. |
 
 - **Clearance** is the distance from the box to the nearest edge of the shape, a hole or the viewport.
 - **Precision** is a length. A label's clearance is within it of the best possible for that box, and
@@ -56,24 +56,49 @@ viewport)` returns one for each shape, in order. The viewport can be left out.
 Each shape is labeled on its own, so the labels of shapes that overlap may overlap too.
 
 ## Speed
-On one core, a shape of 100 points takes about 0.2 ms. A coast of a million points takes 0.15 s, and
-a shape with 90,000 holes takes 0.4 s. test/large.stet has these cases. It takes longer, up to
-seconds, if many spots nearly tie at a very fine precision, or thousands of long edges lie side by
-side.
+On one core, a shape of 100 points takes about 0.2 ms. A coast of a million points takes 0.15 s, a
+shape with 90,000 holes takes 0.4 s, and one under 100 copies of itself takes 0.15 s.
+test/large.stet has these cases.
+
+There's no time limit, so give a call on untrusted shapes one of your own. These are slow:
+- Many spots that nearly tie at a very fine precision take seconds.
+- Many long edges side by side take seconds too, as in a comb of 250 slanted teeth. A thousand
+  take a minute.
+- A box that's millions of times as long as it's high, in a tangle of slivers about as thin, may in
+  practice never finish at a precision finer than those slivers.
 
 ## What's proved, checked and tested
-**Proved,** for calls that return:
+**Proved:**
+- No call panics, and every call ends. That says nothing of how long it takes, or of running out of
+  memory. (`stet add` still mentions one loop, the search's, since it doesn't run the proofs.)
 - `place_all` gives each shape exactly one result, in order, and it's the one that `place` gives.
-- A label uses the first alternative for which the search finds a spot, and has that spot's center
-  and clearance. A shape only gets a callout if the search found a spot for none.
+- A shape is refused for its numbers exactly if they're outside the limits above. Working out the
+  finest precision from its coordinates is only tested.
+- A label uses the first alternative for which the search finds a spot. A shape only gets a callout
+  if the search found a spot for none, and the callout's point doesn't depend on the precision.
+- A label's center or a callout's point is one that the shape's index finds to be inside and clear
+  of every edge. A label's clearance is the distance that the index gives there.
+- The search overlooks no part of the shape. It covers all the places where a box could go with
+  cells, and stops only when no cell's *bound* beats its answer by more than the precision. (A cell
+  that had been halved 128 times would be judged by its corners. Tests show that none gets that far.)
+  So if the bounds and the index are right:
+  - a label's clearance is within the precision of the best
+  - no box with more room than the precision is passed over
+  - a callout's point is within 1/256 of the visible bounds' longer side of having the most
+    clearance, or within the finest precision if that's more
+  - a shape is only hidden if it has under three points, its bounds have no area in view, or no
+    point in it is further from an edge than the finest precision.
 
 **Checked on every call,** against every edge, in floating point: a label, or a callout's point, is
-inside its shape and the viewport, and touches no hole. If it weren't, the call would panic.
+inside its shape and the viewport, and touches no hole. If it weren't, that shape would get
+`:invalid(:failed_check)` in its place. It's proved that no answer skips the check.
 
-**Only tested:**
-- The search itself: that it ends, that a clearance is within the precision of the best, and that no
-  box with more room than the precision is passed over. It's compared with a plain model on random
-  shapes, some of which cross themselves.
-- That rounding never lets a label touch an edge. Tight fits and extreme scales are judged in exact
-  arithmetic.
-- That a visible shape is never called hidden, and that unusable numbers are refused.
+**Only tested,** which is where the proofs stop:
+- The geometry: that a cell's bound holds for every spot in it, and that the index, which has to
+  keep every hole in view, gives the true distance and the true inside. These, the check above and
+  whole placements are compared with a plain model on random shapes, some of which cross themselves.
+- That no answer fails the check.
+- That rounding never lets a label touch an edge. Tight fits, far-off holes and extreme scales are
+  judged in exact arithmetic.
+- That a sliver just a few rounding margins thick still gets a callout.
+- That repeated rings and narrow corridors are settled quickly at any precision.
