@@ -52,6 +52,17 @@ test "a ring's label goes in its band, and not at its center" {
   expect label.center.x.abs() < 2.0 and 28.0 < label.center.y.abs() < 30.0
 }
 
+// This would run out of time if the search had to work its way along each pier.
+test "a label is placed along one of 250 piers" {
+  piers = List.filled_by(250, i => (F64(i) * 24.0, F64(i) * 24.0 + 12.0))
+  marina = Shape {
+    outline: shapes.turned(shapes.comb(piers, 6000.0, 6.0), 30.0),
+    alternatives: [box(40.0, 10.0, 120.0)],
+  }
+
+  expect label_of(place(marina, 0.25)).clearance.is_near(1.0, 0.25)
+}
+
 test "a label keeps away from a hole that's only a dot or a line" {
   ends = [point(20.0, 30.0), point(25.0, 30.0)]
   hole = copy ends[..each(1, 2)]

@@ -27,6 +27,21 @@ pub fn circle(center: Point, radius: F64, count: Size) -> List<Point> {
   List.filled_by(count, i => center + direction(F64(i) / F64(count)) * radius)
 }
 
+// A comb whose teeth run from y = 0 to `length`, and span the given ranges of x, in order. They're
+// joined by a back that's `back` thick.
+pub fn comb(teeth: [(F64, F64)], length: F64, back: F64) -> List<Point> {
+  ring = teeth.flat_map(((left, right)) => {
+    [vec2(left, 0.0), vec2(left, length), vec2(right, length), vec2(right, 0.0)]
+  })
+
+  ring + [vec2(ring[ring.size - 1].x, -back), vec2(ring[0].x, -back)]
+}
+
+// Turns a ring about the origin.
+pub fn turned(ring: [Point], degrees: F64) -> List<Point> {
+  ring.map(point => point.rotate(direction(degrees / 360.0)))
+}
+
 // A scene within 40 of the origin. Its holes may overlap each other and the outline, and some are
 // only a dot or a line.
 pub fn random_scene(edit rng: Rng) -> Scene {
