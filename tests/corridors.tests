@@ -1,0 +1,62 @@
+// Tries shapes that have many long edges side by side, and whose best clearance is known. A test
+// here runs out of time if the work grows with the length of the corridors.
+
+import labelfit { Alternative, Shape }
+import random { Rng }
+import ./model { Scene }
+import ./shapes { between, comb, rectangle, turned }
+
+// Returns the ranges of x that some corridors span. They're equally wide, or nearly so, or not at
+// all.
+fn random_corridors(edit rng: Rng, count: Size) -> List<(F64, F64)> {
+  unevenness = [0.0, 1e-3, 4.0][rng.below(3)]
+  var corridors = List<(F64, F64)>(), left = 0.0
+  for _ in 0..count {
+    right = left + 12.0 - between(edit rng, 0.0, unevenness)
+    corridors.push((left, right))
+    left = right + between(edit rng, 0.5, 20.0)
+  }
+
+  corridors
+}
+
+// Makes the corridors the teeth of a comb, or else the gaps between holes that come in no order.
+fn scene_of(edit rng: Rng, corridors: [(F64, F64)], length: F64, degrees: F64) -> Scene {
+  if rng.below(2) == 0 {
+    return Scene { outline: turned(comb(corridors, length, 0.01), degrees) }
+  }
+
+  var holes = List.filled_by(corridors.size - 1, i => {
+    turned(rectangle(corridors[i].1, -1.0, corridors[i + 1].0, length + 1.0), degrees)
+  })
+
+  rng.shuffle(edit holes)
+  outline = rectangle(0.0, 0.0, corridors[corridors.size - 1].1, length)
+  Scene { outline: turned(outline, degrees), holes }
+}
+
+test "a box gets the room of the widest corridor, however long they are" (seed: u64) {
+  var rng = random.new(seed)
+  corridors = random_corridors(edit rng, 30 + rng.below(30))
+  widest = corridors.map(((left, right)) => right - left).max() else 0.0
+  degrees = [0.0, 90.0, between(edit rng, 0.0, 360.0)][rng.below(3)]
+  scene = scene_of(edit rng, corridors, 10.0.pow(between(edit rng, 3.0, 6.0)), degrees)
+
+  // The box is tilted away from the corridors, so it may not fit. The dot always does.
+  (width, height) = (between(edit rng, 0.0, 40.0), between(edit rng, 0.0, 11.0))
+  tilt = [0.0, between(edit rng, 0.0, 30.0)][rng.below(2)]
+  room = (widest - width * tilt.to_radians().sin() - height * tilt.to_radians().cos()) / 2.0
+  alternatives = [
+    Alternative { width, height, degrees: degrees + 90.0 + tilt },
+    Alternative { width: 0.0, height: 0.0 },
+  ]
+
+  precision = [0.25, 1e-5][rng.below(2)]
+  shape = Shape { outline: scene.outline, holes: scene.holes, alternatives }
+  :label(label) = labelfit.place(shape, precision) else panic("the dot fits")
+  if label.alternative == 0 {
+    expect label.clearance.is_near(room, precision)
+  } else {
+    expect room <= precision and label.clearance.is_near(widest / 2.0, precision)
+  }
+}
