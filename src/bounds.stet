@@ -10,8 +10,13 @@ import ./pieces { Piece }
 import ./region { Region }
 import ./ring { Wall }
 
-// A cell that more bundles of edges cross than this is cheaper to split than to cut into pieces.
+// A cell that more bundles of edges cross than this is cheaper to split than to cut into pieces,
+// unless they lie side by side.
 const most_bundles = 8
+
+// Cutting takes time in proportion to the square of the number of edges. So a cell with more than
+// this many side by side is split first.
+const most_side_by_side = 1024
 
 // What was learned by trying the box at one point. If the box fits there, `score` is its clearance.
 // Either way, a spot at a distance d has no more clearance than score + d.
@@ -59,7 +64,7 @@ pub fn estimate_cell(
   most_cuts = (radius / settling_radius / 2.0).to_int_clamped(0, 1 << 40)
   if bound > target
       and most_cuts >= most_bundles
-      and bound_by_pieces(region, box, rect, most_cuts) is some(tighter) {
+      and bound_by_pieces(region, box, rect, most_cuts, target) is some(tighter) {
     return Estimate { ..tighter, bound: min(bound, tighter.bound) }
   }
 
@@ -101,14 +106,20 @@ fn bound_by_walls(walls: [Wall], corners: [Point], box: Footprint) -> F64 {
 // A wall doesn't know which side of it is outside, so the room on both sides of a sliver would keep
 // its cells alive. This cuts a cell along the edges that cross it, and bounds only the pieces that
 // are inside. It returns none if there are too many edges.
-fn bound_by_pieces(region: Region, box: Footprint, rect: Rect, most_cuts: Size) -> Estimate? {
+fn bound_by_pieces(
+  region: Region,
+  box: Footprint,
+  rect: Rect,
+  most_cuts: Size,
+  target: F64,
+) -> Estimate? {
   edges = try edges_to_cut_along(region, rect, most_cuts)
   walls = edges.map(edge => Wall { chord: edge, spread: 0.0 })
   var estimate = Estimate { bound: -F64.infinity() }, best_score = 0.0
   for piece in pieces.cut(rect, edges, region.margin / 16.0) {
     if not region.contains(piece.middle()) { continue }
     middle = Sample.new(region, box, piece.middle())
-    estimate.bound = max(estimate.bound, bound_of_piece(region, box, piece, middle, walls))
+    estimate.bound = max(estimate.bound, bound_of_piece(region, box, piece, middle, walls, target))
     if middle.score > best_score {
       best_score = middle.score
       estimate.lead = middle.at
@@ -125,31 +136,39 @@ fn bound_of_piece(
   piece: Piece,
   middle: Sample,
   cuts: [Wall],
+  target: F64,
 ) -> F64 {
   // Pairing every cut with every other would be slow, and those at the corners matter most.
   var walls = piece.corners.filter_map(corner => cuts.min_by(cut => cut.limit(box, corner)))
   walls.push(middle.wall)
   bound = bound_by_walls(walls, piece.corners, box)
 
-  // A narrow corridor's far side may be just outside the cell. Finding it is costly, so that's left
-  // to splitting unless the piece is far longer than it has room.
-  is_narrow = piece.corners.any(corner => (corner - middle.at).length() > 64.0 * bound)
-  if not (bound > 0.0 and is_narrow) { return bound }
+  // A corridor's far side may be just outside the cell. The walls that are nearest to the corners
+  // would include it, but if there are no cuts then those have been tried already.
+  if cuts.is_empty() or not (bound > target) { return bound }
   for corner in piece.corners { walls.push(region.nearest(box, corner).wall) }
   bound_by_walls(walls, piece.corners, box)
 }
 
-// Returns all the edges that cross a cell, or none if they're too many or make too many bundles. It
-// asks for a few at first, since a large cell may have millions.
+// Returns all the edges that cross a cell, or none if it's cheaper to split. It asks for a few at
+// first, since a large cell may have millions.
 fn edges_to_cut_along(region: Region, rect: Rect, most_cuts: Size) -> List<Segment>? {
-  var most = min(most_bundles, most_cuts)
+  var most = most_bundles
   loop {
-    decreases most_cuts - most
+    decreases max(most_cuts, most_side_by_side) - most
 
     edges = region.edges_near(Footprint.covering(rect), rect.center(), most + 1)
-    if bundles.exceed(edges, rect, most_bundles) { return none }
+    if not is_worth_cutting(edges, rect, most_cuts) { return none }
     if edges.size <= most { return edges }
-    if most >= most_cuts { return none }
-    most = min(2 * most + 1, most_cuts)
+    most = 2 * most + 1
   }
+}
+
+fn is_worth_cutting(edges: [Segment], rect: Rect, most_cuts: Size) -> Bool {
+  if edges.size <= most_cuts and not bundles.exceed(edges, rect, most_bundles) { return true }
+
+  // Splitting would have to work its way along every corridor between these edges, where cutting
+  // makes each of them one piece. So more cuts are worth making.
+  edges.size <= min(8 * most_cuts, most_side_by_side)
+    and bundles.lie_side_by_side(edges, rect, most_bundles)
 }

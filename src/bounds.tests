@@ -12,7 +12,7 @@ fn tightest_bound(region: Region, box: Footprint, rect: Rect) -> F64 {
     Sample.new(region, box, d),
   ]
   bound = estimate_cell(region, box, corners, 1e-6).bound
-  min(bound, bound_by_pieces(region, box, rect, 1000)?.bound else bound)
+  min(bound, bound_by_pieces(region, box, rect, 1000, -F64.infinity())?.bound else bound)
 }
 
 test "a sample's score limits the clearance around it, from inside or outside" {

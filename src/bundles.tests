@@ -20,3 +20,24 @@ test "edges that are apart, cross or are short are each a bundle" {
 
   expect exceed(edges, cell, 1) and not exceed(edges, cell, 2)
 }
+
+test "long edges lie side by side if they don't cross in the cell, though they fan out" {
+  lean = each(0.0, 0.5)
+  edges = List.filled_by(30, i => {
+    Segment { from: vec2(F64(i), -9.0), to: vec2(F64(i) * (1.0 + lean), 90.0) }
+  })
+
+  expect lie_side_by_side(edges, cell, 0)
+  with_short = edges + [upright(50.0, 0.0, 9.0)]
+  expect lie_side_by_side(with_short, cell, 1) and not lie_side_by_side(with_short, cell, 0)
+}
+
+test "two edges may cross all the rest, but a lattice doesn't lie side by side" {
+  uprights = List.filled_by(30, i => upright(F64(i) + 15.0, 0.0, 80.0))
+  levels = List.filled_by(30, i => {
+    Segment { from: vec2(0.0, F64(i) + 25.0), to: vec2(60.0, F64(i) + 25.0) }
+  })
+
+  expect lie_side_by_side(uprights + levels[..2], cell, 0)
+  expect not lie_side_by_side(uprights + levels[..each(3, 30)], cell, 0)
+}

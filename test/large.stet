@@ -46,6 +46,19 @@ fn marsh(alternatives: [Alternative]) -> Shape {
   Shape { outline, holes, alternatives }
 }
 
+// Slanted piers that are 12 wide and 12 apart, and as long as the shore that joins them.
+fn marina(count: Size, alternatives: [Alternative]) -> Shape {
+  length = F64(count) * 24.0
+  var outline: List<Point> = [point(length, -6.0), point(0.0, -6.0)]
+  for i in 0..count {
+    (left, right) = (F64(i) * 24.0, F64(i) * 24.0 + 12.0)
+    outline.extend([point(left, 0.0), point(left, length), point(right, length), point(right, 0.0)])
+  }
+
+  slant = point(30.0.to_radians().cos(), 30.0.to_radians().sin())
+  Shape { outline: outline.map(vertex => vertex.rotate(slant)), alternatives }
+}
+
 fn run(title: Str, shapes: [Shape], precision: F64, is_right: fn(Placement) -> Bool) {
   start = Clock.monotonic()
   placements = labelfit.place_all(shapes, precision)
@@ -101,6 +114,9 @@ fn main() {
   plot = polar(origin, 5, _ => 100.0)
   covered = Shape { outline: plot, holes: List.filled(100, plot), alternatives: [dot] }
   run("a shape under 100 copies of itself", [covered], 1e-9, placement => placement is :hidden)
+
+  piers = marina(1000, [Alternative { ..name, degrees: 120.0 }])
+  run("1,000 piers", [piers], 0.25, placement => has_clearance(placement, 1.0, 0.25))
 
   // The clearing is 56 wide, and nowhere else has room.
   run("90,000 holes", [marsh([name])], 0.01, placement => has_clearance(placement, 8.0, 0.01))
