@@ -63,6 +63,24 @@ test "a label is placed along one of 250 piers" {
   expect label_of(place(marina, 0.25)).clearance.is_near(1.0, 0.25)
 }
 
+// This would run out of time if each look at the shape had to visit most of its edges.
+test "a name is tried in 24 ways under a chart of 100,000 noisy readings" {
+  var rng = random.new(1)
+  readings = List.filled_by(100_000, i => point(F64(i) / 100.0, between(edit rng, 0.0, 300.0)))
+  var chart = Shape {
+    outline: readings + [point(1000.0, -5.0), point(0.0, -5.0)],
+    alternatives: [],
+  }
+
+  for (width, height) in [(120.0, 14.0), (60.0, 28.0), (84.0, 10.0), (42.0, 20.0)] {
+    for degrees in [0.0, 30.0, -30.0, 60.0, -60.0, 90.0] {
+      chart.alternatives.push(box(width, height, degrees))
+    }
+  }
+
+  expect place(chart, 0.25) is :callout(_)
+}
+
 test "a label keeps away from a hole that's only a dot or a line" {
   ends = [point(20.0, 30.0), point(25.0, 30.0)]
   hole = copy ends[..each(1, 2)]
