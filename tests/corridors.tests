@@ -1,8 +1,10 @@
 // Tries shapes that have many long edges side by side, and whose best clearance is known. A test
-// here runs out of time if the work grows with the length of the corridors.
+// here runs out of time if the work grows with the length of the corridors, or if the work at one
+// spot grows with their number.
 
-import labelfit { Alternative, Shape }
+import labelfit { Alternative, Shape, point }
 import random { Rng }
+import ../src/footprint { Footprint }
 import ./model { Scene }
 import ./shapes { between, comb, rectangle, turned }
 
@@ -20,14 +22,24 @@ fn random_corridors(edit rng: Rng, count: Size) -> List<(F64, F64)> {
   corridors
 }
 
-// Makes the corridors the teeth of a comb, or else the gaps between holes that come in no order.
-fn scene_of(edit rng: Rng, corridors: [(F64, F64)], length: F64, degrees: F64) -> Scene {
-  if rng.below(2) == 0 {
+// The corridors are the teeth of a comb, or else the gaps between holes that come in no order and
+// run on past the outline by different amounts.
+type Form = teeth | gaps
+
+fn scene_of(
+  edit rng: Rng,
+  form: Form,
+  corridors: [(F64, F64)],
+  length: F64,
+  degrees: F64,
+) -> Scene {
+  if form is :teeth {
     return Scene { outline: turned(comb(corridors, length, 0.01), degrees) }
   }
 
   var holes = List.filled_by(corridors.size - 1, i => {
-    turned(rectangle(corridors[i].1, -1.0, corridors[i + 1].0, length + 1.0), degrees)
+    end = length + between(edit rng, 1.0, length)
+    turned(rectangle(corridors[i].1, -1.0, corridors[i + 1].0, end), degrees)
   })
 
   rng.shuffle(edit holes)
@@ -40,7 +52,8 @@ test "a box gets the room of the widest corridor, however long they are" (seed: 
   corridors = random_corridors(edit rng, 30 + rng.below(30))
   widest = corridors.map(((left, right)) => right - left).max() else 0.0
   degrees = [0.0, 90.0, between(edit rng, 0.0, 360.0)][rng.below(3)]
-  scene = scene_of(edit rng, corridors, 10.0.pow(between(edit rng, 3.0, 6.0)), degrees)
+  length = 10.0.pow(between(edit rng, 3.0, 6.0))
+  scene = scene_of(edit rng, Form.all[rng.below(2)], corridors, length, degrees)
 
   // The box is tilted away from the corridors, so it may not fit. The dot always does.
   (width, height) = (between(edit rng, 0.0, 40.0), between(edit rng, 0.0, 11.0))
@@ -58,5 +71,27 @@ test "a box gets the room of the widest corridor, however long they are" (seed: 
     expect label.clearance.is_near(room, precision)
   } else {
     expect room <= precision and label.clearance.is_near(widest / 2.0, precision)
+  }
+}
+
+test "a look at one spot finds its own corridor, however many others there are" {
+  seed = each(0..3)
+  var rng = random.new(u64(seed))
+  corridors = random_corridors(edit rng, 30_000)
+  (length, degrees) = (1e6, if seed == 0 { 0.0 } else { between(edit rng, 0.0, 360.0) })
+  scene = scene_of(edit rng, each(Form.all), corridors, length, degrees)
+  region = shapes.region_of(scene) else panic("the corridors are visible")
+
+  for _ in 0..20_000 {
+    (left, right) = corridors[rng.below(corridors.size)]
+    (x, y) = (between(edit rng, left + 0.1, right - 0.1), between(edit rng, 20.0, length - 20.0))
+    [inside, on_edge, beyond] = turned(
+      [point(x, y), point(left, y), point(left - 0.2, y)],
+      degrees,
+    )[..] else panic("three points were turned")
+    expect region.contains(inside) and not region.contains(beyond)
+    expect region.nearest(Footprint.point(), inside).gap.is_near(min(x - left, right - x), 1e-8)
+    expect region.edges_near(Footprint.point(), inside).is_empty()
+    expect not region.edges_near(Footprint.point(), on_edge).is_empty()
   }
 }
