@@ -72,17 +72,19 @@ pub inline fn Footprint.gap(self, center: Point, segment: Segment) -> F64 {
   min(to_ends, Segment { from, to }.distance_to(corner))
 }
 
-// Returns a lower limit on the gap to any segment inside `rect`, which is how far apart the two
-// rectangles are along the axis of either that separates them most.
-pub fn Footprint.least_gap(self, center: Point, rect: Rect) -> F64 {
-  offset = rect.center() - center
-  rect_half = rect.extent() * 0.5
-  upright = offset.abs() - rect_half - @reach()
-  turned = @in_own_axes(offset).abs() - @half - Footprint { ..self, half: rect_half }.reach()
-  max(max(upright.x, upright.y), max(turned.x, turned.y))
+// Returns how far `other` reaches from its center along this rectangle's two axes.
+pub fn Footprint.reach_of(self, other: Footprint) -> Point {
+  Footprint { ..other, baseline: @in_own_axes(other.baseline) }.reach()
 }
 
-fn Footprint.in_own_axes(self, offset: Point) -> Point {
+// Returns how far apart two rectangles are along whichever of this one's axes separates them more,
+// if their centers differ by `offset`.
+pub fn Footprint.separation(self, other: Footprint, offset: Point) -> F64 {
+  apart = @in_own_axes(offset).abs() - @half - @reach_of(other)
+  max(apart.x, apart.y)
+}
+
+pub fn Footprint.in_own_axes(self, offset: Point) -> Point {
   vec2(@baseline.dot(offset), @baseline.cross(offset))
 }
 

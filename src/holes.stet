@@ -1,52 +1,66 @@
 // A shape's holes, grouped by position so that a query skips those that are far away.
 
+import ./envelope { Envelope }
 import ./footprint { Footprint }
-import ./geometry { Point, Rect }
+import ./geometry { Point }
 import ./ring { Nearby, Nearest, Ring }
 import ./span { Span }
 
+data Hole { ring: Ring, envelope: Envelope }
+
 pub type Holes {
-  // These are ordered so that the rings of each span lie close together.
-  rings: List<Ring>,
-  span_bounds: List<Rect>,
-} where span_bounds.size == rings.size
+  // These are ordered so that the holes of each span lie close together.
+  holes: List<Hole>,
+  span_envelopes: List<Envelope>,
+} where span_envelopes.size == holes.size
 
 pub fn Holes.new(take rings: List<Ring>) -> Holes {
-  var holes = Holes { span_bounds: rings.map(ring => ring.bounds), rings }
-  if holes.whole() is some(all) { holes.group(all) }
-  holes
+  var holes = List<Hole>()
+  for ring in take rings { holes.push(Hole { envelope: ring.enclose(), ring }) }
+  var grouped = Holes { span_envelopes: holes.map(hole => hole.envelope), holes }
+  if grouped.whole() is some(all) { grouped.group(all) }
+  grouped
 }
 
-// Sorts a span's rings along its longer side, so that halving it separates them.
+// Sorts a span's holes so that halving it separates them.
 fn Holes.group(edit self, span: Span) {
-  require span.end <= @rings.size
+  require span.end <= @holes.size
 
-  claim @rings.size == old @rings.size
+  claim @holes.size == old @holes.size
   decreases span.height()
 
   if span.is_single() { return }
-  var bounds = @rings[span.start].bounds
-  for ring in @rings[span.start..span.end] { bounds = bounds.union(ring.bounds) }
-  @span_bounds[span.middle()] = bounds
+  parts = @holes[span.start..span.end].map(hole => hole.envelope)
+  around = Envelope.of_parts(parts)
+  @span_envelopes[span.middle()] = around
 
-  is_wide = bounds.is_wide()
-  @rings[span.start..span.end].sort_by(ring => {
-    if is_wide { ring.bounds.center().x } else { ring.bounds.center().y }
-  })
+  axis = parting_axis(parts, around.box)
+  @holes[span.start..span.end].sort_by(hole => hole.envelope.center.dot(axis))
 
   (early, late) = span.halves()
   @group(early)
   @group(late)
 }
 
-fn Holes.whole(self) -> Span? {
-  if @rings.is_empty() { none } else { Span { start: 0, end: @rings.size } }
+// Returns the axis of `around` to sort its parts along. That's its longer one, unless the parts
+// reach so far that the two halves would overlap. Then it's the one that they take up less of.
+fn parting_axis(parts: [Envelope], around: Footprint) -> Point {
+  var total = Point.zero()
+  for part in parts { total += around.reach_of(part.box) }
+  share = (total / F64(parts.size)).over(around.half)
+  is_crowded = share.x > 0.25 or share.y > 0.25
+  is_along = if is_crowded { share.x < share.y } else { around.half.x >= around.half.y }
+  if is_along { around.baseline } else { around.baseline.perpendicular() }
 }
 
-fn Holes.bounds(self, span: Span) -> Rect {
-  require span.end <= @rings.size
+fn Holes.whole(self) -> Span? {
+  if @holes.is_empty() { none } else { Span { start: 0, end: @holes.size } }
+}
 
-  if span.is_single() { @rings[span.start].bounds } else { @span_bounds[span.middle()] }
+fn Holes.envelope(self, span: Span) -> Envelope {
+  require span.end <= @holes.size
+
+  if span.is_single() { @holes[span.start].envelope } else { @span_envelopes[span.middle()] }
 }
 
 // Whether any hole goes around the point.
@@ -55,12 +69,12 @@ pub fn Holes.cover(self, point: Point) -> Bool {
 }
 
 fn Holes.span_covers(self, span: Span, point: Point) -> Bool {
-  require span.end <= @rings.size
+  require span.end <= @holes.size
 
   decreases span.height()
 
-  if not @bounds(span).contains(point) { return false }
-  if span.is_single() { return @rings[span.start].winding(point) != 0 }
+  if not @envelope(span).contains(point) { return false }
+  if span.is_single() { return @holes[span.start].ring.winding(point) != 0 }
   (early, late) = span.halves()
   @span_covers(early, point) or @span_covers(late, point)
 }
@@ -71,16 +85,17 @@ pub fn Holes.find_nearer(self, box: Footprint, center: Point, edit nearest: Near
 }
 
 fn Holes.search_span(self, span: Span, box: Footprint, center: Point, edit nearest: Nearest) {
-  require span.end <= @rings.size
+  require span.end <= @holes.size
 
   decreases span.height()
 
   if span.is_single() {
-    return @rings[span.start].find_nearer(box, center, edit nearest)
+    return @holes[span.start].ring.find_nearer(box, center, edit nearest)
   }
 
   var (near, far) = span.halves()
-  var near_gap = box.least_gap(center, @bounds(near)), far_gap = box.least_gap(center, @bounds(far))
+  var near_gap = @envelope(near).least_gap(box, center)
+  var far_gap = @envelope(far).least_gap(box, center)
   if far_gap < near_gap {
     swap(edit near, edit far)
     swap(edit near_gap, edit far_gap)
@@ -95,13 +110,13 @@ pub fn Holes.collect_edges(self, edit nearby: Nearby) {
 }
 
 fn Holes.collect_span(self, span: Span, edit nearby: Nearby) {
-  require span.end <= @rings.size
+  require span.end <= @holes.size
 
   decreases span.height()
 
   if nearby.is_full() { return }
-  if nearby.box.least_gap(nearby.center, @bounds(span)) > nearby.distance { return }
-  if span.is_single() { return @rings[span.start].collect_edges(edit nearby) }
+  if @envelope(span).least_gap(nearby.box, nearby.center) > nearby.distance { return }
+  if span.is_single() { return @holes[span.start].ring.collect_edges(edit nearby) }
   (early, late) = span.halves()
   @collect_span(early, edit nearby)
   @collect_span(late, edit nearby)

@@ -2,10 +2,16 @@
 //
 // The index is a strip tree. It halves the ring's edges again and again, and keeps how far each run
 // of them strays from its chord. That doesn't depend on direction, so it serves boxes at any angle.
+// A run that goes to and fro strays so far that it seems to be everywhere, so it has an envelope
+// too.
 
+import ./envelope { Envelope }
 import ./footprint { Footprint }
 import ./geometry { Point, Rect, Segment }
 import ./span { Span }
+
+// A shorter run is quicker to search than to enclose.
+const fewest_enclosed = 16
 
 // A connected run of edges between the ends of `chord`, which stays within `spread` of it.
 pub data Wall { chord: Segment, spread: F64 }
@@ -33,12 +39,14 @@ pub type Ring {
   points: List<Point>,
   // Each run is a Span of edges, where edge i goes from point i to the next.
   spreads: List<F64>,
+  // These are boxed since few runs have one.
+  envelopes: List<Box<Envelope>?>,
   // A run that strays no more than this is straight but for rounding, and counts as one wall. The
   // search can settle a corridor between two long walls at once, but not one between many short
   // ones.
   straight_spread: F64,
   pub readonly bounds: Rect,
-} where spreads.size > 0 and points.size == spreads.size + 1
+} where spreads.size > 0 and points.size == spreads.size + 1 and envelopes.size == spreads.size
 
 pub fn Ring.new(points: [Point]) -> Ring {
   require points.size > 0
@@ -48,15 +56,16 @@ pub fn Ring.new(points: [Point]) -> Ring {
   var ring = Ring {
     points: points + [points[0]],
     spreads: List.filled(points.size, 0.0),
+    envelopes: List.filled(points.size, none),
     straight_spread: 4.0 * F64.epsilon() * largest,
     bounds,
   }
 
-  ring.measure_spreads(ring.whole())
+  ring.measure_runs(ring.whole())
   ring
 }
 
-fn Ring.measure_spreads(edit self, run: Span) {
+fn Ring.measure_runs(edit self, run: Span) {
   require run.end <= @spreads.size
 
   claim @spreads.size == old @spreads.size
@@ -67,11 +76,16 @@ fn Ring.measure_spreads(edit self, run: Span) {
   var spread = 0.0
   for point in @points[run.start + 1..run.end] { spread = max(spread, chord.distance_to(point)) }
   @spreads[run.middle()] = spread
+  if run.size() >= fewest_enclosed and spread > (chord.to - chord.from).length() / 4.0 {
+    @envelopes[run.middle()] = Box.of(Envelope.of_path(@points[run.start..=run.end]))
+  }
 
   (early, late) = run.halves()
-  @measure_spreads(early)
-  @measure_spreads(late)
+  @measure_runs(early)
+  @measure_runs(late)
 }
+
+pub fn Ring.enclose(self) -> Envelope { Envelope.of_path(@points) }
 
 fn Ring.whole(self) -> Span { Span { start: 0, end: @spreads.size } }
 
@@ -87,6 +101,25 @@ fn Ring.wall(self, run: Span) -> Wall {
   Wall { chord: @chord(run), spread: if run.is_single() { 0.0 } else { @spreads[run.middle()] } }
 }
 
+fn Ring.envelope(self, run: Span) -> read Envelope? {
+  require run.end <= @spreads.size
+
+  if not run.is_single() and @envelopes[run.middle()] is some(boxed) { boxed.value } else { none }
+}
+
+// The gap from a box to a run is at least `least`, and `most` is the limit that its wall gives.
+data Gaps { least: F64, most: F64 }
+
+inline fn Ring.gaps(self, run: Span, box: Footprint, center: Point) -> Gaps {
+  require run.end <= @spreads.size
+
+  wall = @wall(run)
+  chord_gap = box.gap(center, wall.chord)
+  var least = chord_gap - wall.spread
+  if @envelope(run) is some(around) { least = max(least, around.least_gap(box, center)) }
+  Gaps { least, most: chord_gap + wall.spread }
+}
+
 // Returns the wall that's nearest to the box. If the gap is positive, it's the distance from the
 // box to the ring, apart from rounding. Otherwise they touch.
 pub fn Ring.nearest(self, box: Footprint, center: Point) -> Nearest {
@@ -97,13 +130,13 @@ pub fn Ring.nearest(self, box: Footprint, center: Point) -> Nearest {
 
 // Replaces `nearest` if one of this ring's walls is nearer.
 pub fn Ring.find_nearer(self, box: Footprint, center: Point, edit nearest: Nearest) {
-  @search_run(@whole(), box.gap(center, @chord(@whole())), box, center, edit nearest)
+  @search_run(@whole(), @gaps(@whole(), box, center), box, center, edit nearest)
 }
 
 fn Ring.search_run(
   self,
   run: Span,
-  chord_gap: F64,
+  gaps: Gaps,
   box: Footprint,
   center: Point,
   edit nearest: Nearest,
@@ -113,21 +146,19 @@ fn Ring.search_run(
   decreases run.height()
 
   wall = @wall(run)
-  limit = chord_gap + wall.spread
-  if limit < nearest.gap { nearest = Nearest { wall, gap: limit } }
-  if run.is_single() or wall.spread <= @straight_spread { return }
-  if chord_gap - wall.spread >= nearest.gap { return }
+  if gaps.most < nearest.gap { nearest = Nearest { wall, gap: gaps.most } }
+  if run.is_single() or wall.spread <= @straight_spread or gaps.least >= nearest.gap { return }
 
   // The nearer half goes first, since it often rules out the other.
   var (near, far) = run.halves()
-  var near_gap = box.gap(center, @chord(near)), far_gap = box.gap(center, @chord(far))
-  if far_gap < near_gap {
-    swap(edit near, edit far)
-    swap(edit near_gap, edit far_gap)
+  var near_gaps = @gaps(near, box, center), far_gaps = @gaps(far, box, center)
+  if far_gaps.least < near_gaps.least {
+    (near, far) = (far, near)
+    (near_gaps, far_gaps) = (far_gaps, near_gaps)
   }
 
-  @search_run(near, near_gap, box, center, edit nearest)
-  @search_run(far, far_gap, box, center, edit nearest)
+  @search_run(near, near_gaps, box, center, edit nearest)
+  @search_run(far, far_gaps, box, center, edit nearest)
 }
 
 pub fn Ring.collect_edges(self, edit nearby: Nearby) { @collect_run(@whole(), edit nearby) }
@@ -138,9 +169,8 @@ fn Ring.collect_run(self, run: Span, edit nearby: Nearby) {
   decreases run.height()
 
   if nearby.is_full() { return }
-  wall = @wall(run)
-  if nearby.box.gap(nearby.center, wall.chord) - wall.spread > nearby.distance { return }
-  if run.is_single() { return nearby.edges.push(wall.chord) }
+  if @gaps(run, nearby.box, nearby.center).least > nearby.distance { return }
+  if run.is_single() { return nearby.edges.push(@chord(run)) }
   (early, late) = run.halves()
   @collect_run(early, edit nearby)
   @collect_run(late, edit nearby)
@@ -156,9 +186,12 @@ fn Ring.crossings(self, run: Span, point: Point) -> Int {
   claim -run.size() <= result <= run.size()
   decreases run.height()
 
-  // A run can't pass on the other side of a point that's beyond its spread, so its chord will do.
+  // A run can't pass on the other side of a point that's beyond its spread or outside its envelope,
+  // so its chord will do.
   wall = @wall(run)
-  if run.is_single() or wall.chord.distance_to(point) > wall.spread {
+  if run.is_single()
+      or wall.chord.distance_to(point) > wall.spread
+      or (@envelope(run) is some(around) and not around.contains(point)) {
     return wall.chord.ray_crossing(point)
   }
 

@@ -4,7 +4,10 @@ import ../tests/model
 import ../tests/shapes { between, random_point }
 
 fn random_ring(edit rng: Rng) -> List<Point> {
-  if rng.below(2) == 0 { return shapes.scribble(edit rng, 1 + rng.below(12)) }
+  if rng.below(2) == 0 {
+    return shapes.scribble(edit rng, 1 + rng.below([12, 80][rng.below(2)]))
+  }
+
   shapes.blob(edit rng, vec2(0.0, 0.0), 40.0, 3 + rng.below(100))
 }
 
@@ -49,5 +52,21 @@ test "the index finds the same winding as a look at every edge" (seed: u64) {
     if model.box_to_ring([point; 4], points) > 1e-9 {
       expect ring.winding(point) == model.winding(points, point)
     }
+  }
+}
+
+// Such a point is on the side of an envelope and on a chord, but far from any edge.
+test "a point between the tips of two teeth is outside, though it's level with both" (seed: u64) {
+  var rng = random.new(seed)
+  teeth = List.filled_by(8 + rng.below(30), i => (F64(i) * 2.0, F64(i) * 2.0 + 1.0))
+  (length, back) = (between(edit rng, 100.0, 1000.0), rng.float())
+  degrees = [0.0, 90.0, between(edit rng, 0.0, 360.0)][rng.below(3)]
+
+  // Which points the runs end at depends on where the ring starts.
+  points = shapes.turned(shapes.comb(teeth, length, back), degrees)
+  start = rng.below(4)
+  ring = Ring.new(points[start..] + points[..start])
+  for point in shapes.turned(teeth.map(((_, right)) => vec2(right + 0.5, length)), degrees) {
+    expect ring.winding(point) == 0
   }
 }
