@@ -63,6 +63,14 @@ test "a label is placed along one of 250 piers" {
   expect label_of(place(marina, 0.25)).clearance.is_near(1.0, 0.25)
 }
 
+// This would run out of time if the search took turns among all the stretches that tie.
+test "a label is placed along a very long road that has one side street" {
+  far = 1e7
+  corners = [(0.0, 0.0), (far, 0.0), (far, 30.7), (far - 1.0, 30.7), (far - 1.0, 8.4), (0.0, 8.4)]
+  road = Shape { outline: corners.map(((x, y)) => point(x, y)), alternatives: [box(20.5, 4.1)] }
+  expect label_of(place(road, 0.25)).clearance.is_near(2.15, 0.25)
+}
+
 // This would run out of time if each look at the shape had to visit most of its edges.
 test "a name is tried in 24 ways under a chart of 100,000 noisy readings" {
   var rng = random.new(1)
