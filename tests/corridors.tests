@@ -74,6 +74,31 @@ test "a box gets the room of the widest corridor, however long they are" (seed: 
   }
 }
 
+test "a box gets the room of one corridor, though every stretch of it ties" (seed: u64) {
+  var rng = random.new(seed)
+  (length, across) = (10.0.pow(between(edit rng, 2.0, 10.0)), between(edit rng, 5.0, 20.0))
+
+  // The corridor is a comb's back. The teeth are too narrow to add any room, but they widen the
+  // bounds, so that the first samples miss the corridor's midline.
+  count = 2 + rng.below(12)
+  teeth = List.filled_by(count, i => {
+    left = length * F64(i) / F64(count - 1)
+    (left, left + 0.5)
+  })
+
+  ring = comb(teeth, between(edit rng, 1.0, 100.0), across)
+  degrees = [0.0, 90.0, 180.0, between(edit rng, 0.0, 360.0)][rng.below(4)]
+  height = between(edit rng, 1.0, across - 1.0)
+  shape = Shape {
+    outline: turned(ring, degrees),
+    alternatives: [Alternative { width: between(edit rng, 5.0, 40.0), height, degrees }],
+  }
+
+  precision = [0.25, length * 1e-12][rng.below(2)]
+  expect labelfit.place(shape, precision) is :label(label)
+    and label.clearance.is_near((across - height) / 2.0, precision)
+}
+
 test "a look at one spot finds its own corridor, however many others there are" {
   seed = each(0..3)
   var rng = random.new(u64(seed))
