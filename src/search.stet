@@ -18,7 +18,7 @@ type Splits = Int where 0 <= it <= most_splits
 pub data Spot { center: Point, clearance: F64 }
 
 // The corners are in the order of Rect.corners.
-data Cell { corners: [Sample; 4], bound: F64, splits_left: Splits }
+data Cell { corners: [Sample; 4], bound: F64, priority: F64, splits_left: Splits }
 
 // The best spot so far has no center until the box has fitted somewhere.
 type Search {
@@ -78,7 +78,7 @@ fn room_for(region: Region, box: Footprint) -> Rect {
 
 fn Cell.rect(self) -> Rect { Rect { min: @corners[0].at, max: @corners[2].at } }
 
-fn is_more_promising(a: Cell, b: Cell) -> Bool { a.bound > b.bound }
+fn is_more_promising(a: Cell, b: Cell) -> Bool { a.priority > b.priority }
 
 // Whether a cell might have a spot that beats the best one by more than the precision.
 fn Search.could_gain_from(self, cell: Cell) -> Bool {
@@ -110,7 +110,11 @@ fn Search.cell(edit self, corners: [Sample; 4], splits_left: Splits) -> Cell {
 
   estimate = estimate_cell(@region, @box, corners, @clearance + @precision - @region.margin)
   if estimate.lead is some(lead) { _ = @sample(lead) }
-  Cell { corners, bound: estimate.bound, splits_left }
+
+  // Along a corridor, many cells' bounds differ only by rounding. The smallest of them has to go
+  // first, or all would be split in turn before any sample came near enough to settle them.
+  priority = estimate.bound - F64(splits_left) * @region.margin / 16.0
+  Cell { corners, bound: estimate.bound, priority, splits_left }
 }
 
 fn Search.first_cell(edit self, rect: Rect) -> Cell {
