@@ -10,6 +10,16 @@
   it more clearance than the precision. A tighter fit may be found, or missed.
 - **What does a shape get if its answer fails the last check?** Only a bug could cause that. Here it
   gets `:invalid(:failed_check)`, so that the bug is seen and the other shapes keep their results.
+- **How central does a callout's point have to be?** The spec only asks for an interior point. Here
+  it may fall short of the roomiest by 1/256 of the shape's length. So a river that's 3,000 long and
+  1 wide may get its callout in the stream, and not in its lake that's 20 wide. A closer search
+  would take longer on every thin shape.
+- **May a label cross an edge that has fill on both sides?** Some tools join each hole to the
+  outline by such a seam. Here it's an edge like any other, so the shape may get a callout where a
+  label looks as if it would fit. And an outline that's traced twice is hidden, though the nonzero
+  fill rule would draw it.
+- **Should a far-off point count toward the finest precision?** Here it does, even out of view. So a
+  single point at 1e12 makes a shape invalid at a precision of 0.25.
 - **Should a search give up after some amount of work?** Here it never does, since that would break
   rules 2 and 3. README.md lists the inputs that are known to be slow.
 

@@ -56,16 +56,21 @@ viewport)` returns one for each shape, in order. The viewport can be left out.
 Each shape is labeled on its own, so the labels of shapes that overlap may overlap too.
 
 ## Speed
-On one core, a shape of 100 points takes about 0.2 ms. A coast of a million points takes 0.15 s, a
-shape with 90,000 holes takes 0.4 s, and one under 100 copies of itself takes 0.15 s.
-test/large.stet has these cases.
+On one core, a shape of 100 points takes about 0.2 ms. A coast of a million points takes 0.25 s, a
+shape with 90,000 holes takes 0.6 s, one under 100 copies of itself takes 0.1 s, and a marina of
+1,000 long piers takes 1 s. test/large.stet has these cases.
 
-There's no time limit, so give a call on untrusted shapes one of your own. These are slow:
-- Many spots that nearly tie at a very fine precision take seconds.
-- Many long edges side by side take seconds too, as in a comb of 250 slanted teeth. A thousand
-  take a minute.
-- A box that's millions of times as long as it's high, in a tangle of slivers about as thin, may in
-  practice never finish at a precision finer than those slivers.
+There's no time limit, so give a call on untrusted shapes one of your own. Each alternative that's
+tried is a search of its own, and these are slow:
+- **Tens of thousands of gaps that nearly tie.** Among 40,000 evenly spaced holes, each box that
+  doesn't fit takes 0.7 s. One that fits takes 45 s at a precision of 1e-6.
+- **Hundreds of equally wide corridors that curve,** or have many points along their sides. 250 long
+  ones take 5 to 30 s. A spiral of 30 turns takes 2 s, and one of 100 can take minutes.
+- **A ring that goes around hundreds of times,** crossing itself. That can take minutes if the box
+  is small enough to fit between its laps.
+- **A hairline box in a hair-thin corridor that's partly blocked,** at a precision finer than the
+  corridor. That takes seconds if the corridor is 100,000 times as long as it's wide, and a much
+  thinner one may in practice never finish.
 
 ## What's proved, checked and tested
 **Proved:**
