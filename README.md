@@ -73,37 +73,41 @@ tried is a search of its own, and these are slow:
   thinner one may in practice never finish.
 
 ## What's proved, checked and tested
+The proofs are about how a result is chosen. They take the geometry on trust: where a box could go,
+whether a spot is inside, how far it is from an edge, and how much room an area could have at most.
+
 **Proved:**
-- No call panics, and every call ends. That says nothing of how long it takes, or of running out of
-  memory. (`stet add` still mentions one loop, the search's, since it doesn't run the proofs.)
+- `place` and `place_all` never panic, and always end. That says nothing of how long they take, or
+  of running out of memory. (`stet add` still mentions one loop, since it doesn't run the proofs.)
+  It doesn't cover `Rect`'s own methods: `Rect.around` panics if it's given no points.
 - `place_all` gives each shape exactly one result, in order, and it's the one that `place` gives.
 - A shape is refused for its numbers exactly if they're outside the limits above. Working out the
   finest precision from its coordinates is only tested.
 - A label uses the first alternative for which the search finds a spot. A shape only gets a callout
   if the search found a spot for none, and the callout's point doesn't depend on the precision.
-- A label's center or a callout's point is one that the shape's index finds to be inside and clear
-  of every edge. A label's clearance is the distance that the index gives there.
-- The search overlooks no part of the shape. It covers all the places where a box could go with
-  cells, and stops only when no cell's *bound* beats its answer by more than the precision. (A cell
-  that had been halved 128 times would be judged by its corners. Tests show that none gets that far.)
-  So if the bounds and the index are right:
-  - a label's clearance is within the precision of the best
-  - no box with more room than the precision is passed over
-  - a callout's point is within 1/256 of the visible bounds' longer side of having the most
-    clearance, or within the finest precision if that's more
-  - a shape is only hidden if it has under three points, its bounds have no area in view, or no
-    point in it is further from an edge than the finest precision.
+
+**Proved, if the geometry is right:**
+- A label, or a callout's point, is inside its shape and clear of every edge. A label's `clearance`
+  is its distance from the nearest one.
+- A label's clearance is within the precision of the best.
+- No box with more room than the precision is passed over.
+- A callout's point is within 1/256 of the visible bounds' longer side of having the most clearance,
+  or within the finest precision if that's more.
+- A shape is only hidden if it has under three points, its bounds have no area in view, or no
+  visible point in it is further from an edge than the finest precision.
+
+The last four also assume that no area needs halving more than 128 times, which is only tested.
 
 **Checked on every call,** against every edge, in floating point: a label, or a callout's point, is
 inside its shape and the viewport, and touches no hole. If it weren't, that shape would get
 `:invalid(:failed_check)` in its place. It's proved that no answer skips the check.
 
-**Only tested,** which is where the proofs stop:
-- The geometry: that a cell's bound holds for every spot in it, and that the index, which has to
-  keep every hole in view, gives the true distance and the true inside. These, the check above and
-  whole placements are compared with a plain model on random shapes, some of which cross themselves.
+**Only tested:**
+- The geometry, including how a size and an angle become a box. It, the check above and whole
+  placements are compared with a plain model on random shapes, some of which cross themselves.
 - That no answer fails the check.
 - That rounding never lets a label touch an edge. Tight fits, far-off holes and extreme scales are
   judged in exact arithmetic.
 - That a sliver just a few rounding margins thick still gets a callout.
-- That repeated rings and narrow corridors are settled quickly at any precision.
+- That repeated rings are settled quickly at any precision, and so are straight corridors of any
+  length, alone or side by side.
