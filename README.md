@@ -50,6 +50,9 @@ viewport)` returns one for each shape, in order. The viewport can be left out.
 - **Angles** are in degrees, about the box's center, from +x toward +y, as in SVG's `rotate`.
 - **Rings** may run either way, and needn't repeat their first point. Coordinates are planar, so
   project a map first.
+- **Holes** go in `holes`. A label crosses no edge, not even a seam with fill on both sides. So if
+  your tool joins each hole to the outline by a seam, take them apart and pass the holes as holes,
+  or you may get a callout where a label looks as if it would fit.
 - **Limits** come from floats. Coordinates and sizes go up to 1e100, and the precision down to about
   1e-12 of the shape's largest coordinate.
 

@@ -14,6 +14,8 @@ fn view(x0: F64, y0: F64, x1: F64, y1: F64) -> Rect {
   Rect { min: point(x0, y0), max: point(x1, y1) }
 }
 
+fn ring_of(corners: [(Int, Int)]) -> List<Point> { corners.map(((x, y)) => point(F64(x), F64(y))) }
+
 fn label_of(placement: Placement) -> Label {
   :label(label) = placement else panic("expected a label")
   label
@@ -95,6 +97,18 @@ test "a label keeps away from a hole that's only a dot or a line" {
   label = label_of(place(Shape { ..field([box(2.0, 30.0)]), holes: [hole] }, 0.01))
   expect label.clearance.is_near(19.0, 0.01) and label.center.y > 60.0
   expect place(Shape { ..field([box(30.0, 80.0)]), holes: [hole] }, 0.01) is :callout(_)
+}
+
+test "a label doesn't cross a seam, but fits once the hole is passed as a hole" {
+  outline = rectangle(0.0, 0.0, 200.0, 100.0)
+  seam = ring_of([(0, 50), (160, 50)])
+  around_hole = ring_of([(160, 60), (180, 60), (180, 40), (160, 40)])
+  alternatives = [box(120.0, 60.0)]
+  joined = Shape { outline: outline + seam + around_hole + seam.reversed(), alternatives }
+  expect place(joined, 0.25) is :callout(_)
+
+  apart = Shape { outline, holes: [rectangle(160.0, 40.0, 180.0, 60.0)], alternatives }
+  expect 19.75 <= label_of(place(apart, 0.25)).clearance <= 20.0
 }
 
 test "a label is centered in the part that's visible" {
