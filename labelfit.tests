@@ -122,6 +122,37 @@ test "a shape gets a callout if nothing fits" {
   expect place(field([]), 0.1, view(0.0, 0.0, 2.0, 2.0)) == :callout(point(1.0, 1.0))
 }
 
+// A river that runs along x, from the origin to `end`, and through a lake.
+fn river(end: Point, lake: Rect) -> Shape {
+  [a, b, c, d] = lake.corners()
+  near_bank = [point(0.0, 0.0), point(a.x, 0.0), a, b, point(b.x, 0.0), point(end.x, 0.0)]
+  far_bank = [end, point(c.x, end.y), c, d, point(d.x, end.y), point(0.0, end.y)]
+  Shape { outline: near_bank[..] + far_bank, alternatives: [box(60.0, 14.0)] }
+}
+
+// Returns how far the callout is from the shape's nearest edge, as the model sees it.
+fn room_at_callout(shape: Shape, viewport: Rect? = none) -> F64 {
+  :callout(anchor) = place(shape, 0.25, viewport) else panic("expected a callout")
+  visible = viewport.map(rect => copy rect.corners()[..])
+  Scene { outline: shape.outline, holes: shape.holes, view: visible }.clearance([anchor; 4])
+}
+
+test "a river's callout points at its lake, wherever that is, and at any precision" {
+  left = 20.0 + 40.0 * F64(each(0..47))
+  shape = river(point(1920.0, 2.0), view(left, -7.0, left + 16.0, 9.0))
+  expect room_at_callout(shape) >= 4.0
+  for precision in [100.0, 1e-6] { expect place(shape, precision) == place(shape, 0.25) }
+}
+
+test "a longer, thinner river's callout points at its lake too" {
+  expect room_at_callout(river(point(3000.0, 1.0), view(700.0, -9.5, 720.0, 10.5))) >= 5.0
+}
+
+test "a river's callout points at the stream if its lake is out of view" {
+  shape = river(point(1920.0, 2.0), view(500.0, -7.0, 516.0, 9.0))
+  expect room_at_callout(shape, view(600.0, -50.0, 1600.0, 50.0)) >= 0.5
+}
+
 test "each shape gets one result, in order, whatever is wrong with the others" {
   small = [box(2.0, 1.0)]
   placements = place_all(
