@@ -251,6 +251,7 @@ spec fn wastes_no_room(
     :label(label) => is_roomiest(label, region, shape.alternatives, precision)
     :callout(anchor) => none_have_room(region, shape.alternatives, precision)
       and interior.is_central(region, anchor)
+      and interior.has_half_the_room(region, anchor)
       and identical(interior.interior_point(region), some(anchor))
     :hidden | :invalid(_) => interior.is_empty(region)
   }

@@ -15,6 +15,7 @@ const most_doublings = 45
 // Returns none only if the region is nowhere thicker than a few of its margins.
 pub fn interior_point(region: Region) -> Point? {
   claim if result is some(point) { is_central(region, point) } else { is_empty(region) }
+  claim if result is some(point) { has_half_the_room(region, point) }
 
   finest = search.finest_precision(region.margin)
   coarse = max(region.bounds().extent().max_abs_component() * resolution, finest)
@@ -86,6 +87,15 @@ pub spec fn is_central(region: Region, point: Point) -> Bool {
   tolerance = max(longer_side * 0.00390625, region.margin * 8.0)
   clearance = region.nearest(Footprint.point(), point).gap
   is_interior(region, point) and is_unbeaten(region, Footprint.point(), tolerance, clearance)
+}
+
+// No point beats this one by more than its own clearance, and so none has over twice as much. The
+// exception is a shortfall of up to 1/10,000 of the bounds' longer side, or of up to 8 margins.
+pub spec fn has_half_the_room(region: Region, point: Point) -> Bool {
+  longer_side = region.bounds().extent().max_abs_component()
+  exception = max(longer_side * 0.0001, region.margin * 8.0)
+  clearance = region.nearest(Footprint.point(), point).gap
+  is_unbeaten(region, Footprint.point(), max(clearance, exception), clearance)
 }
 
 // No point is more than 8 margins from the nearest edge.
