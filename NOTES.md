@@ -1,18 +1,17 @@
 # Notes
 
 ## Open questions
-- **How central does a callout's point have to be?** The spec only asks for an interior point. Here
-  it may fall short of the roomiest by 1/256 of the shape's length. So a river that's 3,000 long and
-  1 wide may get its callout in the stream, and not in its lake that's 20 wide. A closer search
-  would take longer on every thin shape.
+None.
 
 ## Rules that must always hold
 1. A label lies wholly inside its shape and the viewport, and touches no hole.
 2. No other spot would give that box more clearance, by more than the precision that I asked for.
 3. I get my most preferred box that fits: none is passed over that had more room than the precision.
 4. Each of my shapes gets exactly one result, in the order that I gave them.
-5. A callout points at a visible spot inside its shape, and a shape that I can see is never called
-   hidden.
+5. A callout points at a visible spot inside its shape, with at least half the room of the roomiest.
+   The one exception is a spot that falls short of the most by no more than 1/10,000 of the visible
+   bounds' longer side, or by no more than the finest precision.
+6. A shape that I can see is never called hidden.
 
 ## Other rules
 - The viewport's edge counts toward clearance, so a label sits in the middle of the visible part.
@@ -24,8 +23,10 @@
   shape's largest coordinate, since rounding could hide a touch.
 - A shape counts as hidden if its visible part is nowhere thicker than a few times that distance,
   or than about 1e-112. So does an outline of fewer than three points.
-- A callout's point is within 1/256 of the visible bounds' longer side of having the most clearance,
-  or within the finest precision if that's more. It doesn't depend on the precision that's asked for.
+- A callout's point is also within 1/256 of the visible bounds' longer side of having the most
+  clearance, or within the finest precision if that's more. It doesn't depend on the precision that's
+  asked for.
+- The visible bounds are the upright rectangle around the outline, cut down to the viewport.
 - The finest precision is 8e-13 of the largest coordinate in the outline or any hole, in view or not.
 - Holes may overlap each other and the outline. Where a ring crosses itself, a label only goes where
   the even-odd and the nonzero fill rule would both fill. So an outline that's traced twice is hidden.

@@ -47,6 +47,9 @@ viewport)` returns one for each shape, in order. The viewport can be left out.
 - **Clearance** is the distance from the box to the nearest edge of the shape, a hole or the viewport.
 - **Precision** is a length. A label's clearance is within it of the best possible for that box, and
   a box is only passed over if its best clearance is no more than that. For pixels, try 0.25.
+- **A callout's point** has at least half the clearance of the roomiest visible point, so a river's
+  callout goes to its lake. It may have less only if the difference is too small to see: at most
+  1/10,000 of the visible bounds' longer side, or the finest precision.
 - **Angles** are in degrees, about the box's center, from +x toward +y, as in SVG's `rotate`.
 - **Rings** may run either way, and needn't repeat their first point. Coordinates are planar, so
   project a map first.
@@ -63,6 +66,11 @@ On one core, a shape of 100 points takes about 0.2 ms. A coast of a million poin
 shape with 90,000 holes takes 0.6 s, one under 100 copies of itself takes 0.1 s, and a marina of
 1,000 long piers takes 1 s. test/large.stet has these cases.
 
+A callout takes a second, closer search if the shape is thin all over, with no clearance above about
+1/256 of its length. A straight strip still takes microseconds. A winding river of 1,000 points that
+runs 1,920 px takes 0.07 s if it's 2 px wide, and 0.25 s if it's 0.5. A thin ring of 200,000 points
+takes 1.5 s, and the 1,000 piers or the 90,000 holes take about 2 s.
+
 There's no time limit, so give a call on untrusted shapes one of your own. Each alternative that's
 tried is a search of its own, and these are slow:
 - **Tens of thousands of gaps that nearly tie.** Among 40,000 evenly spaced holes, each box that
@@ -71,6 +79,8 @@ tried is a search of its own, and these are slow:
   ones take 5 to 30 s. A spiral of 30 turns takes 2 s, and one of 100 can take minutes.
 - **A ring that goes around hundreds of times,** crossing itself. That can take minutes if the box
   is small enough to fit between its laps.
+- **A callout among thousands of narrow gaps or a thread of many turns.** One takes 20 s if holes
+  leave only 40,000 specks, or in a hair-thin spiral of 30 turns.
 - **A hairline box in a hair-thin corridor that's partly blocked,** at a precision finer than the
   corridor. That takes seconds if the corridor is 100,000 times as long as it's wide, and a much
   thinner one may in practice never finish.
@@ -94,12 +104,13 @@ whether a spot is inside, how far it is from an edge, and how much room an area 
   is its distance from the nearest one.
 - A label's clearance is within the precision of the best.
 - No box with more room than the precision is passed over.
-- A callout's point is within 1/256 of the visible bounds' longer side of having the most clearance,
-  or within the finest precision if that's more.
+- A callout's point has at least half of the most clearance, but for the exception above.
+- It's also within 1/256 of the visible bounds' longer side of having the most clearance, or within
+  the finest precision if that's more.
 - A shape is only hidden if it has under three points, its bounds have no area in view, or no
   visible point in it is further from an edge than the finest precision.
 
-The last four also assume that no area needs halving more than 128 times, which is only tested.
+The last five also assume that no area needs halving more than 128 times, which is only tested.
 
 **Checked on every call,** against every edge, in floating point: a label, or a callout's point, is
 inside its shape and the viewport, and touches no hole. If it weren't, that shape would get

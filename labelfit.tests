@@ -303,5 +303,7 @@ test "a callout is nearly as clear as any point, and is the same at every precis
 
   :callout(anchor) = placement else return
   best = scene.best_found(0.0, 0.0, 0.0, anchor)
-  expect best <= scene.clearance([anchor; 4]) + scene.longer_visible_side() / 256.0
+  (room, side) = (scene.clearance([anchor; 4]), scene.longer_visible_side())
+  expect best <= room + side / 256.0
+  expect best <= 2.0 * room or best <= room + side / 10_000.0
 }

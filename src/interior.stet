@@ -6,8 +6,9 @@ import ./region { Region }
 import ./search { Spot, fits, is_unbeaten }
 
 // A callout's point only has to look central, so its search resolves this fraction of the region's
-// bounds.
+// bounds. Where there's less room than that, a second search may go down to the finer one.
 const resolution = 1.0 / 256.0
+const finest_resolution = 1.0 / 10_000.0
 
 // A margin is 1e-13 of the largest coordinate, so this many doublings would leave any region.
 const most_doublings = 45
@@ -17,21 +18,36 @@ pub fn interior_point(region: Region) -> Point? {
   claim if result is some(point) { is_central(region, point) } else { is_empty(region) }
   claim if result is some(point) { has_half_the_room(region, point) }
 
+  longer_side = region.bounds().extent().max_abs_component()
   finest = search.finest_precision(region.margin)
-  coarse = max(region.bounds().extent().max_abs_component() * resolution, finest)
+  coarse = max(longer_side * resolution, finest)
 
   // The last search is the slowest, but it's the only one that can't miss a small pocket.
-  spot = search.roomiest_spot(region, Footprint.point(), coarse)
+  var spot = search.roomiest_spot(region, Footprint.point(), coarse)
     else spot_beside_an_edge(region)
     else search.roomiest_spot(region, Footprint.point(), finest)
+    else return none
 
-  spot?.center
+  // A thin region may still have a part with many times this spot's room. A search that's precise
+  // to within that room leaves no part with more than twice as much.
+  negligible = max(longer_side * finest_resolution, finest)
+  fine = max(spot.clearance, negligible)
+  if fine < coarse
+      and search.roomiest_spot(region, Footprint.point(), fine) is some(other)
+      and other.clearance > spot.clearance {
+    spot = other
+  }
+
+  spec allowed = max(spot.clearance, negligible)
+  proof search.stays_unbeaten(region, Footprint.point(), min(fine, coarse), allowed, spot.clearance)
+
+  spot.center
 }
 
 // A sliver can slip between the search's samples, but it has to border on an edge. What lies beside
 // an edge mostly changes where another one crosses it, so this takes one look at each stretch.
 fn spot_beside_an_edge(region: Region) -> Spot? {
-  claim if result is some(spot) { is_interior(region, spot.center) }
+  claim if result is some(spot) { is_measured(region, spot) }
 
   for edge in region.edges_near(Footprint.covering(region.bounds()), region.bounds().center()) {
     along = (edge.to - edge.from).normalize() else continue
@@ -58,11 +74,11 @@ fn stretch_middles(region: Region, edge: Segment, along: Point) -> List<Point> {
 
 // Moves off an edge by doubling steps, for as long as that gains clearance inside the region.
 fn step_away(region: Region, start: Point, direction: Point) -> Spot? {
-  claim if result is some(spot) { is_interior(region, spot.center) }
+  claim if result is some(spot) { is_measured(region, spot) }
 
   var best: Spot? = none, distance = region.margin * 2.0
   for _ in 0..most_doublings {
-    invariant if best is some(spot) { is_interior(region, spot.center) and spot.clearance > 0.0 }
+    invariant if best is some(spot) { is_measured(region, spot) }
 
     center = start + direction * distance
     if not region.contains(center) { return best }
@@ -79,6 +95,11 @@ fn step_away(region: Region, start: Point, direction: Point) -> Spot? {
 
 spec fn is_interior(region: Region, point: Point) -> Bool {
   region.contains(point) and region.nearest(Footprint.point(), point).gap > 0.0
+}
+
+spec fn is_measured(region: Region, spot: Spot) -> Bool {
+  is_interior(region, spot.center)
+    and identical(spot.clearance, region.nearest(Footprint.point(), spot.center).gap)
 }
 
 // The point is inside, and no other beats it by more than 1/256 of the bounds' longer side.

@@ -310,3 +310,53 @@ spec fn total_weight(cells: [Cell]) -> Int {
 
   cells.sum(cell => cell.weight())
 }
+
+// A clearance that's unbeaten at one precision is unbeaten at any coarser one.
+pub proof fn stays_unbeaten(
+  region: Region,
+  box: Footprint,
+  precision: F64,
+  coarser: F64,
+  clearance: F64,
+) {
+  require is_unbeaten(region, box, precision, clearance)
+  require precision <= coarser or coarser.is_nan()
+
+  claim is_unbeaten(region, box, coarser, clearance)
+
+  room = room_for(region, box)
+  prove every best: F64 {
+    if rules_out(region, box, precision, room, most_splits, best) {
+      rules_out(region, box, coarser, room, most_splits, best)
+    }
+  } by {
+    stays_ruled_out(region, box, precision, coarser, room, most_splits, best)
+  }
+}
+
+proof fn stays_ruled_out(
+  region: Region,
+  box: Footprint,
+  precision: F64,
+  coarser: F64,
+  rect: Rect,
+  splits_left: Int,
+  best: F64,
+) {
+  require precision <= coarser or coarser.is_nan()
+
+  claim if rules_out(region, box, precision, rect, splits_left, best) {
+    rules_out(region, box, coarser, rect, splits_left, best)
+  }
+
+  decreases splits_left
+
+  prove every bound: F64 {
+    if bound - (coarser - region.margin) > best { bound - (precision - region.margin) > best }
+  }
+
+  if splits_left <= 0 { return }
+  (early, late) = rect.halves()
+  stays_ruled_out(region, box, precision, coarser, early, splits_left - 1, best)
+  stays_ruled_out(region, box, precision, coarser, late, splits_left - 1, best)
+}

@@ -59,6 +59,20 @@ fn marina(count: Size, alternatives: [Alternative]) -> Shape {
   Shape { outline: outline.map(vertex => vertex.rotate(slant)), alternatives }
 }
 
+// A winding river that's 1,920 long and at most 0.5 wide, with a lake of about 6 by 6 at x = 424.
+fn river(count: Size, alternatives: [Alternative]) -> Shape {
+  course = List.filled_by(count / 2, i => {
+    x = 1920.0 * F64(i) / F64(count / 2)
+    point(x, 100.0 * (x / 90.0).sin())
+  })
+
+  far_bank = course.reversed().map(vertex => {
+    vertex + point(0.0, if vertex.x.is_near(424.0, 3.0) { 6.0 } else { 0.5 })
+  })
+
+  Shape { outline: course + far_bank, alternatives }
+}
+
 fn run(title: Str, shapes: [Shape], precision: F64, is_right: fn(Placement) -> Bool) {
   start = Clock.monotonic()
   placements = labelfit.place_all(shapes, precision)
@@ -110,6 +124,15 @@ fn main() {
   hairline = Alternative { width: 2500.0, height: 1e-6, degrees: 45.0 }
   narrow = Shape { outline: coast(100_000), alternatives: [hairline] }
   run("a hairline that doesn't fit", [narrow], 1e-6, placement => placement is :callout(_))
+
+  run("a callout in a river of 1,000,000 points", [river(1_000_000, [name])], 0.25, placement => {
+    placement is :callout(anchor) and anchor.x.is_near(424.0, 1.6)
+  })
+
+  thread = Shape { ..band, holes: [polar(origin, 100_000, _ => 999.7)], alternatives: [] }
+  run("a callout in a thin ring of 200,000 points", [thread], 0.25, placement => {
+    placement is :callout(anchor) and 999.7 < anchor.length() < 1000.0
+  })
 
   plot = polar(origin, 5, _ => 100.0)
   covered = Shape { outline: plot, holes: List.filled(100, plot), alternatives: [dot] }
