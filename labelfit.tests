@@ -99,6 +99,18 @@ test "a label keeps away from a hole that's only a dot or a line" {
   expect place(Shape { ..field([box(30.0, 80.0)]), holes: [hole] }, 0.01) is :callout(_)
 }
 
+test "a dot finds the widest gap among holes of one point" {
+  dots =
+    ring_of([(120, 80), (100, 150), (80, 80), (0, 120), (80, 0), (60, 110), (100, 110), (30, 40)])
+  shape = Shape {
+    outline: rectangle(0.0, 0.0, 160.0, 160.0),
+    holes: dots.map(dot => [dot]),
+    alternatives: [box(0.0, 0.0)],
+  }
+
+  expect label_of(place(shape, 0.1)).clearance >= 42.4
+}
+
 test "a label doesn't cross a seam, but fits once the hole is passed as a hole" {
   outline = rectangle(0.0, 0.0, 200.0, 100.0)
   seam = ring_of([(0, 50), (160, 50)])

@@ -1,17 +1,16 @@
-import random
+import arrays
+import random { Rng }
 import vectors { vec2 }
 import ../tests/model { Scene }
-import ../tests/shapes { between, random_point, region_of }
+import ../tests/shapes { between, random_point, rectangle, region_of }
+
+fn bound_for(region: Region, box: Footprint, rect: Rect, target: F64) -> F64 {
+  corners = arrays.map(rect.corners(), corner => Sample.new(region, box, corner))
+  estimate_cell(region, box, corners, target).bound
+}
 
 fn tightest_bound(region: Region, box: Footprint, rect: Rect) -> F64 {
-  [a, b, c, d] = rect.corners()
-  corners = [
-    Sample.new(region, box, a),
-    Sample.new(region, box, b),
-    Sample.new(region, box, c),
-    Sample.new(region, box, d),
-  ]
-  bound = estimate_cell(region, box, corners, 1e-6).bound
+  bound = bound_for(region, box, rect, 1e-6)
   min(bound, bound_by_pieces(region, box, rect, 1000, -F64.infinity())?.bound else bound)
 }
 
@@ -69,4 +68,49 @@ test "no point of a cell has more clearance than its bound, among edges that run
     expect scene.clearance(box.corners(center))
       <= max(tightest_bound(region, box, rect), 0.0) + 1e-12
   }
+}
+
+// Returns a hole that's `room` from a box at the origin, straight ahead in a direction. It's a dot,
+// or else a block that faces the box.
+fn hole_ahead(edit rng: Rng, box: [Point], ahead: Point, room: F64) -> List<Point> {
+  leading = box.max_by(corner => corner.dot(ahead)) else panic("a box has corners")
+  face = leading + ahead * room
+  if rng.below(2) == 0 { return [face] }
+  rectangle(0.0, -2000.0, 2000.0, 2000.0).map(corner => face + corner.rotate(ahead))
+}
+
+// In a random cell the bounds have plenty to spare, which would hide one that's a little too low.
+// Here the clearance falls as fast as it can from a peak in the cell toward its corners, so a bound
+// may have nothing to spare.
+test "a cell's bound covers a peak, though holes close in on it from the corners" (seed: u64) {
+  var rng = random.new(seed)
+  scale = 10.0.pow(between(edit rng, -4.0, 1.5))
+  half = vec2(between(edit rng, 0.01, 1.0), between(edit rng, 0.01, 1.0)) * scale
+  off_center = [vec2(0.0, 0.0), random_point(edit rng, 1.0).times(half)][rng.below(2)]
+  rect = Rect { min: off_center - half, max: off_center + half }
+
+  size = [vec2(0.0, 0.0), random_point(edit rng, 3.0 * scale).abs()][rng.below(2)]
+  degrees = [0.0, between(edit rng, 0.0, 180.0)][rng.below(2)]
+  at_peak = model.box_corners(vec2(0.0, 0.0), size.x, size.y, degrees)
+  room = half.length() * between(edit rng, 0.05, 3.0)
+
+  // A corner that's left open may have more room than the peak, which the bound has to cover too.
+  var scene = Scene { outline: rectangle(-500.0, -500.0, 500.0, 500.0) }
+  open_corner = rng.below(8)
+  for i, corner in rect.corners() {
+    if i == open_corner { continue }
+    scene.holes.push(hole_ahead(edit rng, at_peak, corner / corner.length(), room))
+  }
+
+  expect scene.clearance(at_peak).is_near(room, 1e-9)
+  region = region_of(scene) else panic("the peak is visible")
+  box = Footprint.new(size.x, size.y, degrees)
+  most = rect.corners().map(corner => scene.clearance(box.corners(corner))).max() else 0.0
+
+  // The higher the target, the cheaper the bound that's given.
+  for target in [F64.infinity(), room, room / 100.0] {
+    expect bound_for(region, box, rect, target) >= max(room, most) - 1e-9
+  }
+
+  expect tightest_bound(region, box, rect) >= max(room, most) - 1e-9
 }
