@@ -119,6 +119,10 @@ inside its shape and the viewport, and touches no hole. If it weren't, that shap
 **Only tested:**
 - The geometry, including how a size and an angle become a box. It, the check above and whole
   placements are compared with a plain model on random shapes, some of which cross themselves.
+- That an area's bound is never too low. It's tried on areas where it has nothing to spare, and on
+  ones that thousands of edges cross. It's proved that an area is only cut into pieces once the look
+  for its edges has ended short of its limit, but that the look misses none is only tested.
+- Working out the visible bounds, which set how close a callout has to be to the roomiest point.
 - That no answer fails the check.
 - That rounding never lets a label touch an edge. Tight fits, far-off holes and extreme scales are
   judged in exact arithmetic.

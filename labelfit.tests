@@ -65,6 +65,17 @@ test "a label is placed along one of 250 piers" {
   expect label_of(place(marina, 0.25)).clearance.is_near(1.0, 0.25)
 }
 
+test "a label finds the one wider corridor among 1,000" {
+  holes = List.filled_by(1000, i => {
+    left = F64(20 * i + if i < 333 { 10 } else { 16 })
+    rectangle(left, -10.0, left + 10.0, 20010.0)
+  })
+
+  outline = rectangle(0.0, 0.0, 20016.0, 20000.0)
+  label = label_of(place(Shape { outline, holes, alternatives: [box(4.0, 4.0)] }, 0.25))
+  expect 5.75 <= label.clearance <= 6.0 and label.center.x.is_near(6668.0, 0.25)
+}
+
 // This would run out of time if the search took turns among all the stretches that tie.
 test "a label is placed along a very long road that has one side street" {
   far = 1e7

@@ -153,6 +153,9 @@ fn bound_of_piece(
 // Returns all the edges that cross a cell, or none if it's cheaper to split. It asks for a few at
 // first, since a large cell may have millions.
 fn edges_to_cut_along(region: Region, rect: Rect, most_cuts: Size) -> List<Segment>? {
+  // If one were left out, a piece could be partly inside and be dropped for its middle.
+  claim if result is some(edges) { are_all_near(edges, region, rect) }
+
   var most = most_bundles
   loop {
     decreases max(most_cuts, most_side_by_side) - most
@@ -171,4 +174,14 @@ fn is_worth_cutting(edges: [Segment], rect: Rect, most_cuts: Size) -> Bool {
   // makes each of them one piece. So more cuts are worth making.
   edges.size <= min(8 * most_cuts, most_side_by_side)
     and bundles.lie_side_by_side(edges, rect, most_bundles)
+}
+
+// The claim above is written in terms of this definition, which is never compiled.
+
+// The edges are all that the region gave for the cell, and it had room to give more.
+spec fn are_all_near(edges: [Segment], region: Region, rect: Rect) -> Bool {
+  any limit: Int {
+    edges.size < limit
+      and identical(edges, region.edges_near(Footprint.covering(rect), rect.center(), limit)[..])
+  }
 }

@@ -114,3 +114,51 @@ test "a cell's bound covers a peak, though holes close in on it from the corners
 
   expect tightest_bound(region, box, rect) >= max(room, most) - 1e-9
 }
+
+// A cell that long holes run through, and the widest of the corridors that they leave in it.
+data Crowd { scene: Scene, cell: Rect, room: F64 }
+
+// The holes either lie side by side, or nearly coincide in two stacks. They're much wider than the
+// corridors, so a piece that isn't cut along one of their edges mostly has its middle in a hole.
+fn random_crowd(edit rng: Rng, count: Size, is_stacked: Bool) -> Crowd {
+  require count >= 2
+
+  // The widest corridor is just before this hole. The ends are where a limit would cut a list.
+  widest = [1, count - 1, 1 + rng.below(count - 1)][rng.below(3)]
+  room = between(edit rng, 0.6, 1.0)
+  var spans = List.filled_by(count, i => {
+    steps = F64(if i < widest { widest - 1 - i } else { i - widest })
+    near = room + steps * if is_stacked { 1e-4 } else { 10.0 }
+    far = near + if is_stacked { 10.0 } else { 9.0 }
+    if i < widest { (-far, -near) } else { (near, far) }
+  })
+
+  cell = Rect { min: vec2(spans[0].0 + 0.5, -1e4), max: vec2(spans[count - 1].1 - 0.5, 1e4) }
+  rng.shuffle(edit spans)
+  holes = spans.map(((left, right)) => rectangle(left, -2e4, right, 2e4))
+  Crowd { scene: Scene { outline: rectangle(-3e4, -3e4, 3e4, 3e4), holes }, cell, room }
+}
+
+test "a crowded cell is cut along every edge in it, and its bound covers its widest corridor" {
+  // The cell has all but two of the holes' long edges in it.
+  most_holes = most_side_by_side / 2 + 1
+  (count, is_stacked) =
+    each((5, false), (40, false), (300, false), (most_holes, false), (40, true), (2500, true))
+  var rng = random.new(u64(each(0..6)))
+  Crowd { scene, cell, room } = random_crowd(edit rng, count, is_stacked)
+  region = region_of(scene) else panic("the corridors are visible")
+
+  var crossing = List<Segment>()
+  for hole in scene.holes {
+    for i, from in hole {
+      to = hole[(i + 1) % hole.size]
+      if model.box_to_segment(cell.corners(), from, to) == 0.0 {
+        crossing.push(Segment { from, to })
+      }
+    }
+  }
+
+  edges = edges_to_cut_along(region, cell, 1 << 20) else panic("the cell is worth cutting")
+  expect edges.sorted_by(edge => edge.from.x) == crossing.sorted_by(edge => edge.from.x)
+  expect bound_for(region, Footprint.point(), cell, 1e-3).is_near(room, 1e-9)
+}

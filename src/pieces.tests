@@ -37,3 +37,11 @@ test "copies of an edge cut no more pieces than the edge does" {
 
   expect cut(Rect { min: vec2(0.0, 0.0), max: vec2(4.0, 3.0) }, copies, 1e-14).size == 2
 }
+
+test "no cut is left out, however many there are" {
+  count = each(10, 300, 3000)
+  edges =
+    List.filled_by(count, i => Segment { from: vec2(F64(i + 1), 0.0), to: vec2(F64(i + 1), 1.0) })
+  pieces = cut(Rect { min: vec2(0.0, 0.0), max: vec2(F64(count + 1), 1.0) }, edges, 1e-12)
+  expect pieces.size == count + 1 and pieces.all(piece => piece.area().is_near(1.0, 1e-9))
+}

@@ -74,6 +74,25 @@ test "a box gets the room of the widest corridor, however long they are" (seed: 
   }
 }
 
+// Among corridors that tie, it wouldn't show if the search overlooked some.
+test "a box finds the one corridor that's wider than hundreds of others" {
+  seed = each(0..12)
+  var rng = random.new(u64(seed))
+  count = 100 * (seed + 1)
+  widest = rng.below(count)
+  corridors = List.filled_by(count, i => {
+    left = F64(i) * 30.0
+    (left, left + if i == widest { 16.0 } else { 10.0 })
+  })
+
+  degrees = [0.0, 90.0, between(edit rng, 0.0, 360.0)][rng.below(3)]
+  length = F64(count) * between(edit rng, 20.0, 100.0)
+  scene = scene_of(edit rng, each(Form.all), corridors, length, degrees)
+  box = Alternative { width: 4.0, height: 4.0, degrees }
+  shape = Shape { outline: scene.outline, holes: scene.holes, alternatives: [box] }
+  expect labelfit.place(shape, 0.25) is :label(label) and label.clearance.is_near(6.0, 0.25)
+}
+
 test "a box gets the room of one corridor, though every stretch of it ties" (seed: u64) {
   var rng = random.new(seed)
   (length, across) = (10.0.pow(between(edit rng, 2.0, 10.0)), between(edit rng, 5.0, 20.0))
