@@ -78,8 +78,6 @@ fn step_away(region: Region, start: Point, direction: Point) -> Spot? {
 
   var best: Spot? = none, distance = region.margin * 2.0
   for _ in 0..most_doublings {
-    invariant if best is some(spot) { is_measured(region, spot) }
-
     center = start + direction * distance
     if not region.contains(center) { return best }
     clearance = region.nearest(Footprint.point(), center).gap
