@@ -1,11 +1,16 @@
-import arrays
 import random { Rng }
 import vectors { vec2 }
 import ../tests/model { Scene }
 import ../tests/shapes { between, random_point, rectangle, region_of }
 
 fn bound_for(region: Region, box: Footprint, rect: Rect, target: F64) -> F64 {
-  corners = arrays.map(rect.corners(), corner => Sample.new(region, box, corner))
+  [a, b, c, d] = rect.corners()
+  corners = [
+    Sample.new(region, box, a),
+    Sample.new(region, box, b),
+    Sample.new(region, box, c),
+    Sample.new(region, box, d),
+  ]
   estimate_cell(region, box, corners, target).bound
 }
 
