@@ -13,6 +13,12 @@ None.
    bounds' longer side, or by no more than the finest precision.
 6. A shape that I can see is never called hidden.
 
+When a whole map is laid out, clearance in those rules also counts what's taken, less the spacing, and:
+
+7. Every label and callout text is further than the spacing from every other, and from every obstacle.
+   No leader touches an obstacle, or another shape's label, text or leader.
+8. Adding shapes to the end of my list never changes an earlier result.
+
 ## Other rules
 - The viewport's edge counts toward clearance, so a label sits in the middle of the visible part.
 - A shape with nothing visible gets `:hidden`, and one with unusable numbers gets `:invalid`. An
@@ -38,3 +44,26 @@ None.
   every shape invalid.
 - If the middle of the visible bounds is as good as any spot, as in a plain strip, the label goes
   there. The same input always gives the same result.
+
+## Other rules for a whole map
+- Shapes are settled in order. What's taken is the obstacles, and the earlier labels, callout texts
+  and leaders. These are solid, and a turned label takes only its turned box.
+- An obstacle is read as a hole is, and counts toward every shape's finest precision.
+- The spacing doesn't apply to the edges of a shape, its holes or the viewport. A leader may come
+  within the spacing of what's taken, but later labels and texts keep the spacing from it.
+- A callout uses the first offset whose text is strictly inside the viewport and further than the
+  spacing from everything taken, and whose leader touches nothing taken. Both may lie over any shape.
+- With no text size or no usable offset, a callout is its point alone. That takes nothing, and nor
+  does a covered, hidden or invalid shape.
+- A miss counts as a touch if it's under about 1e-13 of the largest coordinate involved, or of the
+  spacing. Of a long text or leader, only the coordinates of the part that's nearby are involved.
+- A visible shape in which no point has any clearance is covered. One may also be covered if something
+  taken comes within the spacing of its visible bounds, and no point's clearance is above 1/10,000 of
+  their longer side, or the finest precision. The same shapes are hidden as by `place`.
+- A valid shape whose visible bounds are further than the spacing from everything taken gets the very
+  label or point that `place` gives it. Rule 7 outranks that where rounding could hide a touch.
+- Near something taken, a callout's point is found no more finely than 2e-13 of the spacing.
+- Obstacles and offsets have the limits of coordinates, and the spacing and text sizes those of a box's
+  sizes. A bad text size makes its shape invalid, even if it's out of view or needs no callout.
+- A bad obstacle, offset or spacing makes every shape invalid. The problem is the first of those, in
+  that order, whatever else is wrong with the shape.
