@@ -85,6 +85,21 @@ pub fn box_to_ring(box: [Point], ring: [Point]) -> F64 {
   least
 }
 
+// Returns the distance between two filled rings, which is 0 if they meet or one is in the other.
+pub fn between_solids(one: [Point], other: [Point]) -> F64 {
+  if one.is_empty() or other.is_empty() { return F64.infinity() }
+  if winding(one, other[0]) != 0 or winding(other, one[0]) != 0 { return 0.0 }
+  var least = F64.infinity()
+  for i, a in one {
+    b = one[(i + 1) % one.size]
+    for k, c in other {
+      least = min(least, segment_to_segment(a, b, c, other[(k + 1) % other.size]))
+    }
+  }
+
+  least
+}
+
 // Returns the distance from a filled box to the segment from a to b, which is 0 if they meet.
 pub fn box_to_segment(box: [Point], a: Point, b: Point) -> F64 {
   if winding(box, a) != 0 { return 0.0 }
