@@ -1,4 +1,5 @@
-// A shape's holes, grouped by position so that a query skips those that are far away.
+// Solid rings, such as a shape's holes, grouped by position so that a query skips those that are
+// far away.
 
 import ./envelope { Envelope }
 import ./footprint { Footprint }
@@ -6,7 +7,8 @@ import ./geometry { Point }
 import ./ring { Nearby, Nearest, Ring }
 import ./span { Span }
 
-data Hole { ring: Ring, envelope: Envelope }
+// A ring is shared, since one large obstacle may be beside many shapes.
+data Hole { ring: Frozen<Ring>, envelope: Envelope }
 
 pub type Holes {
   // These are ordered so that the holes of each span lie close together.
@@ -14,7 +16,7 @@ pub type Holes {
   span_envelopes: List<Envelope>,
 } where span_envelopes.size == holes.size
 
-pub fn Holes.new(take rings: List<Ring>) -> Holes {
+pub fn Holes.new(take rings: List<Frozen<Ring>>) -> Holes {
   var holes = List<Hole>()
   for ring in take rings { holes.push(Hole { envelope: ring.enclose(), ring }) }
   var grouped = Holes { span_envelopes: holes.map(hole => hole.envelope), holes }
@@ -52,6 +54,10 @@ fn parting_axis(parts: [Envelope], around: Footprint) -> Point {
   is_along = if is_crowded { share.x < share.y } else { around.half.x >= around.half.y }
   if is_along { around.baseline } else { around.baseline.perpendicular() }
 }
+
+pub fn Holes.count(self) -> Size { @holes.size }
+
+pub fn Holes.rings(self) -> List<Frozen<Ring>> { @holes.map(hole => hole.ring) }
 
 fn Holes.whole(self) -> Span? {
   if @holes.is_empty() { none } else { Span { start: 0, end: @holes.size } }
@@ -120,4 +126,31 @@ fn Holes.collect_span(self, span: Span, edit nearby: Nearby) {
   (early, late) = span.halves()
   @collect_span(early, edit nearby)
   @collect_span(late, edit nearby)
+}
+
+// Whether any ring passes a test. Only those that may be within `distance` of `area` are tried.
+pub fn Holes.any_near(
+  self,
+  area: Envelope,
+  distance: F64,
+  passes: fn(Frozen<Ring>) -> Bool,
+) -> Bool {
+  @whole() is some(all) and @any_in_span(all, area, distance, passes)
+}
+
+fn Holes.any_in_span(
+  self,
+  span: Span,
+  area: Envelope,
+  distance: F64,
+  passes: fn(Frozen<Ring>) -> Bool,
+) -> Bool {
+  require span.end <= @holes.size
+
+  decreases span.height()
+
+  if @envelope(span).least_gap(area.box, area.center) > distance { return false }
+  if span.is_single() { return passes(@holes[span.start].ring) }
+  (early, late) = span.halves()
+  @any_in_span(early, area, distance, passes) or @any_in_span(late, area, distance, passes)
 }

@@ -31,7 +31,11 @@ pub fn Region.new(outline: [Point], holes: [List<Point>], viewport: Rect?) -> Re
   if not bounds.has_area() { return none }
 
   in_view = holes.filter_map(hole => {
-    if hole.size > 0 and Rect.around(hole).meets(bounds) { some(Ring.new(hole)) } else { none }
+    if hole.size > 0 and Rect.around(hole).meets(bounds) {
+      some(Frozen.of(Ring.new(hole)))
+    } else {
+      none
+    }
   })
 
   Region {

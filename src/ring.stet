@@ -85,6 +85,8 @@ fn Ring.measure_runs(edit self, run: Span) {
   @measure_runs(late)
 }
 
+pub fn Ring.corners(self) -> [Point] { @points[..@spreads.size] }
+
 pub fn Ring.enclose(self) -> Envelope { Envelope.of_path(@points) }
 
 fn Ring.whole(self) -> Span { Span { start: 0, end: @spreads.size } }
@@ -159,6 +161,19 @@ fn Ring.search_run(
 
   @search_run(near, near_gaps, box, center, edit nearest)
   @search_run(far, far_gaps, box, center, edit nearest)
+}
+
+// Whether two filled rings are more than `distance` apart. It visits each of the other's edges.
+pub fn Ring.is_apart_from(self, other: Ring, distance: F64) -> Bool {
+  for i in 0..other.spreads.size {
+    (from, to) = (other.points[i], other.points[i + 1])
+    line = (to - from).normalize().map(along => Footprint.line((to - from).length(), along))
+    if not (@nearest(line else Footprint.point(), from.mix(to, 0.5)).gap > distance) {
+      return false
+    }
+  }
+
+  @winding(other.points[0]) == 0 and other.winding(@points[0]) == 0
 }
 
 pub fn Ring.collect_edges(self, edit nearby: Nearby) { @collect_run(@whole(), edit nearby) }

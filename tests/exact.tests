@@ -13,6 +13,11 @@ pub fn is_strictly_inside(scene: Scene, box: [Point]) -> Bool {
     and scene.holes.all(ring => winding_if_apart(ring, corners) == 0)
 }
 
+// Whether two filled rings have no point in common.
+pub fn are_apart(one: [Point], other: [Point]) -> Bool {
+  winding_if_apart(one, other.map(point => exact(point))) == 0
+}
+
 // Every float is a whole multiple of 2^-1074.
 data ExactPoint { x: Integer, y: Integer }
 

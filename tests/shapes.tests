@@ -63,6 +63,24 @@ pub fn random_scene(edit rng: Rng) -> Scene {
   scene
 }
 
+// An obstacle near a random scene. It may be empty, a dot or a line, or cross itself.
+pub fn random_obstacle(edit rng: Rng) -> List<Point> {
+  (center, radius, count) =
+    (random_point(edit rng, 50.0), between(edit rng, 1.0, 20.0), rng.below(7))
+  if rng.below(6) == 0 { scribble(edit rng, count) } else { blob(edit rng, center, radius, count) }
+}
+
+// A turned box near a random scene, or else its diagonal or one of its corners.
+pub fn random_mark(edit rng: Rng) -> List<Point> {
+  (center, size) = (random_point(edit rng, 50.0), random_point(edit rng, 25.0).abs())
+  corners = model.box_corners(center, size.x, size.y, F64(rng.below(12)) * 15.0)
+  match rng.below(4) {
+    0 => [corners[0]]
+    1 => [corners[0], corners[2]]
+    else => corners
+  }
+}
+
 // A ring that doesn't cross itself, whose points are from a third of `radius` to all of it away.
 pub fn blob(edit rng: Rng, center: Point, radius: F64, count: Size) -> List<Point> {
   var ring = List<Point>(), distance = radius * 0.7
