@@ -32,7 +32,7 @@ pub fn Sample.new(region: Region, box: Footprint, at: Point) -> Sample {
   }
 
   // The center would have to reach an edge, and then go on until the box was clear of it.
-  nearest = region.nearest(Footprint.point(), at)
+  nearest = region.way_in(at)
   Sample { at, is_inside: false, score: -nearest.gap - box.inner_radius(), wall: nearest.wall }
 }
 

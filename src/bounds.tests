@@ -31,9 +31,22 @@ test "a sample's score limits the clearance around it, from inside or outside" {
   expect spot.score.is_near(other.score + (other.at - spot.at).length(), 1e-12)
 }
 
+test "a sample's score limits the clearance around it, from within what's taken or its spacing" {
+  scene = Scene {
+    outline: rectangle(0.0, 0.0, 60.0, 90.0),
+    taken: [rectangle(50.0, 0.0, 99.0, 90.0)],
+    spacing: 4.0,
+  }
+
+  region = region_of(scene) else panic("the rectangle is visible")
+  x = each(40.0, 44.0, 48.0, 49.9, 50.1, 59.0, 65.0)
+  expect Sample.new(region, Footprint.new(2.0, 20.0, 0.0), vec2(x, 45.0)).score
+    .is_near(45.0 - x, 1e-12)
+}
+
 test "no point of a cell has more clearance than its bound" (seed: u64) {
   var rng = random.new(seed)
-  scene = shapes.random_scene(edit rng)
+  scene = each(shapes.random_scene(edit rng), shapes.random_crowded_scene(edit rng))
   region = region_of(scene) else return
   box = Footprint.new(between(edit rng, 0.0, 15.0), 1.0, between(edit rng, 0.0, 180.0))
   for _ in 0..10 {
@@ -102,9 +115,12 @@ test "a cell's bound covers a peak, though holes close in on it from the corners
   // A corner that's left open may have more room than the peak, which the bound has to cover too.
   var scene = Scene { outline: rectangle(-500.0, -500.0, 500.0, 500.0) }
   open_corner = rng.below(8)
+  are_taken = each(false, true)
+  if are_taken { scene.spacing = F64(rng.below(3)) * scale }
   for i, corner in rect.corners() {
     if i == open_corner { continue }
-    scene.holes.push(hole_ahead(edit rng, at_peak, corner / corner.length(), room))
+    hole = hole_ahead(edit rng, at_peak, corner / corner.length(), room + scene.spacing)
+    if are_taken { scene.taken.push(hole) } else { scene.holes.push(hole) }
   }
 
   expect scene.clearance(at_peak).is_near(room, 1e-9)

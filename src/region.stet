@@ -1,8 +1,10 @@
 // The visible part of a shape, which is inside its outline and the viewport, and outside its holes.
+// On a map, it's also outside whatever is taken.
 
 import ./footprint { Footprint }
 import ./geometry { Point, Rect, Segment }
 import ./holes { Holes }
+import ./neighbors { Neighbors }
 import ./ring { Nearby, Nearest, Ring }
 
 pub type Region {
@@ -11,6 +13,7 @@ pub type Region {
   // The viewport, cut down to the outline's bounds so that a huge one costs no accuracy. The cut
   // changes no clearance, since the outline is always at least as near as its bounds.
   frame: Ring,
+  neighbors: Neighbors? = none,
   // A distance that's larger than any rounding error in this region's gaps.
   pub readonly margin: F64,
 }
@@ -25,11 +28,7 @@ pub fn Region.new(outline: [Point], holes: [List<Point>], viewport: Rect?) -> Re
     (result is none) == not visible.has_area()
   }
 
-  if outline.size < 3 { return none }
-  var bounds = Rect.around(outline)
-  if viewport is some(view) { bounds = bounds.intersection(view) }
-  if not bounds.has_area() { return none }
-
+  bounds = try visible_bounds(outline, viewport)
   in_view = holes.filter_map(hole => {
     if hole.size > 0 and Rect.around(hole).meets(bounds) {
       some(Frozen.of(Ring.new(hole)))
@@ -44,6 +43,20 @@ pub fn Region.new(outline: [Point], holes: [List<Point>], viewport: Rect?) -> Re
     frame: Ring.new(bounds.corners()),
     margin: rounding_margin(outline, holes),
   }
+}
+
+// Returns the outline's bounds, cut down to the viewport, unless that leaves no area.
+pub fn visible_bounds(outline: [Point], viewport: Rect?) -> Rect? {
+  if outline.size < 3 { return none }
+  var bounds = Rect.around(outline)
+  if viewport is some(view) { bounds = bounds.intersection(view) }
+  if bounds.has_area() { bounds } else { none }
+}
+
+// Returns what its neighbors leave of a region that had none.
+pub fn Region.among(take self, take neighbors: Neighbors) -> Region {
+  margin = max(@margin, neighbors.margin)
+  Region { ..self, neighbors, margin }
 }
 
 // A gap takes a few dozen operations on numbers no larger than the coordinates, and this allows
@@ -65,14 +78,36 @@ pub fn rounding_margin(outline: [Point], holes: [List<Point>]) -> F64 {
 
 pub fn Region.bounds(self) -> Rect { @frame.bounds }
 
+pub fn Region.contains(self, point: Point) -> Bool {
+  @is_in_shape(point) and not (@neighbors is some(near) and near.things.cover(point))
+}
+
 // Where rings cross themselves or each other, fill rules disagree. This accepts only the points
 // that the even-odd and the nonzero rule both fill.
-pub fn Region.contains(self, point: Point) -> Bool {
+fn Region.is_in_shape(self, point: Point) -> Bool {
   @frame.bounds.contains(point) and @outline.winding(point) % 2 != 0 and not @holes.cover(point)
 }
 
 // Returns the wall that's nearest to the box, whichever side of it the box is on.
 pub fn Region.nearest(self, box: Footprint, center: Point) -> Nearest {
+  var nearest = @nearest_of_shape(box, center)
+  if @neighbors is some(near) { near.find_nearer(box, center, edit nearest) }
+  nearest
+}
+
+// For a point that the region doesn't contain, returns a wall that's in its way, and a distance
+// that it would have to go before it had any clearance.
+pub fn Region.way_in(self, point: Point) -> Nearest {
+  var way = @nearest_of_shape(Footprint.point(), point)
+  if @neighbors is some(near) {
+    if @is_in_shape(point) { way.gap = -way.gap }
+    near.find_deeper(point, edit way)
+  }
+
+  way
+}
+
+fn Region.nearest_of_shape(self, box: Footprint, center: Point) -> Nearest {
   var nearest = @frame.nearest(box, center)
   @outline.find_nearer(box, center, edit nearest)
   @holes.find_nearer(box, center, edit nearest)
@@ -90,5 +125,6 @@ pub fn Region.edges_near(
   @outline.collect_edges(edit nearby)
   @frame.collect_edges(edit nearby)
   @holes.collect_edges(edit nearby)
+  if @neighbors is some(near) { near.things.collect_edges(edit nearby) }
   nearby.edges
 }

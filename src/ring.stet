@@ -13,7 +13,8 @@ import ./span { Span }
 // A shorter run is quicker to search than to enclose.
 const fewest_enclosed = 16
 
-// A connected run of edges between the ends of `chord`, which stays within `spread` of it.
+// A connected run of edges between the ends of `chord`, which stays within `spread` of it. A wall
+// that a box has to keep a spacing from has that taken off its spread.
 pub data Wall { chord: Segment, spread: F64 }
 
 // Returns a clearance that the box can't exceed, if it's at `center` and is clear of the wall. So a

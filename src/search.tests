@@ -72,6 +72,21 @@ test "a narrow corridor is settled though its sides are in different cells" {
   expect (spot_in(corridor, Footprint.point(), 1e-10)?.clearance else 0.0).is_near(2e-7, 1e-10)
 }
 
+// This would run out of time if cells had to be as small as the precision.
+test "a sliver that the spacing leaves is measured, beside an edge or between two things" {
+  (degrees, spacing, room) = (each(0.0, 23.0), each(0.0, 7.0), each(0.0, 1e-6))
+  var things: List<List<Point>> = [rectangle(-9.0, spacing + 2.0 * room, 109.0, 50.0)]
+  bottom = each(0.0, -30.0)
+  if bottom < 0.0 { things.push(rectangle(-9.0, -50.0, 109.0, -spacing)) }
+  scene = Scene {
+    outline: shapes.turned(rectangle(0.0, bottom, 100.0, 40.0), degrees),
+    taken: things.map(thing => shapes.turned(thing, degrees)),
+    spacing,
+  }
+
+  expect (spot_in(scene, Footprint.point(), 1e-9)?.clearance else 0.0).is_near(room, 1e-9)
+}
+
 test "giving each ring many times changes no clearance" (seed: u64) {
   var rng = random.new(seed)
   scene = shapes.random_scene(edit rng)
@@ -130,7 +145,7 @@ test "a cell is settled long before it runs out of splits, at the finest precisi
 
 test "the spot fits, and the model finds none that's better by the precision" (seed: u64) {
   var rng = random.new(seed)
-  scene = shapes.random_scene(edit rng)
+  scene = each(shapes.random_scene(edit rng), shapes.random_crowded_scene(edit rng))
   (width, height) = (between(edit rng, 0.0, 35.0), between(edit rng, 0.1, 8.0))
   degrees = F64(rng.below(12)) * 15.0
   precision = [1.0, 0.01, 1e-6][rng.below(3)]

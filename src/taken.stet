@@ -3,10 +3,16 @@
 
 import ./clip
 import ./envelope { Envelope }
+import ./footprint { Footprint }
 import ./geometry { Point, Rect }
 import ./holes { Holes }
+import ./neighbors { Neighbors }
 import ./region { rounding_margin }
 import ./ring { Ring }
+
+// The rounding margin for each unit of spacing. It's a quarter of a coordinate's, so it's only too
+// coarse for a valid precision if the spacing reaches across every shape, and covers them anyway.
+const spacing_margin = 2.5e-14
 
 pub type Taken {
   obstacles: Holes,
@@ -49,6 +55,21 @@ fn comes_within(thing: Ring, mark: [Point], distance: F64) -> Bool {
   if points.is_empty() { return false }
   nearby = Ring.new(points)
   not thing.is_apart_from(nearby, distance + rounding_error(thing.bounds, nearby.bounds))
+}
+
+// Returns the things that could limit the clearance of a box within the bounds.
+pub fn Taken.neighbors(self, bounds: Rect) -> Neighbors {
+  // A wide spacing may reach the whole map, but one thing that leaves no room is as good as all.
+  smothering = @spacing - bounds.radius()
+  var things = List<Frozen<Ring>>()
+  _ = @any_near(bounds.corners(), @spacing, thing => {
+    things.push(thing)
+    smothering > 0.0 and thing.nearest(Footprint.point(), bounds.center()).gap < smothering
+  })
+
+  // A mark has been cut down, so its coordinates only exceed the shape's by the spacing.
+  margin = max(@margin, @spacing * spacing_margin)
+  Neighbors { things: Holes.new(things), spacing: @spacing, margin }
 }
 
 // Returns the most that a gap between things with these bounds could be off by. It's well under the

@@ -5,11 +5,17 @@ import vectors { Vec2, vec2 }
 
 pub type Point = Vec2<F64>
 
-// A shape, and the corners of the viewport if there is one.
-pub data Scene { outline: List<Point>, holes: List<List<Point>> = [], view: List<Point>? = none }
+// A shape, the corners of the viewport if there is one, and what's taken if it's on a map.
+pub data Scene {
+  outline: List<Point>,
+  holes: List<List<Point>> = [],
+  view: List<Point>? = none,
+  taken: List<List<Point>> = [],
+  spacing: F64 = 0.0,
+}
 
 // Returns the distance from a box to the nearest thing that it mustn't touch, or 0 if it isn't
-// wholly inside the shape and the viewport.
+// wholly inside the shape and the viewport. What's taken counts as nearer by the spacing.
 pub fn Scene.clearance(self, box: [Point]) -> F64 {
   if winding(@outline, box[0]) % 2 == 0 { return 0.0 }
   var least = box_to_ring(box, @outline)
@@ -23,7 +29,8 @@ pub fn Scene.clearance(self, box: [Point]) -> F64 {
     least = min(least, box_to_ring(box, view))
   }
 
-  least
+  for thing in @taken { least = min(least, between_solids(box, thing) - @spacing) }
+  max(least, 0.0)
 }
 
 // Returns the most clearance that can be found for a box by trying a grid over the test scenes, and

@@ -5,12 +5,16 @@ import random { Rng }
 import vectors { Vec2, vec2 }
 import ../src/geometry { Rect }
 import ../src/region { Region }
+import ../src/taken { Taken }
 import ./model { Scene }
 
 pub type Point = Vec2<F64>
 
 pub fn region_of(scene: Scene) -> Region? {
-  Region.new(scene.outline, scene.holes, scene.view.map(corners => Rect.around(corners)))
+  region =
+    try Region.new(scene.outline, scene.holes, scene.view.map(corners => Rect.around(corners)))
+  if scene.taken.is_empty() { return region }
+  region.among(Taken.new(scene.taken, scene.spacing).neighbors(region.bounds()))
 }
 
 pub fn between(edit rng: Rng, low: F64, high: F64) -> F64 { low + rng.float() * (high - low) }
@@ -60,6 +64,14 @@ pub fn random_scene(edit rng: Rng) -> Scene {
     scene.view = rectangle(x, y, x + between(edit rng, 20.0, 80.0), y + 50.0)
   }
 
+  scene
+}
+
+// A random scene in which some things are taken.
+pub fn random_crowded_scene(edit rng: Rng) -> Scene {
+  var scene = random_scene(edit rng)
+  scene.taken = List.filled_by(1 + rng.below(6), _ => random_obstacle(edit rng))
+  scene.spacing = between(edit rng, 0.0, [0.0, 3.0, 25.0][rng.below(3)])
   scene
 }
 
