@@ -2,9 +2,12 @@
 //
 // Give `place` a shape and the boxes that its label could be set in, in order of preference. It
 // returns where the first box that fits should go, or else a point for a callout. All lengths are
-// in the unit of the shape's coordinates, which is usually pixels.
+// in the unit of the shape's coordinates, which is usually pixels. `lay_out` does that for a whole
+// map, and keeps the names apart.
 
 pub module
+
+part layout
 
 // One shape that panicked or never finished would cost `place_all` every other shape's result.
 must not panic
@@ -14,8 +17,9 @@ import ./src/audit
 import ./src/footprint { Footprint }
 import ./src/geometry
 import ./src/interior
-import ./src/region { Region, rounding_margin }
+import ./src/region { Region, rounding_margin, visible_bounds }
 import ./src/search { Spot, finest_precision, fits, is_unbeaten, roomiest_spot }
+import ./src/taken { Taken }
 
 // Distances are squared along the way, and this keeps them from overflowing.
 pub const max_coordinate = 1e100
@@ -44,7 +48,9 @@ pub data Label {
   center: Point,
   // In order around the box. If it isn't turned, the first has the lowest x and y.
   corners: [Point; 4],
-  // The distance from the box to the nearest edge of the shape, its holes or the viewport.
+  // The distance from the box to the nearest edge of the shape, its holes or the viewport. From
+  // `lay_out`, it's the lesser of that and the distance to the nearest taken thing less the
+  // spacing.
   clearance: F64,
 }
 
@@ -197,8 +203,10 @@ fn is_in_range(ring: [Point]) -> Bool {
 }
 
 fn Alternative.is_usable(self) -> Bool {
-  0.0 <= @width <= max_coordinate and 0.0 <= @height <= max_coordinate and @degrees.is_finite()
+  is_size(@width) and is_size(@height) and @degrees.is_finite()
 }
+
+fn is_size(length: F64) -> Bool { 0.0 <= length <= max_coordinate }
 
 // The claims above are written in terms of these definitions, which are never compiled.
 

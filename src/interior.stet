@@ -18,20 +18,33 @@ pub fn interior_point(region: Region) -> Point? {
   claim if result is some(point) { is_central(region, point) } else { is_empty(region) }
   claim if result is some(point) { has_half_the_room(region, point) }
 
-  longer_side = region.bounds().extent().max_abs_component()
-  finest = search.finest_precision(region.margin)
-  coarse = max(longer_side * resolution, finest)
-
   // The last search is the slowest, but it's the only one that can't miss a small pocket.
-  var spot = search.roomiest_spot(region, Footprint.point(), coarse)
+  spot = search.roomiest_spot(region, Footprint.point(), precision_for(region, resolution))
     else spot_beside_an_edge(region)
-    else search.roomiest_spot(region, Footprint.point(), finest)
+    else search.roomiest_spot(region, Footprint.point(), search.finest_precision(region.margin))
     else return none
 
-  // A thin region may still have a part with many times this spot's room. A search that's precise
-  // to within that room leaves no part with more than twice as much.
-  negligible = max(longer_side * finest_resolution, finest)
-  fine = max(spot.clearance, negligible)
+  refined(region, spot)
+}
+
+// This is for a region that its neighbors may cover, where room that's too small to see needn't be
+// looked for.
+pub fn uncovered_point(region: Region) -> Point? {
+  if search.roomiest_spot(region, Footprint.point(), precision_for(region, resolution))
+      is some(spot) {
+    return refined(region, spot)
+  }
+
+  search.roomiest_spot(region, Footprint.point(), precision_for(region, finest_resolution))?.center
+}
+
+// A thin region may still have a part with many times this spot's room. A search that's precise to
+// within that room leaves no part with more than twice as much.
+fn refined(region: Region, first: Spot) -> Point {
+  coarse = precision_for(region, resolution)
+  negligible = precision_for(region, finest_resolution)
+  fine = max(first.clearance, negligible)
+  var spot = first
   if fine < coarse
       and search.roomiest_spot(region, Footprint.point(), fine) is some(other)
       and other.clearance > spot.clearance {
@@ -42,6 +55,12 @@ pub fn interior_point(region: Region) -> Point? {
   proof search.stays_unbeaten(region, Footprint.point(), min(fine, coarse), allowed, spot.clearance)
 
   spot.center
+}
+
+// Returns a fraction of the bounds' longer side, or the finest precision if that's more.
+fn precision_for(region: Region, fraction: F64) -> F64 {
+  longer_side = region.bounds().extent().max_abs_component()
+  max(longer_side * fraction, search.finest_precision(region.margin))
 }
 
 // A sliver can slip between the search's samples, but it has to border on an edge. What lies beside

@@ -57,6 +57,14 @@ fn comes_within(thing: Ring, mark: [Point], distance: F64) -> Bool {
   not thing.is_apart_from(nearby, distance + rounding_error(thing.bounds, nearby.bounds))
 }
 
+// Whether anything taken is within the spacing of the bounds, by more than rounding could explain.
+pub fn Taken.crowds(self, bounds: Rect) -> Bool {
+  @any_near(bounds.corners(), @spacing, thing => {
+    gap = thing.nearest(Footprint.covering(bounds), bounds.center()).gap
+    gap < @spacing - rounding_error(thing.bounds, bounds) or thing.winding(bounds.center()) != 0
+  })
+}
+
 // Returns the things that could limit the clearance of a box within the bounds.
 pub fn Taken.neighbors(self, bounds: Rect) -> Neighbors {
   // A wide spacing may reach the whole map, but one thing that leaves no room is as good as all.

@@ -1,0 +1,133 @@
+// Lays out a whole map, so that no name covers another or an obstacle.
+
+part of labelfit
+
+// The size of a callout's text, which is never turned.
+pub data TextSize { width: F64, height: F64 }
+
+// A shape on a map, and the text that it gets as a callout if none of its alternatives fits.
+pub data MapShape { shape: Shape, text: TextSize? = none }
+
+pub type MapPlacement =
+  | label(Label)
+  // No alternative was found to fit, and there's no text size or no usable offset. The point is
+  // inside the visible part of the shape, and takes nothing.
+  | point(Point)
+  // The shape is visible, but what's taken leaves no room in it.
+  | covered
+  | hidden
+  | invalid(MapProblem)
+
+pub type MapProblem =
+  // One of the problems that `place` can have.
+  | placing(Problem)
+  | bad_text_size
+  // This holds the obstacle's index.
+  | bad_obstacle(Size)
+  | bad_spacing
+
+MapProblem is Shown {
+  fn text(self) -> Text {
+    match self {
+      :placing(problem) => "{problem}"
+      :bad_text_size => "the callout's text needs a width and height from 0 to {max_coordinate}"
+      :bad_obstacle(index) => "obstacle {index} needs coordinates within {max_coordinate} of 0"
+      :bad_spacing => "the spacing has to be from 0 to {max_coordinate}"
+    }
+  }
+}
+
+// Returns one placement for each shape, in the same order, so give the most important first. Each
+// is placed as by `place`, but further than `spacing` from the obstacles and from the earlier
+// shapes' labels. An obstacle is a ring that's read as a hole is.
+pub fn lay_out(
+  shapes: [MapShape],
+  precision: F64,
+  viewport: Rect? = none,
+  obstacles: [List<Point>] = [],
+  spacing: F64 = 0.0,
+) -> List<MapPlacement> {
+  if find_map_problem(obstacles, spacing) is some(problem) {
+    return List.filled(shapes.size, :invalid(problem))
+  }
+
+  var taken = Taken.new(obstacles, spacing), placements = List<MapPlacement>()
+  for entry in shapes {
+    placement = settle(entry, precision, viewport, taken)
+    if placement is :label(label) { taken.add(label.corners) }
+    placements.push(placement)
+  }
+
+  placements
+}
+
+fn settle(entry: MapShape, precision: F64, viewport: Rect?, taken: Taken) -> MapPlacement {
+  if entry.find_problem(precision, viewport, taken.margin) is some(problem) {
+    return :invalid(problem)
+  }
+
+  placement = place_among(taken, entry.shape, precision, viewport) else return :covered
+  match placement {
+    :label(label) => :label(label)
+    :callout(anchor) => :point(anchor)
+    :hidden => :hidden
+    :invalid(problem) => :invalid(:placing(problem))
+  }
+}
+
+// Returns none if the shape is covered.
+fn place_among(taken: Taken, shape: Shape, precision: F64, viewport: Rect?) -> Placement? {
+  // Whether a shape is hidden mustn't depend on the map, whose rounding margin may be far wider.
+  alone = place(shape, precision, viewport)
+  if alone is :hidden | :invalid(_) { return alone }
+  bounds = visible_bounds(shape.outline, viewport) else return alone
+  if not taken.crowds(bounds) and keeps_spacing(alone, taken) { return alone }
+
+  whole = Region.new(shape.outline, shape.holes, viewport) else return alone
+  found = try choose_uncovered(whole.among(taken.neighbors(bounds)), shape.alternatives, precision)
+  if keeps_spacing(found, taken) {
+    checked(found, shape, viewport)
+  } else {
+    :invalid(:failed_check)
+  }
+}
+
+fn choose_uncovered(region: Region, alternatives: [Alternative], precision: F64) -> Placement? {
+  // This is only coarser than `precision` if the spacing is so wide that the shape is covered.
+  attainable = max(precision, finest_precision(region.margin))
+  if first_fit(region, alternatives, attainable) is some(label) { return :label(label) }
+  :callout(try interior.uncovered_point(region))
+}
+
+// Whether a label, or a callout's point, is further than the spacing from everything taken.
+fn keeps_spacing(placement: Placement, taken: Taken) -> Bool {
+  match placement {
+    :label(label) => taken.is_clear(label.corners, taken.spacing)
+    :callout(anchor) => taken.is_clear([anchor], taken.spacing)
+    :hidden | :invalid(_) => true
+  }
+}
+
+fn find_map_problem(obstacles: [List<Point>], spacing: F64) -> MapProblem? {
+  if obstacles.find_where(ring => not is_in_range(ring)) is some(index) {
+    return :bad_obstacle(index)
+  }
+
+  if is_size(spacing) { none } else { :bad_spacing }
+}
+
+fn MapShape.find_problem(
+  self,
+  precision: F64,
+  viewport: Rect?,
+  obstacle_margin: F64,
+) -> MapProblem? {
+  // The precision is left until last, since the obstacles count toward it.
+  if find_problem(@shape, F64.infinity(), viewport) is some(problem) { return :placing(problem) }
+  if @text is some(size) and not (is_size(size.width) and is_size(size.height)) {
+    return :bad_text_size
+  }
+
+  finest = finest_precision(max(rounding_margin(@shape.outline, @shape.holes), obstacle_margin))
+  if precision >= finest { none } else { :placing(:bad_precision(finest)) }
+}

@@ -1,0 +1,149 @@
+// Lays out small maps whose answers are known.
+
+import labelfit {
+  Alternative, Label, MapPlacement, MapProblem, MapShape, Point, Rect, Shape, TextSize, lay_out,
+  point,
+}
+import ./shapes { rectangle }
+
+const precision = 0.01
+
+fn area(outline: [Point], sizes: [(F64, F64)]) -> MapShape {
+  alternatives = sizes.map(((width, height)) => Alternative { width, height })
+  MapShape { shape: Shape { outline, alternatives } }
+}
+
+fn strip() -> MapShape {
+  area(rectangle(0.0, 0.0, 200.0, 40.0), [(40.0, 20.0), (20.0, 20.0)])
+}
+
+fn rect(x0: F64, y0: F64, x1: F64, y1: F64) -> Rect {
+  Rect { min: point(x0, y0), max: point(x1, y1) }
+}
+
+// Expects a label with this alternative and clearance, and returns its center.
+fn center_of(placement: MapPlacement, alternative: Size, clearance: F64) -> Point {
+  :label(label) = placement else panic("expected a label")
+  expect label.alternative == alternative and label.clearance.is_near(clearance, precision)
+  label.center
+}
+
+test "a shape that's given twice has its second label beside the first, by the spacing" {
+  (spacing, alternative, clearance, off_middle, play) =
+    each((0.0, 0, 10.0, 60.0, 10.0), (30.0, 0, 5.0, 75.0, 0.0), (45.0, 1, 7.5, 82.5, 0.0))
+  placed = lay_out([strip(), strip()], precision, spacing: spacing)
+  expect center_of(placed[0], 0, 10.0) == point(100.0, 20.0)
+  x = center_of(placed[1], alternative, clearance).x
+  expect (x - 100.0).abs().is_near(off_middle, play + precision)
+}
+
+test "the spacing applies to an obstacle, and not to the shape's edge" {
+  square = area(rectangle(0.0, 0.0, 100.0, 100.0), [(60.0, 10.0), (30.0, 20.0)])
+  obstacles = [rectangle(50.0, -10.0, 110.0, 110.0)]
+  placed = lay_out([square], precision, obstacles: obstacles, spacing: 4.0)
+  expect center_of(placed[0], 1, 8.0).x.is_near(23.0, precision)
+}
+
+test "a shape under a label is covered, and one around a label gets a point" {
+  county = area(rectangle(0.0, 0.0, 200.0, 100.0), [(120.0, 60.0)])
+  town = area(rectangle(90.0, 40.0, 110.0, 60.0), [(10.0, 4.0)])
+  placed = lay_out([county, town], precision)
+  expect center_of(placed[0], 0, 20.0) == point(100.0, 50.0) and placed[1] == :covered
+
+  swapped = lay_out([town, county], precision)
+  expect center_of(swapped[0], 0, 5.0) == point(100.0, 50.0) and swapped[1] is :point(_)
+}
+
+test "a turned label takes only its turned box" {
+  var slanted = area(rectangle(0.0, 0.0, 100.0, 100.0), [(100.0, 4.0)])
+  slanted.shape.alternatives[0].degrees = 45.0
+  placed = lay_out([slanted, area(rectangle(60.0, 20.0, 80.0, 40.0), [(10.0, 4.0)])], precision)
+  expect placed[0] is :label(_) and center_of(placed[1], 0, 5.0) == point(70.0, 30.0)
+}
+
+test "a shape gets a point if it has over 1/10,000 of its length left, and is covered with none" {
+  bare = area(rectangle(0.0, 0.0, 200.0, 40.0), [])
+  obstacles = [rectangle(3.0, 0.0, 200.0, 40.0)]
+  expect lay_out([bare], precision, none, obstacles, 2.959)[0] is :point(at) and 0.0 < at.x < 0.041
+  expect lay_out([bare], precision, none, obstacles, each(3.0, 1e9, 1e100)) == [:covered]
+}
+
+test "a shape is hidden as it is alone, whatever lies over it or how far the obstacles reach" {
+  var flooded = strip()
+  flooded.shape.holes = [flooded.shape.outline]
+  speck = area(rectangle(0.0, 0.0, 1e-9, 1e-9), [])
+  away = area(rectangle(500.0, 0.0, 600.0, 40.0), [])
+  obstacles = [rectangle(-1e9, -1e9, 1e9, 1e9)]
+  expect lay_out(
+    [flooded, speck, away, area([], [])],
+    precision,
+    rect(0.0, 0.0, 300.0, 300.0),
+    obstacles,
+  ) == [:hidden, :covered, :hidden, :hidden]
+}
+
+test "a shape keeps its own label or point if what's taken is only just beyond the spacing" {
+  scale = each(1.0, 1e-6)
+  outline = [point(0.0, 0.0), point(70.0, 3.0), point(70.0, 41.0)].map(at => at * scale)
+  wedge = area(outline, [(each(9.0, 99.0) * scale, 2.0 * scale)])
+  x = (72.0 * scale).nextafter(100.0)
+  obstacles = [rectangle(x, 0.0, 99.0, 50.0), [point(1e10, 0.0)]]
+  placed = lay_out([wedge], precision, none, obstacles, 2.0 * scale)
+  match labelfit.place(wedge.shape, precision) {
+    :label(label) => expect placed == [:label(label)]
+    :callout(anchor) => expect placed == [:point(anchor)]
+    :hidden | :invalid(_) => panic("the wedge is visible")
+  }
+}
+
+test "a bad text size makes just its own shape invalid, which takes nothing" {
+  bad = each(-1.0, F64.nan(), F64.infinity(), 1e100.nextafter(2e100))
+  first = MapShape {
+    ..strip(),
+    text: each(TextSize { width: bad, height: 10.0 }, TextSize { width: 10.0, height: bad }),
+  }
+
+  placed = lay_out([first, strip()], precision)
+  expect placed[0] == :invalid(:bad_text_size)
+  expect center_of(placed[1], 0, 10.0) == point(100.0, 20.0)
+  expect lay_out([first], precision, rect(-9.0, -9.0, -1.0, -1.0)) == [:invalid(:bad_text_size)]
+}
+
+fn both_invalid(problem: MapProblem) -> List<MapPlacement> { List.filled(2, :invalid(problem)) }
+
+test "a bad spacing or obstacle makes every shape invalid, and says which it was" {
+  pair = [strip(), strip()]
+  bad = each(F64.nan(), F64.infinity(), 1e100.nextafter(2e100))
+  for spacing in [bad, -1.0] {
+    expect lay_out(pair, precision, spacing: spacing) == both_invalid(:bad_spacing)
+  }
+
+  for wrong in [point(bad, 0.0), point(0.0, -bad)] {
+    expect lay_out(pair, precision, obstacles: [[], [point(1.0, 1.0), wrong]])
+      == both_invalid(:bad_obstacle(1))
+  }
+
+  expect "{MapProblem.bad_obstacle(1)}".starts_with("obstacle 1 needs")
+}
+
+test "a shape has the problems that it has alone, and obstacles count toward its precision" {
+  expect lay_out(
+    [area(rectangle(0.0, 0.0, F64.nan(), 1.0), []), area([], [(-1.0, 1.0)])],
+    precision,
+  ) == [:invalid(:placing(:bad_coordinate)), :invalid(:placing(:bad_alternative(0)))]
+  expect lay_out([strip()], precision, rect(9.0, 0.0, 0.0, 9.0))
+    == [:invalid(:placing(:bad_viewport))]
+
+  far: List<List<Point>> = [[point(0.0, -1e9)]]
+  :invalid(:placing(:bad_precision(finest))) = lay_out(
+    [strip()],
+    each(1e-4, 0.0, F64.nan()),
+    none,
+    far,
+  )[0] else {
+    panic("expected a refusal")
+  }
+
+  expect finest.is_near(8e-4, 1e-12) and lay_out([strip()], finest, none, far)[0] is :label(_)
+  expect "{MapProblem.placing(:bad_viewport)}" == "{labelfit.Problem.bad_viewport}"
+}
