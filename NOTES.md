@@ -55,8 +55,9 @@ When a whole map is laid out, clearance in those rules also counts what's taken,
   spacing from everything taken, and whose leader touches nothing taken. Both may lie over any shape.
 - With no text size or no usable offset, a callout is its point alone. That takes nothing, and nor
   does a covered, hidden or invalid shape.
-- A miss counts as a touch if it's under about 1e-13 of the largest coordinate involved, or of the
-  spacing. Of a long text or leader, only the coordinates of the part that's nearby are involved.
+- A miss counts as a touch if it's under 1e-13 of the shape's largest coordinate. It may also count if
+  it's under 1e-13 of the spacing, of an obstacle's largest coordinate, or of the coordinates along
+  which two things run close. So the far end of a long text or leader costs its neighbors nothing.
 - A visible shape in which no point has any clearance is covered. One may also be covered if something
   taken comes within the spacing of its visible bounds, and no point's clearance is above 1/10,000 of
   their longer side, or the finest precision. The same shapes are hidden as by `place`.

@@ -17,7 +17,7 @@ import ./src/audit
 import ./src/footprint { Footprint }
 import ./src/geometry
 import ./src/interior
-import ./src/region { Region, rounding_margin, visible_bounds }
+import ./src/region { Region, margin_fraction, rounding_margin, visible_bounds }
 import ./src/search { Spot, finest_precision, fits, is_unbeaten, roomiest_spot }
 import ./src/taken { Taken }
 

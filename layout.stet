@@ -8,8 +8,18 @@ pub data TextSize { width: F64, height: F64 }
 // A shape on a map, and the text that it gets as a callout if none of its alternatives fits.
 pub data MapShape { shape: Shape, text: TextSize? = none }
 
+// The leader runs straight from `point`, which is inside the visible part of the shape, to `end`.
+pub data Callout {
+  point: Point,
+  // The index of the offset that was used.
+  offset: Size,
+  end: Point,
+  text: Rect,
+}
+
 pub type MapPlacement =
   | label(Label)
+  | callout(Callout)
   // No alternative was found to fit, and there's no text size or no usable offset. The point is
   // inside the visible part of the shape, and takes nothing.
   | point(Point)
@@ -22,8 +32,9 @@ pub type MapProblem =
   // One of the problems that `place` can have.
   | placing(Problem)
   | bad_text_size
-  // This holds the obstacle's index.
+  // These hold the obstacle's or the offset's index.
   | bad_obstacle(Size)
+  | bad_offset(Size)
   | bad_spacing
 
 MapProblem is Shown {
@@ -32,6 +43,7 @@ MapProblem is Shown {
       :placing(problem) => "{problem}"
       :bad_text_size => "the callout's text needs a width and height from 0 to {max_coordinate}"
       :bad_obstacle(index) => "obstacle {index} needs coordinates within {max_coordinate} of 0"
+      :bad_offset(index) => "offset {index} needs coordinates within {max_coordinate} of 0"
       :bad_spacing => "the spacing has to be from 0 to {max_coordinate}"
     }
   }
@@ -39,29 +51,46 @@ MapProblem is Shown {
 
 // Returns one placement for each shape, in the same order, so give the most important first. Each
 // is placed as by `place`, but further than `spacing` from the obstacles and from the earlier
-// shapes' labels. An obstacle is a ring that's read as a hole is.
+// shapes' labels, callout texts and leaders. An obstacle is a ring that's read as a hole is. A
+// callout uses the first of the offsets that leaves its text and leader clear.
 pub fn lay_out(
   shapes: [MapShape],
   precision: F64,
   viewport: Rect? = none,
   obstacles: [List<Point>] = [],
   spacing: F64 = 0.0,
+  offsets: [Point] = [],
 ) -> List<MapPlacement> {
-  if find_map_problem(obstacles, spacing) is some(problem) {
+  if find_map_problem(obstacles, spacing, offsets) is some(problem) {
     return List.filled(shapes.size, :invalid(problem))
   }
 
   var taken = Taken.new(obstacles, spacing), placements = List<MapPlacement>()
   for entry in shapes {
-    placement = settle(entry, precision, viewport, taken)
-    if placement is :label(label) { taken.add(label.corners) }
+    placement = settle(entry, precision, viewport, offsets, taken)
+    for mark in placement.marks() { taken.add(mark) }
     placements.push(placement)
   }
 
   placements
 }
 
-fn settle(entry: MapShape, precision: F64, viewport: Rect?, taken: Taken) -> MapPlacement {
+// Returns the rings that a placement takes.
+fn MapPlacement.marks(self) -> List<List<Point>> {
+  match self {
+    :label(label) => [label.corners]
+    :callout(callout) => [callout.text.corners(), [callout.point, callout.end]]
+    :point(_) | :covered | :hidden | :invalid(_) => []
+  }
+}
+
+fn settle(
+  entry: MapShape,
+  precision: F64,
+  viewport: Rect?,
+  offsets: [Point],
+  taken: Taken,
+) -> MapPlacement {
   if entry.find_problem(precision, viewport, taken.margin) is some(problem) {
     return :invalid(problem)
   }
@@ -69,7 +98,13 @@ fn settle(entry: MapShape, precision: F64, viewport: Rect?, taken: Taken) -> Map
   placement = place_among(taken, entry.shape, precision, viewport) else return :covered
   match placement {
     :label(label) => :label(label)
-    :callout(anchor) => :point(anchor)
+    :callout(anchor) => {
+      if first_callout(entry, anchor, viewport, offsets, taken) is some(callout) {
+        :callout(callout)
+      } else {
+        :point(anchor)
+      }
+    }
     :hidden => :hidden
     :invalid(problem) => :invalid(:placing(problem))
   }
@@ -108,9 +143,63 @@ fn keeps_spacing(placement: Placement, taken: Taken) -> Bool {
   }
 }
 
-fn find_map_problem(obstacles: [List<Point>], spacing: F64) -> MapProblem? {
+fn first_callout(
+  entry: MapShape,
+  anchor: Point,
+  viewport: Rect?,
+  offsets: [Point],
+  taken: Taken,
+) -> Callout? {
+  size = try entry.text
+  margin = rounding_margin(entry.shape.outline, entry.shape.holes)
+  for index, offset in offsets {
+    callout = callout_at(anchor, index, offset, size)
+    if callout.is_usable(viewport, taken, margin) { return callout }
+  }
+
+  none
+}
+
+fn callout_at(anchor: Point, index: Size, offset: Point, size: TextSize) -> Callout {
+  end = anchor + offset
+  (left, right) = range_beyond(end.x, offset.x, size.width)
+  (top, bottom) = range_beyond(end.y, offset.y, size.height)
+  Callout {
+    point: anchor,
+    offset: index,
+    end,
+    text: Rect { min: point(left, top), max: point(right, bottom) },
+  }
+}
+
+// Returns where a text starts and stops on one axis.
+fn range_beyond(end: F64, offset: F64, length: F64) -> (F64, F64) {
+  if offset > 0.0 { return (end, end + length) }
+  if offset < 0.0 { return (end - length, end) }
+  (end - length / 2.0, end + length / 2.0)
+}
+
+// A miss by no more than the margin counts as a touch.
+fn Callout.is_usable(self, viewport: Rect?, taken: Taken, margin: F64) -> Bool {
+  if viewport is some(view) and not is_well_inside(@text, view, margin) { return false }
+  taken.is_clear(@text.corners(), taken.spacing + margin) and taken.is_clear([@point, @end], margin)
+}
+
+// Each side also allows for its own rounding, so a very long text's far end costs the others
+// nothing.
+fn is_well_inside(text: Rect, view: Rect, margin: F64) -> Bool {
+  low = text.min - view.min - text.min.abs() * margin_fraction
+  high = view.max - text.max - text.max.abs() * margin_fraction
+  low.x > margin and low.y > margin and high.x > margin and high.y > margin
+}
+
+fn find_map_problem(obstacles: [List<Point>], spacing: F64, offsets: [Point]) -> MapProblem? {
   if obstacles.find_where(ring => not is_in_range(ring)) is some(index) {
     return :bad_obstacle(index)
+  }
+
+  if offsets.find_where(offset => not is_in_range([offset])) is some(index) {
+    return :bad_offset(index)
   }
 
   if is_size(spacing) { none } else { :bad_spacing }

@@ -7,6 +7,9 @@ import ./holes { Holes }
 import ./neighbors { Neighbors }
 import ./ring { Nearby, Nearest, Ring }
 
+// A rounding margin is this fraction of the largest coordinate.
+pub const margin_fraction = 1e-13
+
 pub type Region {
   outline: Ring,
   holes: Holes,
@@ -73,7 +76,7 @@ pub fn rounding_margin(outline: [Point], holes: [List<Point>]) -> F64 {
     for point in hole { largest = max(largest, point.max_abs_component()) }
   }
 
-  largest * 1e-13
+  largest * margin_fraction
 }
 
 pub fn Region.bounds(self) -> Rect { @frame.bounds }

@@ -7,12 +7,12 @@ import ./footprint { Footprint }
 import ./geometry { Point, Rect }
 import ./holes { Holes }
 import ./neighbors { Neighbors }
-import ./region { rounding_margin }
+import ./region { margin_fraction, rounding_margin }
 import ./ring { Ring }
 
 // The rounding margin for each unit of spacing. It's a quarter of a coordinate's, so it's only too
 // coarse for a valid precision if the spacing reaches across every shape, and covers them anyway.
-const spacing_margin = 2.5e-14
+const spacing_margin = margin_fraction / 4.0
 
 pub type Taken {
   obstacles: Holes,

@@ -1,8 +1,8 @@
 // Lays out small maps whose answers are known.
 
 import labelfit {
-  Alternative, Label, MapPlacement, MapProblem, MapShape, Point, Rect, Shape, TextSize, lay_out,
-  point,
+  Alternative, Callout, Label, MapPlacement, MapProblem, MapShape, Point, Rect, Shape, TextSize,
+  lay_out, point,
 }
 import ./shapes { rectangle }
 
@@ -96,6 +96,88 @@ test "a shape keeps its own label or point if what's taken is only just beyond t
   }
 }
 
+const offsets = [point(10.0, -10.0), point(-10.0, -10.0), point(0.0, 20.0)]
+
+fn rock(text: TextSize? = TextSize { width: 40.0, height: 10.0 }) -> MapShape {
+  MapShape { ..area(rectangle(0.0, 0.0, 10.0, 10.0), [(60.0, 14.0)]), text }
+}
+
+fn from_rock(offset: Size, end: Point, text: Rect) -> List<MapPlacement> {
+  [:callout(Callout { point: point(5.0, 5.0), offset, end, text })]
+}
+
+fn offset_of(placement: MapPlacement) -> Size? {
+  if placement is :callout(callout) { callout.offset } else { none }
+}
+
+test "a callout uses the first offset whose text is inside the viewport" {
+  expect lay_out([rock()], precision, offsets: offsets)
+    == from_rock(0, point(15.0, -5.0), rect(15.0, -15.0, 55.0, -5.0))
+  expect lay_out([rock()], precision, rect(-100.0, -100.0, 55.0, 100.0), offsets: offsets)
+    == from_rock(1, point(-5.0, -5.0), rect(-45.0, -15.0, -5.0, -5.0))
+  expect lay_out([rock()], precision, rect(-30.0, -30.0, 50.0, 50.0), offsets: offsets)
+    == from_rock(2, point(5.0, 25.0), rect(-15.0, 25.0, 25.0, 35.0))
+}
+
+test "a text is centered on its point if the offset is 0, even in an endless viewport" {
+  (zero, far) = (each(0.0, -0.0), F64.infinity())
+  expect lay_out([rock()], precision, rect(-far, -far, far, far), offsets: [point(zero, zero)])
+    == from_rock(0, point(5.0, 5.0), rect(-15.0, 0.0, 25.0, 10.0))
+}
+
+test "a leader doesn't cross an obstacle, but may pass within the spacing" {
+  line: List<List<Point>> = [[point(12.0, -4.0), point(12.0, 0.0)]]
+  expect lay_out([rock()], precision, none, line, 1.0, offsets)
+    == from_rock(1, point(-5.0, -5.0), rect(-45.0, -15.0, -5.0, -5.0))
+  expect lay_out([rock()], precision, none, line, 1.0, offsets[..1]) == [:point(point(5.0, 5.0))]
+  expect offset_of(lay_out([rock()], precision, none, [[point(12.0, -1.9)]], 1.0, offsets)[0]) == 0
+}
+
+test "a touch, or a miss that rounding could hide, rules an offset out" {
+  (miss, expected) = each((0.0, 1), (2e-14, 1), (1e-10, 0))
+  view = rect(-100.0, -100.0, 55.0 + miss, 100.0)
+  expect offset_of(lay_out([rock()], precision, view, offsets: offsets)[0]) == expected
+  for dot in [point(57.0 + miss, -10.0), point(13.0, -3.0 + miss)] {
+    expect offset_of(lay_out([rock()], precision, none, [[dot]], 2.0, offsets)[0]) == expected
+  }
+}
+
+test "a text doesn't lie around an obstacle, or within one" {
+  obstacle = each(rectangle(30.0, -11.0, 31.0, -10.0), rectangle(14.0, -16.0, 56.0, -4.0))
+  expect offset_of(lay_out([rock()], precision, none, [obstacle], 0.0, offsets)[0]) == 1
+}
+
+fn meadow() -> MapShape {
+  area(rectangle(15.0, -25.0, 55.0, 5.0), [(30.0, 12.0), (30.0, 4.0)])
+}
+
+test "a label and a callout's text make way for whichever came first" {
+  placed = lay_out([rock(), meadow()], precision, offsets: offsets)
+  expect offset_of(placed[0]) == 0
+  expect (center_of(placed[1], 1, 3.0).y + 10.0).abs().is_near(10.0, precision)
+
+  swapped = lay_out([meadow(), rock()], precision, offsets: offsets)
+  expect center_of(swapped[0], 0, 5.0) == point(35.0, -10.0) and offset_of(swapped[1]) == 1
+}
+
+test "a point alone takes nothing" {
+  pebble = area(rectangle(0.0, 0.0, 10.0, 10.0), [(8.0, 8.0)])
+  (first, count) = each((rock(none), 3), (rock(), 0))
+  placed = lay_out([first, pebble], precision, offsets: offsets[..count])
+  expect placed[0] == :point(point(5.0, 5.0)) and center_of(placed[1], 0, 1.0) == point(5.0, 5.0)
+}
+
+test "the longest text or leader costs the shapes that it passes no precision" {
+  banner = rock(TextSize { width: 1e100, height: 10.0 })
+  expect lay_out([banner, meadow()], 1e-10, offsets: offsets)[1] is :label(under)
+    and under.clearance.is_near(3.0, 1e-10)
+
+  // The leader halves the square, and this is the radius of the circle in either half.
+  square = area(rectangle(20.0, 20.0, 40.0, 40.0), [(0.0, 0.0)])
+  expect lay_out([banner, square], 1e-10, offsets: [point(1e100, 1e100)])[1] is :label(beside)
+    and beside.clearance.is_near(20.0 - 200.0.sqrt(), 1e-10)
+}
+
 test "a bad text size makes just its own shape invalid, which takes nothing" {
   bad = each(-1.0, F64.nan(), F64.infinity(), 1e100.nextafter(2e100))
   first = MapShape {
@@ -111,7 +193,7 @@ test "a bad text size makes just its own shape invalid, which takes nothing" {
 
 fn both_invalid(problem: MapProblem) -> List<MapPlacement> { List.filled(2, :invalid(problem)) }
 
-test "a bad spacing or obstacle makes every shape invalid, and says which it was" {
+test "a bad spacing, obstacle or offset makes every shape invalid, and says which it was" {
   pair = [strip(), strip()]
   bad = each(F64.nan(), F64.infinity(), 1e100.nextafter(2e100))
   for spacing in [bad, -1.0] {
@@ -119,6 +201,8 @@ test "a bad spacing or obstacle makes every shape invalid, and says which it was
   }
 
   for wrong in [point(bad, 0.0), point(0.0, -bad)] {
+    expect lay_out(pair, precision, offsets: [point(1.0, 1.0), wrong])
+      == both_invalid(:bad_offset(1))
     expect lay_out(pair, precision, obstacles: [[], [point(1.0, 1.0), wrong]])
       == both_invalid(:bad_obstacle(1))
   }
