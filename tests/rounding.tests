@@ -1,10 +1,10 @@
 // Tries the package where rounding matters most, and judges its answers in exact arithmetic.
 
-import labelfit { Alternative, Placement, Point, Rect, Shape, point }
+import labelfit { Alternative, MapShape, Placement, Point, Rect, Shape, point }
 import random
 import ./exact { is_strictly_inside }
 import ./model { Scene }
-import ./shapes { between, random_point, rectangle }
+import ./shapes { between, moved, random_point, rectangle }
 
 fn place_in(scene: Scene, box: Alternative, precision: F64) -> Placement {
   shape = Shape { outline: scene.outline, holes: scene.holes, alternatives: [box] }
@@ -21,10 +21,6 @@ fn finest_precision(scene: Scene) -> F64 {
   }
 
   finest
-}
-
-fn moved(ring: [Point], scale: F64, offset: Point) -> List<Point> {
-  ring.map(vertex => (vertex + offset) * scale)
 }
 
 test "the exact judge refuses a touch, and accepts a gap of one float" {
@@ -73,6 +69,33 @@ test "a box that only just fits is clear of a hole whose points are far away" (s
       expect is_strictly_inside(scene, label.corners)
     } else {
       expect room <= precision
+    }
+  }
+}
+
+test "a box that only just fits beside an obstacle is clear of it, and passes the last check" (
+  seed: u64,
+) {
+  var rng = random.new(seed)
+  center = random_point(edit rng, [1.0, 2e7][rng.below(2)])
+  degrees = between(edit rng, 0.0, 360.0)
+  across = point(-degrees.to_radians().sin(), degrees.to_radians().cos())
+
+  // The obstacle and its spacing take the outer 3 of the strip's 10.
+  (spacing, length) = ([0.0, 2.0, 1e6][rng.below(3)], [50.0, 2e10][rng.below(2)])
+  outline = model.box_corners(center, 30.0, 10.0, degrees)
+  obstacle = model.box_corners(center + across * (7.0 + spacing), length, 10.0, degrees)
+  scene = Scene { outline, holes: [obstacle] }
+  precision = finest_precision(scene)
+  for slack in [-1e-3, 0.0, 1e-3, 0.126, 0.13, 0.3, 1.01] {
+    box = Alternative { width: 20.0, height: 7.0 - 2.0 * slack * precision, degrees }
+    entry = MapShape { shape: Shape { outline, alternatives: [box] } }
+    placement = labelfit.lay_out([entry], precision, none, [obstacle], spacing)[0]
+    if placement is :label(label) {
+      expect is_strictly_inside(scene, label.corners)
+      expect model.between_solids(label.corners, obstacle) > spacing
+    } else {
+      expect placement is :point(_) and slack <= 1.0
     }
   }
 }

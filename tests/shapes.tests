@@ -41,6 +41,10 @@ pub fn comb(teeth: [(F64, F64)], length: F64, back: F64) -> List<Point> {
   ring + [vec2(ring[ring.size - 1].x, -back), vec2(ring[0].x, -back)]
 }
 
+pub fn moved(ring: [Point], scale: F64, offset: Point) -> List<Point> {
+  ring.map(vertex => (vertex + offset) * scale)
+}
+
 // Turns a ring about the origin.
 pub fn turned(ring: [Point], degrees: F64) -> List<Point> {
   ring.map(point => point.rotate(direction(degrees / 360.0)))
