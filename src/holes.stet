@@ -8,7 +8,14 @@ import ./ring { Nearby, Nearest, Ring }
 import ./span { Span }
 
 // A ring is shared, since one large obstacle may be beside many shapes.
-data Hole { ring: Frozen<Ring>, envelope: Envelope }
+pub data Hole { ring: Frozen<Ring>, envelope: Envelope }
+
+pub fn Hole.new(points: [Point]) -> Hole {
+  require points.size > 0
+
+  ring = Ring.new(points)
+  Hole { envelope: ring.enclose(), ring: Frozen.of(ring) }
+}
 
 pub type Holes {
   // These are ordered so that the holes of each span lie close together.
@@ -16,9 +23,7 @@ pub type Holes {
   span_envelopes: List<Envelope>,
 } where span_envelopes.size == holes.size
 
-pub fn Holes.new(take rings: List<Frozen<Ring>>) -> Holes {
-  var holes = List<Hole>()
-  for ring in take rings { holes.push(Hole { envelope: ring.enclose(), ring }) }
+pub fn Holes.new(take holes: List<Hole>) -> Holes {
   var grouped = Holes { span_envelopes: holes.map(hole => hole.envelope), holes }
   if grouped.whole() is some(all) { grouped.group(all) }
   grouped
@@ -57,7 +62,7 @@ fn parting_axis(parts: [Envelope], around: Footprint) -> Point {
 
 pub fn Holes.count(self) -> Size { @holes.size }
 
-pub fn Holes.rings(self) -> List<Frozen<Ring>> { @holes.map(hole => hole.ring) }
+pub fn Holes.items(self) -> [Hole] { @holes }
 
 fn Holes.whole(self) -> Span? {
   if @holes.is_empty() { none } else { Span { start: 0, end: @holes.size } }
@@ -128,13 +133,8 @@ fn Holes.collect_span(self, span: Span, edit nearby: Nearby) {
   @collect_span(late, edit nearby)
 }
 
-// Whether any ring passes a test. Only those that may be within `distance` of `area` are tried.
-pub fn Holes.any_near(
-  self,
-  area: Envelope,
-  distance: F64,
-  passes: fn(Frozen<Ring>) -> Bool,
-) -> Bool {
+// Whether any hole passes a test. Only those that may be within `distance` of `area` are tried.
+pub fn Holes.any_near(self, area: Envelope, distance: F64, passes: fn(Hole) -> Bool) -> Bool {
   @whole() is some(all) and @any_in_span(all, area, distance, passes)
 }
 
@@ -143,14 +143,14 @@ fn Holes.any_in_span(
   span: Span,
   area: Envelope,
   distance: F64,
-  passes: fn(Frozen<Ring>) -> Bool,
+  passes: fn(Hole) -> Bool,
 ) -> Bool {
   require span.end <= @holes.size
 
   decreases span.height()
 
   if @envelope(span).least_gap(area.box, area.center) > distance { return false }
-  if span.is_single() { return passes(@holes[span.start].ring) }
+  if span.is_single() { return passes(@holes[span.start]) }
   (early, late) = span.halves()
   @any_in_span(early, area, distance, passes) or @any_in_span(late, area, distance, passes)
 }

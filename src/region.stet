@@ -3,7 +3,7 @@
 
 import ./footprint { Footprint }
 import ./geometry { Point, Rect, Segment }
-import ./holes { Holes }
+import ./holes { Hole, Holes }
 import ./neighbors { Neighbors }
 import ./ring { Nearby, Nearest, Ring }
 
@@ -33,11 +33,7 @@ pub fn Region.new(outline: [Point], holes: [List<Point>], viewport: Rect?) -> Re
 
   bounds = try visible_bounds(outline, viewport)
   in_view = holes.filter_map(hole => {
-    if hole.size > 0 and Rect.around(hole).meets(bounds) {
-      some(Frozen.of(Ring.new(hole)))
-    } else {
-      none
-    }
+    if hole.size > 0 and Rect.around(hole).meets(bounds) { some(Hole.new(hole)) } else { none }
   })
 
   Region {

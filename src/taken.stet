@@ -5,7 +5,7 @@ import ./clip
 import ./envelope { Envelope }
 import ./footprint { Footprint }
 import ./geometry { Point, Rect }
-import ./holes { Holes }
+import ./holes { Hole, Holes }
 import ./neighbors { Neighbors }
 import ./region { margin_fraction, rounding_margin }
 import ./ring { Ring }
@@ -25,21 +25,20 @@ pub type Taken {
 }
 
 pub fn Taken.new(obstacles: [List<Point>], spacing: F64) -> Taken {
-  rings =
-    obstacles.filter_map(ring => if ring.size > 0 { some(Frozen.of(Ring.new(ring))) } else { none })
-  Taken { obstacles: Holes.new(rings), marks: [], spacing, margin: rounding_margin([], obstacles) }
+  things = obstacles.filter_map(ring => if ring.size > 0 { some(Hole.new(ring)) } else { none })
+  Taken { obstacles: Holes.new(things), marks: [], spacing, margin: rounding_margin([], obstacles) }
 }
 
 // The mark has to be convex.
 pub fn Taken.add(edit self, mark: [Point]) {
   require mark.size > 0
 
-  var rings: List<Frozen<Ring>> = [Frozen.of(Ring.new(mark))]
-  while @marks.last()?.count() == rings.size and @marks.pop() is some(group) {
-    rings.append(group.rings())
+  var things: List<Hole> = [Hole.new(mark)]
+  while @marks.last()?.count() == things.size and @marks.pop() is some(group) {
+    things.extend(group.items())
   }
 
-  @marks.push(Holes.new(rings))
+  @marks.push(Holes.new(things))
 }
 
 // Whether a convex ring is further than `distance` from everything taken, by more than rounding
@@ -47,7 +46,7 @@ pub fn Taken.add(edit self, mark: [Point]) {
 pub fn Taken.is_clear(self, mark: [Point], distance: F64) -> Bool {
   require mark.size > 0
 
-  not @any_near(mark, distance, thing => comes_within(thing.value, mark, distance))
+  not @any_near(mark, distance, thing => comes_within(thing.ring, mark, distance))
 }
 
 fn comes_within(thing: Ring, mark: [Point], distance: F64) -> Bool {
@@ -60,8 +59,9 @@ fn comes_within(thing: Ring, mark: [Point], distance: F64) -> Bool {
 // Whether anything taken is within the spacing of the bounds, by more than rounding could explain.
 pub fn Taken.crowds(self, bounds: Rect) -> Bool {
   @any_near(bounds.corners(), @spacing, thing => {
-    gap = thing.nearest(Footprint.covering(bounds), bounds.center()).gap
-    gap < @spacing - rounding_error(thing.bounds, bounds) or thing.winding(bounds.center()) != 0
+    gap = thing.ring.nearest(Footprint.covering(bounds), bounds.center()).gap
+    gap < @spacing - rounding_error(thing.ring.bounds, bounds)
+      or thing.ring.winding(bounds.center()) != 0
   })
 }
 
@@ -69,10 +69,10 @@ pub fn Taken.crowds(self, bounds: Rect) -> Bool {
 pub fn Taken.neighbors(self, bounds: Rect) -> Neighbors {
   // A wide spacing may reach the whole map, but one thing that leaves no room is as good as all.
   smothering = @spacing - bounds.radius()
-  var things = List<Frozen<Ring>>()
+  var things = List<Hole>()
   _ = @any_near(bounds.corners(), @spacing, thing => {
     things.push(thing)
-    smothering > 0.0 and thing.nearest(Footprint.point(), bounds.center()).gap < smothering
+    smothering > 0.0 and thing.ring.nearest(Footprint.point(), bounds.center()).gap < smothering
   })
 
   // A mark has been cut down, so its coordinates only exceed the shape's by the spacing.
@@ -88,14 +88,14 @@ fn rounding_error(one: Rect, other: Rect) -> F64 {
 
 // Whether anything taken passes a test. Only what may be within `distance` of `area` is tried, so
 // a mark may be cut down.
-fn Taken.any_near(self, area: [Point], distance: F64, passes: fn(Frozen<Ring>) -> Bool) -> Bool {
+fn Taken.any_near(self, area: [Point], distance: F64, passes: fn(Hole) -> Bool) -> Bool {
   require area.size > 0
 
   (envelope, window) = (Envelope.of_path(area), Rect.around(area))
   @obstacles.any_near(envelope, distance, passes) or @marks.any(group => {
     group.any_near(envelope, distance, mark => {
-      points = clip.part_near(mark.corners(), window, distance)
-      points.size > 0 and passes(Frozen.of(Ring.new(points)))
+      points = clip.part_near(mark.ring.corners(), window, distance)
+      points.size > 0 and passes(Hole.new(points))
     })
   })
 }
