@@ -1,11 +1,14 @@
 // Labels a small map, and prints it as an SVG picture.
 
-import labelfit { Alternative, Label, Point, Rect, Shape, point }
+import labelfit { Alternative, Callout, Label, MapShape, Point, Rect, Shape, TextSize, point }
 import markup
 
 // A monospaced letter is this wide, as a fraction of the font's size.
 const letter_width = 0.6
 const viewport = Rect { min: Point { x: 0.0, y: 0.0 }, max: Point { x: 860.0, y: 480.0 } }
+const spacing = 4.0
+const callout_font_size = 14.0
+const offsets = [point(16.0, -22.0), point(-16.0, -22.0), point(24.0, 0.0), point(-24.0, 0.0)]
 
 data Area { name: Text, outline: List<Point>, holes: List<List<Point>> = [] }
 
@@ -38,15 +41,21 @@ fn main() {
   areas = map()
   shapes = areas.map(area => {
     alternatives = settings(area.name).map(setting => setting.box())
-    Shape { outline: area.outline, holes: area.holes, alternatives }
+    line = Setting { lines: [area.name], font_size: callout_font_size, degrees: 0.0 }.box()
+    MapShape {
+      shape: Shape { outline: area.outline, holes: area.holes, alternatives },
+      text: TextSize { width: line.width, height: line.height },
+    }
   })
 
-  var drawing = areas.map(area => draw_area(area))
-  for i, placement in labelfit.place_all(shapes, 0.25, viewport) {
+  peaks = [peak(point(785.0, 405.0))]
+  var drawing = areas.map(area => draw_area(area)) + peaks.map(ring => draw_peak(ring))
+  for i, placement in labelfit.lay_out(shapes, 0.25, viewport, peaks, spacing, offsets) {
     name = areas[i].name
     match placement {
       :label(label) => drawing.push(draw_label(label, settings(name)[label.alternative]))
-      :callout(anchor) => drawing.push(draw_callout(anchor, name))
+      :callout(callout) => drawing.push(draw_callout(callout, name))
+      :point(_) | :covered => Log.line("there's no room to name {name}")
       :hidden => {}
       :invalid(problem) => Log.line("can't label {name}: {problem}")
     }
@@ -82,18 +91,23 @@ fn draw_label(label: Label, setting: Setting) -> Html {
     """
 }
 
-fn draw_callout(anchor: Point, name: Str) -> Html {
+fn draw_callout(callout: Callout, name: Str) -> Html {
+  baseline = point(callout.text.center().x, callout.text.min.y + 0.8 * callout_font_size)
   """
 
-    <g transform="translate({coordinates([anchor])})" font-size="14" font-style="italic">
-    <circle r="2.5"/><path d="M0,0 16,-26" stroke="#23301f"/><text x="16" y="-31">{name}</text></g>
+    <circle transform="translate({coordinates([callout.point])})" r="2.5"/>
+    <path d="M{coordinates([callout.point, callout.end])}" stroke="#23301f"/>
+    <text transform="translate({coordinates([baseline])})" font-size="{callout_font_size}" font-style="italic">{name}</text>
     """
 }
+
+fn draw_peak(ring: [Point]) -> Html { "\n<polygon points='{coordinates(ring)}' fill='#8a6d4b'/>" }
 
 fn coordinates(points: [Point]) -> Text {
   points.map(at => "{at.x.to_fixed(1)},{at.y.to_fixed(1)}").join(" ")
 }
 
+// The most important areas come first.
 fn map() -> List<Area> {
   [
     Area { name: "Crescent Isle", outline: crescent(point(150.0, 140.0)) },
@@ -114,7 +128,9 @@ fn map() -> List<Area> {
     },
     Area { name: "Little Holm", outline: island(point(475.0, 320.0), 42.0, 34.0, 10.0) },
     Area { name: "Gull Rock", outline: island(point(500.0, 440.0), 16.0, 10.0, 20.0) },
+    Area { name: "Seal Rock", outline: island(point(538.0, 446.0), 12.0, 9.0, -30.0) },
     Area { name: "The Mainland", outline: island(point(900.0, 490.0), 290.0, 230.0, -20.0) },
+    Area { name: "Port District", outline: island(point(785.0, 385.0), 85.0, 78.0, 30.0) },
     Area { name: "Far Away", outline: island(point(1200.0, 100.0), 90.0, 60.0, 0.0) },
   ]
 }
@@ -126,6 +142,11 @@ fn island(center: Point, half_length: F64, half_width: F64, degrees: F64) -> Lis
     waves = 1.0 + 0.05 * heading(angle * 5.0 + half_length).y + 0.025 * heading(angle * 11.0).y
     center + (heading(angle).times(point(half_length, half_width)) * waves).rotate(heading(degrees))
   })
+}
+
+// A mountain's symbol, which names have to keep off.
+fn peak(center: Point) -> List<Point> {
+  List.filled_by(3, i => center + heading(30.0 + F64(i) * 120.0) * 14.0)
 }
 
 fn crescent(center: Point) -> List<Point> {

@@ -1,6 +1,6 @@
 import system { FakeLog, FakeStdout }
 
-test "the map shows a level, a wrapped, a turned and a small label, and a callout" {
+test "the map shows a level, a wrapped, a turned and a small label, two callouts and an obstacle" {
   var stdout = FakeStdout.new()
   with Console = edit stdout, Log = FakeLog.new() { main() }
   picture = stdout.out.utf8_lossy()
@@ -8,6 +8,9 @@ test "the map shows a level, a wrapped, a turned and a small label, and a callou
   expect picture.contains(">Holm</text>")
   expect picture.contains("rotate(-60)")
   expect picture.contains("font-size=\"14\"><text")
-  expect picture.count("<circle") == 1 and picture.contains("y=\"-31\">Gull Rock</text>")
+  expect picture.count("<circle") == 2
+  expect picture.contains("italic\">Gull Rock</text>")
+    and picture.contains("italic\">Seal Rock</text>")
+  expect picture.contains("District</text>") and picture.contains("fill='#8a6d4b'")
   expect not picture.contains("Far")
 }
