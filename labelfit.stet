@@ -7,7 +7,7 @@
 
 pub module
 
-part layout
+part layout, layout_rules
 
 // One shape that panicked or never finished would cost `place_all` every other shape's result.
 must not panic
@@ -136,7 +136,7 @@ fn choose(shape: Shape, precision: F64, viewport: Rect?) -> Placement {
 }
 
 fn first_fit(region: Region, alternatives: [Alternative], precision: F64) -> Label? {
-  proved require precision >= finest_precision(region.margin)
+  proved require not (precision < finest_precision(region.margin))
 
   claim if result is some(label) {
     is_first_fit(label, region, alternatives, precision)

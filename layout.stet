@@ -61,27 +61,57 @@ pub fn lay_out(
   spacing: F64 = 0.0,
   offsets: [Point] = [],
 ) -> List<MapPlacement> {
+  claim result.size == shapes.size
+  claim if is_acceptable_map(obstacles, spacing, offsets) {
+    are_settled_in_order(
+      result,
+      shapes,
+      precision,
+      viewport,
+      offsets,
+      Taken.new(obstacles, spacing),
+    )
+  } else {
+    find_map_problem(obstacles, spacing, offsets) is some(problem)
+      and every placement in result { identical(placement, :invalid(problem)) }
+  }
+
   if find_map_problem(obstacles, spacing, offsets) is some(problem) {
     return List.filled(shapes.size, :invalid(problem))
   }
 
   var taken = Taken.new(obstacles, spacing), placements = List<MapPlacement>()
-  for entry in shapes {
+  for done, entry in shapes {
+    invariant placements.size == done
+    invariant identical(some(taken), taken_after(Taken.new(obstacles, spacing), placements))
+    invariant are_settled_in_order(
+      placements,
+      shapes,
+      precision,
+      viewport,
+      offsets,
+      Taken.new(obstacles, spacing),
+    )
+
     placement = settle(entry, precision, viewport, offsets, taken)
-    for mark in placement.marks() { taken.add(mark) }
+    taken = with_marks_of(placement, taken)
     placements.push(placement)
   }
 
   placements
 }
 
-// Returns the rings that a placement takes.
-fn MapPlacement.marks(self) -> List<List<Point>> {
-  match self {
-    :label(label) => [label.corners]
-    :callout(callout) => [callout.text.corners(), [callout.point, callout.end]]
-    :point(_) | :covered | :hidden | :invalid(_) => []
+fn with_marks_of(placement: MapPlacement, take taken: Taken) -> Taken {
+  match placement {
+    :label(label) => taken.add(label.corners)
+    :callout(callout) => {
+      taken.add(callout.text.corners())
+      taken.add([callout.point, callout.end])
+    }
+    :point(_) | :covered | :hidden | :invalid(_) => {}
   }
+
+  taken
 }
 
 fn settle(
@@ -91,6 +121,20 @@ fn settle(
   offsets: [Point],
   taken: Taken,
 ) -> MapPlacement {
+  claim covers_nothing(result, taken)
+  claim is_acceptable_entry(entry, precision, viewport, taken.margin)
+    == (result is not :invalid(_) or result is :invalid(:placing(:failed_check)))
+  claim if is_acceptable_entry(entry, precision, viewport, taken.margin) {
+    (result is :hidden) == (place(entry.shape, precision, viewport) is :hidden)
+      and reports(result, place_among(taken, entry.shape, precision, viewport))
+  }
+
+  claim match result {
+    :callout(callout) => is_first_usable(callout, entry, viewport, offsets, taken)
+    :point(anchor) => none_usable(anchor, entry, viewport, offsets, taken)
+    else => true
+  }
+
   if entry.find_problem(precision, viewport, taken.margin) is some(problem) {
     return :invalid(problem)
   }
@@ -112,6 +156,17 @@ fn settle(
 
 // Returns none if the shape is covered.
 fn place_among(taken: Taken, shape: Shape, precision: F64, viewport: Rect?) -> Placement? {
+  claim if result is some(found) {
+    is_safe(found, shape, viewport) and keeps_spacing(found, taken)
+  }
+
+  claim (result is some(:hidden)) == (place(shape, precision, viewport) is :hidden)
+  claim if is_undisturbed(taken, shape, precision, viewport) {
+    identical(result, some(place(shape, precision, viewport)))
+  } else {
+    wastes_none_left(result, taken, shape, precision, viewport)
+  }
+
   // Whether a shape is hidden mustn't depend on the map, whose rounding margin may be far wider.
   alone = place(shape, precision, viewport)
   if alone is :hidden | :invalid(_) { return alone }
@@ -128,6 +183,8 @@ fn place_among(taken: Taken, shape: Shape, precision: F64, viewport: Rect?) -> P
 }
 
 fn choose_uncovered(region: Region, alternatives: [Alternative], precision: F64) -> Placement? {
+  claim is_best_in(region, result, alternatives, precision)
+
   // This is only coarser than `precision` if the spacing is so wide that the shape is covered.
   attainable = max(precision, finest_precision(region.margin))
   if first_fit(region, alternatives, attainable) is some(label) { return :label(label) }
@@ -150,6 +207,12 @@ fn first_callout(
   offsets: [Point],
   taken: Taken,
 ) -> Callout? {
+  claim if result is some(callout) {
+    identical(callout.point, anchor) and is_first_usable(callout, entry, viewport, offsets, taken)
+  } else {
+    none_usable(anchor, entry, viewport, offsets, taken)
+  }
+
   size = try entry.text
   margin = rounding_margin(entry.shape.outline, entry.shape.holes)
   for index, offset in offsets {
@@ -194,6 +257,8 @@ fn is_well_inside(text: Rect, view: Rect, margin: F64) -> Bool {
 }
 
 fn find_map_problem(obstacles: [List<Point>], spacing: F64, offsets: [Point]) -> MapProblem? {
+  claim (result is none) == is_acceptable_map(obstacles, spacing, offsets)
+
   if obstacles.find_where(ring => not is_in_range(ring)) is some(index) {
     return :bad_obstacle(index)
   }
@@ -211,12 +276,16 @@ fn MapShape.find_problem(
   viewport: Rect?,
   obstacle_margin: F64,
 ) -> MapProblem? {
+  claim (result is none) == is_acceptable_entry(self, precision, viewport, obstacle_margin)
+  claim result is not some(:placing(:failed_check))
+
   // The precision is left until last, since the obstacles count toward it.
   if find_problem(@shape, F64.infinity(), viewport) is some(problem) { return :placing(problem) }
   if @text is some(size) and not (is_size(size.width) and is_size(size.height)) {
     return :bad_text_size
   }
 
-  finest = finest_precision(max(rounding_margin(@shape.outline, @shape.holes), obstacle_margin))
+  own_margin = rounding_margin(@shape.outline, @shape.holes)
+  finest = max(finest_precision(own_margin), finest_precision(obstacle_margin))
   if precision >= finest { none } else { :placing(:bad_precision(finest)) }
 }

@@ -30,17 +30,30 @@ pub fn interior_point(region: Region) -> Point? {
 // This is for a region that its neighbors may cover, where room that's too small to see needn't be
 // looked for.
 pub fn uncovered_point(region: Region) -> Point? {
+  claim if result is some(point) { is_central(region, point) } else { is_covered(region) }
+  claim if result is some(point) { has_half_the_room(region, point) }
+
   if search.roomiest_spot(region, Footprint.point(), precision_for(region, resolution))
       is some(spot) {
     return refined(region, spot)
   }
 
-  search.roomiest_spot(region, Footprint.point(), precision_for(region, finest_resolution))?.center
+  negligible = precision_for(region, finest_resolution)
+  speck = try search.roomiest_spot(region, Footprint.point(), negligible)
+
+  spec allowed = max(speck.clearance, negligible)
+  proof search.stays_unbeaten(region, Footprint.point(), negligible, allowed, speck.clearance)
+
+  speck.center
 }
 
 // A thin region may still have a part with many times this spot's room. A search that's precise to
 // within that room leaves no part with more than twice as much.
 fn refined(region: Region, first: Spot) -> Point {
+  proved require is_measured(region, first) and is_central(region, first.center)
+
+  claim is_central(region, result) and has_half_the_room(region, result)
+
   coarse = precision_for(region, resolution)
   negligible = precision_for(region, finest_resolution)
   fine = max(first.clearance, negligible)
@@ -139,4 +152,10 @@ pub spec fn has_half_the_room(region: Region, point: Point) -> Bool {
 // No point is more than 8 margins from the nearest edge.
 pub spec fn is_empty(region: Region) -> Bool {
   is_unbeaten(region, Footprint.point(), region.margin * 8.0, 0.0)
+}
+
+// No point has more clearance than 1/10,000 of the bounds' longer side, or than 8 margins.
+pub spec fn is_covered(region: Region) -> Bool {
+  longer_side = region.bounds().extent().max_abs_component()
+  is_unbeaten(region, Footprint.point(), max(longer_side * 0.0001, region.margin * 8.0), 0.0)
 }
