@@ -7,7 +7,7 @@
 
 import ./envelope { Envelope }
 import ./footprint { Footprint }
-import ./geometry { Point, Rect, Segment }
+import ./geometry { Point, Rect, Segment, negligible_length }
 import ./span { Span }
 
 // A shorter run is quicker to search than to enclose.
@@ -168,10 +168,14 @@ fn Ring.search_run(
 pub fn Ring.is_apart_from(self, other: Ring, distance: F64) -> Bool {
   for i in 0..other.spreads.size {
     (from, to) = (other.points[i], other.points[i + 1])
-    line = (to - from).normalize().map(along => Footprint.line((to - from).length(), along))
-    if not (@nearest(line else Footprint.point(), from.mix(to, 0.5)).gap > distance) {
-      return false
+    length = (to - from).length()
+    line = if length > negligible_length {
+      Footprint.line(length, (to - from) / length)
+    } else {
+      Footprint.point()
     }
+
+    if not (@nearest(line, from.mix(to, 0.5)).gap > distance) { return false }
   }
 
   @winding(other.points[0]) == 0 and other.winding(@points[0]) == 0

@@ -46,6 +46,13 @@ test "a huge mark is told apart from a small one beside it, whichever came first
   expect taken.is_clear(second, 0.0) == (gap > 0.0)
 }
 
+test "a mark whose sides are too short to square is measured as a dot" {
+  side = each(1e-150, 1e-160, 3e-162, 1e-200, 5e-324)
+  taken = Taken.new([[vec2(3.0, 4.0)]], 0.0)
+  speck = rectangle(0.0, 0.0, side, side)
+  expect taken.is_clear(speck, 5.0 - 1e-9) and not taken.is_clear(speck, 5.0)
+}
+
 test "a line that's called clear of a corner misses it in exact arithmetic" (seed: u64) {
   var rng = random.new(seed)
   center = random_point(edit rng, [1.0, 2e7][rng.below(2)])
