@@ -26,6 +26,16 @@ test "a line stays where it was, however far off its ends are" {
   }
 }
 
+test "a line stays where it was, though the window's far side cuts it too" {
+  line = [
+    vec2(-777777777777777.0, -2333333333333330.0),
+    vec2(1234567890123457.0, 3703703670370372.0),
+  ]
+  long = Rect { min: vec2(-1e14 / 3.0, 0.0), max: vec2(1e14 / 7.0, 20.0) }
+  kept = part_near(line, long, 0.0)
+  expect kept.size > 0 and kept.all(point => point.y.is_near(3.0 * point.x + 1.0, 1e-13))
+}
+
 test "the part is as far from a point in the window as the ring is, up to the distance" (
   seed: u64,
 ) {

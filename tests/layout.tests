@@ -68,6 +68,22 @@ test "a shape gets a point if it has over 1/10,000 of its length left, and is co
   expect lay_out([bare], precision, none, obstacles, each(3.0, 1e9, 1e100)) == [:covered]
 }
 
+test "a point goes in the one corner that a wide spacing leaves" {
+  corners = rectangle(-30.0, -40.0, 30.0, 40.0)
+  free = corners[each(0..4)]
+  dots =
+    corners.map(corner => List.filled(1, if corner == free { point(0.0, 0.0) } else { corner }))
+  expect lay_out([area(corners, [])], precision, none, dots, 49.9)[0] is :point(at)
+    and (at - free).length() < 0.2
+}
+
+test "a box doesn't fit if an obstacle's rounding could hide a touch, even from outside the bounds" {
+  tight = area(rectangle(0.0, 0.0, 40.0, 10.0), [(20.0, 10.0 - 2e-7)])
+  slope = [point(-1e10, 9.0), point(1e10, 11.0 + 2e-8)]
+  expect labelfit.place(tight.shape, precision) is :label(_)
+  expect lay_out([tight], precision, none, [slope])[0] is :point(_)
+}
+
 test "a shape is hidden as it is alone, whatever lies over it or how far the obstacles reach" {
   var flooded = strip()
   flooded.shape.holes = [flooded.shape.outline]
@@ -140,6 +156,15 @@ test "a touch, or a miss that rounding could hide, rules an offset out" {
   for dot in [point(57.0 + miss, -10.0), point(13.0, -3.0 + miss)] {
     expect offset_of(lay_out([rock()], precision, none, [[dot]], 2.0, offsets)[0]) == expected
   }
+}
+
+test "a text keeps off each side of the viewport" {
+  (miss, is_usable) = each((0.0, false), (2e-14, false), (1e-10, true))
+  var room = [9.0; 4]
+  room[each(0..4)] = miss
+  view = rect(-15.0 - room[0], -room[1], 25.0 + room[2], 10.0 + room[3])
+  expect (lay_out([rock()], precision, view, offsets: [point(0.0, 0.0)])[0] is :callout(_))
+    == is_usable
 }
 
 test "a text doesn't lie around an obstacle, or within one" {
