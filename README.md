@@ -2,7 +2,7 @@
 Finds the roomiest place for a label within a polygon with holes. You give it a shape, and the boxes
 that its label could be set in: line wrappings, sizes and angles, in order of preference. It places
 the first box that fits as far as it can from every edge. If none fits, it gives you an interior
-point for a callout.
+point for a callout. It can also lay out a whole map, so that no name covers another.
 
 Add it to a program with `stet add PATH/TO/THIS/FOLDER local/labelfit`, and then:
 
@@ -30,7 +30,7 @@ fn main() {
 }
 ```
 
-That prints `box 1 at x = 35`. For a fuller example, `stet run demo/main.stet > map.svg` labels a
+That prints `box 1 at x = 35`. For a fuller example, `stet run demo/main.stet > map.svg` lays out a
 small map and draws it.
 
 ## Calls and results
@@ -59,7 +59,60 @@ viewport)` returns one for each shape, in order. The viewport can be left out.
 - **Limits** come from floats. Coordinates and sizes go up to 1e100, and the precision down to about
   1e-12 of the shape's largest coordinate.
 
-Each shape is labeled on its own, so the labels of shapes that overlap may overlap too.
+These two calls label each shape on its own, so the labels of shapes that overlap may overlap too.
+
+## A whole map
+`lay_out(shapes, precision, viewport, obstacles, spacing, offsets)` keeps names off each other and
+off your symbols. The last four can be left out. Give the most important shapes first, since they're
+settled in order, and each has to avoid what's **taken**: the obstacles, and the earlier shapes'
+labels, callout texts and leaders.
+
+```stet
+import local/labelfit { Alternative, MapShape, Rect, Shape, TextSize, point }
+
+fn main() {
+  outline = Rect { min: point(0.0, 0.0), max: point(10.0, 10.0) }.corners()
+  rock = MapShape {
+    shape: Shape { outline, alternatives: [Alternative { width: 60.0, height: 14.0 }] },
+    text: TextSize { width: 40.0, height: 10.0 },
+  }
+
+  buoy = [point(30.0, -10.0)]
+  offsets = [point(10.0, -10.0), point(-10.0, -10.0), point(0.0, 20.0)]
+  placements = labelfit.lay_out([rock], 0.25, obstacles: [buoy], spacing: 2.0, offsets: offsets)
+  match placements[0] {
+    :label(label) => Console.print("box {label.alternative} at x = {label.center.x}")
+    :callout(callout) => Console.print("offset {callout.offset}, text from x = {callout.text.min.x}")
+    :point(anchor) => Console.print("no room for a text beside {anchor.x}, {anchor.y}")
+    :covered | :hidden => {}
+    :invalid(problem) => Log.line("can't label the rock: {problem}")
+  }
+}
+```
+
+That prints `offset 1, text from x = -45`.
+
+| MapPlacement | Meaning |
+|-|-|
+| `:label(label)` | It's as above. A turned label takes only its turned box. |
+| `:callout(callout)` | No alternative was found to fit. It has the `point`, the index of the `offset` used, the leader's `end`, and the `text`'s box. |
+| `:point(point)` | No alternative was found to fit, and there's no text size or no usable offset. It takes nothing. |
+| `:covered` | The shape is visible, but no point in it has any clearance. If something taken is within the spacing of its visible bounds, a clearance of up to 1/10,000 of their longer side, or the finest precision, may count as none. |
+| `:hidden` | `place` calls it hidden too. |
+| `:invalid(problem)` | `:bad_obstacle(index)`, `:bad_offset(index)` and `:bad_spacing` are given to every shape. `:bad_text_size` is for one shape, and `:placing(problem)` holds one of `place`'s problems. |
+
+- **Clearance** here is the lesser of `place`'s, and the distance to the nearest taken thing less the
+  spacing. A shape whose visible bounds are further than the spacing from everything taken gets the
+  very label or point that `place` gives it.
+- **An obstacle** is a solid ring that's read as a hole is, so it may be a dot or a line. Its
+  coordinates count toward every shape's finest precision.
+- **A leader** runs straight from the point to the point plus an offset. On each axis, the text starts
+  at its end if the offset is positive, ends there if it's negative, and is centered there if it's 0.
+- **An offset is usable** if the text is inside the viewport without touching it, the text is further
+  than the spacing from everything taken, and the leader touches nothing taken. Both may lie over any
+  shape. A miss that rounding could hide counts as a touch.
+- **Limits** are those of coordinates for obstacles and offsets, and those of sizes for the spacing
+  and texts.
 
 ## Speed
 On one core, a shape of 100 points takes about 0.2 ms. A coast of a million points takes 0.25 s, a
@@ -70,6 +123,11 @@ A callout takes a second, closer search if the shape is thin all over, with no c
 1/256 of its length. A straight strip still takes microseconds. A winding river of 1,000 points that
 runs 1,920 px takes 0.07 s if it's 2 px wide, and 0.25 s if it's 0.5. A thin ring of 200,000 points
 takes 1.5 s, and the 1,000 piers or the 90,000 holes take about 2 s.
+
+On a map of even density, `lay_out` takes time about in step with the number of shapes and obstacles.
+20,000 overlapping squares among 10,000 dots take 0.45 s, and 115,200 take 2.5 s. test/maps.stet has
+these cases. A shape with something taken near it is searched twice, once alone, and those things
+cost it about what as many holes would. So a pile is slower: 1,000 names in one square take 6 s.
 
 There's no time limit, so give a call on untrusted shapes one of your own. Each alternative that's
 tried is a search of its own, and these are slow:
@@ -90,8 +148,9 @@ The proofs are about how a result is chosen. They take the geometry on trust: wh
 whether a spot is inside, how far it is from an edge, and how much room an area could have at most.
 
 **Proved:**
-- `place` and `place_all` never panic, and always end. That says nothing of how long they take, or
-  of running out of memory. (`stet add` still mentions one loop, since it doesn't run the proofs.)
+- `place`, `place_all` and `lay_out` never panic, and always end. That says nothing of how long they
+  take, or of running out of memory.
+  (`stet add` still mentions two loops, since it doesn't run the proofs.)
   It doesn't cover `Rect`'s own methods: `Rect.around` panics if it's given no points.
 - `place_all` gives each shape exactly one result, in order, and it's the one that `place` gives.
 - A shape is refused for its numbers exactly if they're outside the limits above. Working out the
@@ -129,3 +188,32 @@ inside its shape and the viewport, and touches no hole. If it weren't, that shap
 - That a sliver just a few rounding margins thick still gets a callout.
 - That repeated rings are settled quickly at any precision, and so are straight corridors of any
   length, alone or side by side.
+
+### For a whole map
+These proofs also take on trust what a result takes, and finding the taken things that are nearby.
+
+**Proved:**
+- Each shape gets exactly one result, in order. Adding shapes to the end changes no earlier result.
+- A shape is refused for its own numbers, or the map's, exactly if they're outside the limits. Which
+  problem is named, and working out the finest precision, are only tested.
+- A valid shape is hidden exactly if `place` hides it.
+- If nothing taken is found near a shape's visible bounds, or near what `place` gives it, it gets that
+  label or point.
+- A callout uses the first offset that's found usable, and is only a point alone if there's no text
+  size or no such offset.
+
+**Proved, if the geometry is right:** near something taken, the rules above for labels and callouts'
+points hold with the map's clearance, and a shape is only covered if no point has more of it than
+1/10,000 of the visible bounds' longer side, or the finest precision. In these, no precision counts
+as finer than 2e-13 of the spacing, and the 128 halvings are assumed again.
+
+**Checked on every call:** a label or a point passes the check above. A label or a text is further than
+the spacing from the taken things that are found near it, and a leader touches none. It's proved
+that no answer skips these checks.
+
+**Only tested,** mostly against the model on random maps:
+- That every label, text and leader is recorded as taken, and that none, nor any obstacle, is missed.
+  So it's tested, at scales from 1e-90 to 1e87, that no name covers another.
+- Where a text goes for an offset, and whether it's inside the viewport.
+- That texts and leaders as long as 1e100 cost their neighbors no precision.
+- How the time grows.
