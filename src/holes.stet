@@ -7,14 +7,24 @@ import ./geometry { Point }
 import ./ring { Nearby, Nearest, Ring }
 import ./span { Span }
 
-// A ring is shared, since one large obstacle may be beside many shapes.
-pub data Hole { ring: Frozen<Ring>, envelope: Envelope }
+// One large obstacle may be beside many shapes, so it's shared. Sharing a shape's own holes too
+// would slow a search among many of them by nearly a tenth.
+type Held = alone(Ring) | in_common(Frozen<Ring>)
 
-pub fn Hole.new(points: [Point]) -> Hole {
-  require points.size > 0
+pub type Hole { held: Held, envelope: Envelope }
 
-  ring = Ring.new(points)
-  Hole { envelope: ring.enclose(), ring: Frozen.of(ring) }
+pub fn Hole.new(take ring: Ring) -> Hole { Hole { envelope: ring.enclose(), held: :alone(ring) } }
+
+// Returns a hole that's cheap to copy.
+pub fn Hole.sharing(take ring: Ring) -> Hole {
+  Hole { envelope: ring.enclose(), held: :in_common(Frozen.of(ring)) }
+}
+
+pub fn Hole.ring(self) -> read Ring {
+  match @held {
+    :alone(ring) => ring
+    :in_common(ring) => ring.value
+  }
 }
 
 pub type Holes {
@@ -85,7 +95,7 @@ fn Holes.span_covers(self, span: Span, point: Point) -> Bool {
   decreases span.height()
 
   if not @envelope(span).contains(point) { return false }
-  if span.is_single() { return @holes[span.start].ring.winding(point) != 0 }
+  if span.is_single() { return @holes[span.start].ring().winding(point) != 0 }
   (early, late) = span.halves()
   @span_covers(early, point) or @span_covers(late, point)
 }
@@ -101,7 +111,7 @@ fn Holes.search_span(self, span: Span, box: Footprint, center: Point, edit neare
   decreases span.height()
 
   if span.is_single() {
-    return @holes[span.start].ring.find_nearer(box, center, edit nearest)
+    return @holes[span.start].ring().find_nearer(box, center, edit nearest)
   }
 
   var (near, far) = span.halves()
@@ -127,7 +137,7 @@ fn Holes.collect_span(self, span: Span, edit nearby: Nearby) {
 
   if nearby.is_full() { return }
   if @envelope(span).least_gap(nearby.box, nearby.center) > nearby.distance { return }
-  if span.is_single() { return @holes[span.start].ring.collect_edges(edit nearby) }
+  if span.is_single() { return @holes[span.start].ring().collect_edges(edit nearby) }
   (early, late) = span.halves()
   @collect_span(early, edit nearby)
   @collect_span(late, edit nearby)

@@ -10,7 +10,7 @@ test "the groups give the same answers as a look at every hole" (seed: u64) {
     rings.push(shapes.blob(edit rng, center, radius, 1 + rng.below(6)))
   }
 
-  holes = Holes.new(rings.map(points => Hole.new(points)))
+  holes = Holes.new(rings.map(points => Hole.new(Ring.new(points))))
   far_away = Ring.new([vec2(1000.0, 0.0)])
   for _ in 0..10 {
     center = random_point(edit rng, 45.0)

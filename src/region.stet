@@ -33,7 +33,11 @@ pub fn Region.new(outline: [Point], holes: [List<Point>], viewport: Rect?) -> Re
 
   bounds = try visible_bounds(outline, viewport)
   in_view = holes.filter_map(hole => {
-    if hole.size > 0 and Rect.around(hole).meets(bounds) { some(Hole.new(hole)) } else { none }
+    if hole.size > 0 and Rect.around(hole).meets(bounds) {
+      some(Hole.new(Ring.new(hole)))
+    } else {
+      none
+    }
   })
 
   Region {

@@ -25,7 +25,12 @@ pub type Taken {
 }
 
 pub fn Taken.new(obstacles: [List<Point>], spacing: F64) -> Taken {
-  things = obstacles.filter_map(ring => if ring.size > 0 { some(Hole.new(ring)) } else { none })
+  things = obstacles.filter_map(ring => if ring.size > 0 {
+    some(Hole.sharing(Ring.new(ring)))
+  } else {
+    none
+  })
+
   Taken { obstacles: Holes.new(things), marks: [], spacing, margin: rounding_margin([], obstacles) }
 }
 
@@ -33,7 +38,7 @@ pub fn Taken.new(obstacles: [List<Point>], spacing: F64) -> Taken {
 pub fn Taken.add(edit self, mark: [Point]) {
   require mark.size > 0
 
-  var things: List<Hole> = [Hole.new(mark)]
+  var things: List<Hole> = [Hole.sharing(Ring.new(mark))]
   while @marks.last()?.count() == things.size and @marks.pop() is some(group) {
     things.extend(group.items())
   }
@@ -46,7 +51,7 @@ pub fn Taken.add(edit self, mark: [Point]) {
 pub fn Taken.is_clear(self, mark: [Point], distance: F64) -> Bool {
   require mark.size > 0
 
-  not @any_near(mark, distance, thing => comes_within(thing.ring, mark, distance))
+  not @any_near(mark, distance, thing => comes_within(thing.ring(), mark, distance))
 }
 
 fn comes_within(thing: Ring, mark: [Point], distance: F64) -> Bool {
@@ -59,9 +64,9 @@ fn comes_within(thing: Ring, mark: [Point], distance: F64) -> Bool {
 // Whether anything taken is within the spacing of the bounds, by more than rounding could explain.
 pub fn Taken.crowds(self, bounds: Rect) -> Bool {
   @any_near(bounds.corners(), @spacing, thing => {
-    gap = thing.ring.nearest(Footprint.covering(bounds), bounds.center()).gap
-    gap < @spacing - rounding_error(thing.ring.bounds, bounds)
-      or thing.ring.winding(bounds.center()) != 0
+    gap = thing.ring().nearest(Footprint.covering(bounds), bounds.center()).gap
+    gap < @spacing - rounding_error(thing.ring().bounds, bounds)
+      or thing.ring().winding(bounds.center()) != 0
   })
 }
 
@@ -72,7 +77,7 @@ pub fn Taken.neighbors(self, bounds: Rect) -> Neighbors {
   var things = List<Hole>()
   _ = @any_near(bounds.corners(), @spacing, thing => {
     things.push(thing)
-    smothering > 0.0 and thing.ring.nearest(Footprint.point(), bounds.center()).gap < smothering
+    smothering > 0.0 and thing.ring().nearest(Footprint.point(), bounds.center()).gap < smothering
   })
 
   // A mark has been cut down, so its coordinates only exceed the shape's by the spacing.
@@ -94,8 +99,8 @@ fn Taken.any_near(self, area: [Point], distance: F64, passes: fn(Hole) -> Bool) 
   (envelope, window) = (Envelope.of_path(area), Rect.around(area))
   @obstacles.any_near(envelope, distance, passes) or @marks.any(group => {
     group.any_near(envelope, distance, mark => {
-      points = clip.part_near(mark.ring.corners(), window, distance)
-      points.size > 0 and passes(Hole.new(points))
+      points = clip.part_near(mark.ring().corners(), window, distance)
+      points.size > 0 and passes(Hole.new(Ring.new(points)))
     })
   })
 }
