@@ -125,7 +125,7 @@ runs 1,920 px takes 0.07 s if it's 2 px wide, and 0.25 s if it's 0.5. A thin rin
 takes 1.5 s, and the 1,000 piers or the 90,000 holes take about 2 s.
 
 On a map of even density, `lay_out` takes time about in step with the number of shapes and obstacles.
-20,000 overlapping squares among 10,000 dots take 0.45 s, and 115,200 take 2.5 s. test/maps.stet has
+20,000 overlapping squares among 10,000 dots take 0.5 s, and 115,200 take 3 s. test/maps.stet has
 these cases. A shape with something taken near it is searched twice, once alone, and those things
 cost it about what as many holes would. So a pile is slower: 1,000 names in one square take 6 s.
 
