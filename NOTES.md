@@ -1,11 +1,16 @@
 # Notes
 
 ## Open questions
-None.
+- Should a name stay between pixels if every nudge would break rule 1 or 7? The ticket doesn't say, and
+  those rules outrank it. So a name takes the shortest nudge that keeps them, or else isn't moved.
+- Is it all right that a pixel size changes which result a later shape gets? Rules 7 and 8 make each
+  shape avoid the earlier names where they end up. So it may get another spot, alternative or offset
+  than on the same map without a pixel size. Rule 9 is read as being about a name's own nudge.
 
 ## Rules that must always hold
 1. A label lies wholly inside its shape and the viewport, and touches no hole.
 2. No other spot would give that box more clearance, by more than the precision that I asked for.
+   A nudged label may fall short by the length of its nudge as well.
 3. I get my most preferred box that fits: none is passed over that had more room than the precision.
 4. Each of my shapes gets exactly one result, in the order that I gave them.
 5. A callout points at a visible spot inside its shape, with at least half the room of the roomiest.
@@ -18,6 +23,8 @@ When a whole map is laid out, clearance in those rules also counts what's taken,
 7. Every label and callout text is further than the spacing from every other, and from every obstacle.
    No leader touches an obstacle, or another shape's label, text or leader.
 8. Adding shapes to the end of my list never changes an earlier result.
+9. No name is nudged by a whole pixel or more on either axis.
+10. Without a pixel size, nothing is nudged, and every answer is as it was before there were pixel sizes.
 
 ## Other rules
 - The viewport's edge counts toward clearance, so a label sits in the middle of the visible part.
@@ -62,9 +69,24 @@ When a whole map is laid out, clearance in those rules also counts what's taken,
   taken comes within the spacing of its visible bounds, and no point's clearance is above 1/10,000 of
   their longer side, or the finest precision. The same shapes are hidden as by `place`.
 - A valid shape whose visible bounds are further than the spacing from everything taken gets the very
-  label or point that `place` gives it. Rule 7 outranks that where rounding could hide a touch.
+  label or point that `place` gives it, before any nudge. Rule 7 outranks that where rounding could
+  hide a touch.
 - Near something taken, a callout's point is found no more finely than 2e-13 of the spacing.
 - Obstacles and offsets have the limits of coordinates, and the spacing and text sizes those of a box's
   sizes. A bad text size makes its shape invalid, even if it's out of view or needs no callout.
-- A bad obstacle, offset or spacing makes every shape invalid. The problem is the first of those, in
-  that order, whatever else is wrong with the shape.
+- A bad obstacle, offset, spacing or pixel size makes every shape invalid. The problem is the first of
+  those, in that order, whatever else is wrong with the shape.
+
+## Other rules for a pixel size
+- A pixel size is above 0 and at most 1e100.
+- An upright name is a callout's text, or a label whose angle is exactly a multiple of 90 degrees.
+  Other labels, and callouts' points, aren't nudged.
+- Each result is chosen and then nudged, before the next shape is settled. A nudge keeps the name's
+  size, angle, and alternative or offset. A leader's end moves with its text.
+- A nudge puts the box's lowest x and lowest y on multiples of the pixel size, but for rounding. A name
+  that can't have both isn't moved.
+- A nudged label still has to fit, and a nudged callout's text and leader have to pass an offset's test.
+- The shortest such nudge is used, then that to the lower x, and then that to the lower y.
+- Lengths that differ by under about 6e-15 of the shape's largest coordinate count as equal. A name that
+  starts that near a multiple counts as on it, so it's never nudged to the next.
+- A label reports the center, corners and clearance that it ends up with.
