@@ -7,7 +7,7 @@
 
 pub module
 
-part layout, layout_rules
+part layout, layout_rules, nudging
 
 // One shape that panicked or never finished would cost `place_all` every other shape's result.
 must not panic
@@ -17,6 +17,7 @@ import ./src/audit
 import ./src/footprint { Footprint }
 import ./src/geometry
 import ./src/interior
+import ./src/pixels
 import ./src/region { Region, margin_fraction, rounding_margin, visible_bounds }
 import ./src/search { Spot, finest_precision, fits, is_unbeaten, roomiest_spot }
 import ./src/taken { Taken }

@@ -36,6 +36,7 @@ pub type MapProblem =
   | bad_obstacle(Size)
   | bad_offset(Size)
   | bad_spacing
+  | bad_pixel_size
 
 MapProblem is Shown {
   fn text(self) -> Text {
@@ -45,6 +46,7 @@ MapProblem is Shown {
       :bad_obstacle(index) => "obstacle {index} needs coordinates within {max_coordinate} of 0"
       :bad_offset(index) => "offset {index} needs coordinates within {max_coordinate} of 0"
       :bad_spacing => "the spacing has to be from 0 to {max_coordinate}"
+      :bad_pixel_size => "the pixel size has to be above 0 and at most {max_coordinate}"
     }
   }
 }
@@ -53,6 +55,9 @@ MapProblem is Shown {
 // is placed as by `place`, but further than `spacing` from the obstacles and from the earlier
 // shapes' labels, callout texts and leaders. An obstacle is a ring that's read as a hole is. A
 // callout uses the first of the offsets that leaves its text and leader clear.
+//
+// With a pixel size, each upright name is then nudged by less than a pixel on each axis, so that it
+// starts on a whole one. It stays where it is if every such nudge would put it too near something.
 pub fn lay_out(
   shapes: [MapShape],
   precision: F64,
@@ -60,23 +65,25 @@ pub fn lay_out(
   obstacles: [List<Point>] = [],
   spacing: F64 = 0.0,
   offsets: [Point] = [],
+  pixel_size: F64? = none,
 ) -> List<MapPlacement> {
   claim result.size == shapes.size
-  claim if is_acceptable_map(obstacles, spacing, offsets) {
+  claim if is_acceptable_map(obstacles, spacing, offsets, pixel_size) {
     are_settled_in_order(
       result,
       shapes,
       precision,
       viewport,
       offsets,
+      pixel_size,
       Taken.new(obstacles, spacing),
     )
   } else {
-    find_map_problem(obstacles, spacing, offsets) is some(problem)
+    find_map_problem(obstacles, spacing, offsets, pixel_size) is some(problem)
       and every placement in result { identical(placement, :invalid(problem)) }
   }
 
-  if find_map_problem(obstacles, spacing, offsets) is some(problem) {
+  if find_map_problem(obstacles, spacing, offsets, pixel_size) is some(problem) {
     return List.filled(shapes.size, :invalid(problem))
   }
 
@@ -90,10 +97,11 @@ pub fn lay_out(
       precision,
       viewport,
       offsets,
+      pixel_size,
       Taken.new(obstacles, spacing),
     )
 
-    placement = settle(entry, precision, viewport, offsets, taken)
+    placement = settle_and_nudge(entry, precision, viewport, offsets, pixel_size, taken)
     taken = with_marks_of(placement, taken)
     placements.push(placement)
   }
@@ -256,8 +264,13 @@ fn is_well_inside(text: Rect, view: Rect, margin: F64) -> Bool {
   low.x > margin and low.y > margin and high.x > margin and high.y > margin
 }
 
-fn find_map_problem(obstacles: [List<Point>], spacing: F64, offsets: [Point]) -> MapProblem? {
-  claim (result is none) == is_acceptable_map(obstacles, spacing, offsets)
+fn find_map_problem(
+  obstacles: [List<Point>],
+  spacing: F64,
+  offsets: [Point],
+  pixel_size: F64?,
+) -> MapProblem? {
+  claim (result is none) == is_acceptable_map(obstacles, spacing, offsets, pixel_size)
 
   if obstacles.find_where(ring => not is_in_range(ring)) is some(index) {
     return :bad_obstacle(index)
@@ -267,7 +280,9 @@ fn find_map_problem(obstacles: [List<Point>], spacing: F64, offsets: [Point]) ->
     return :bad_offset(index)
   }
 
-  if is_size(spacing) { none } else { :bad_spacing }
+  if not is_size(spacing) { return :bad_spacing }
+  if pixel_size is some(size) and not (0.0 < size <= max_coordinate) { return :bad_pixel_size }
+  none
 }
 
 fn MapShape.find_problem(

@@ -9,12 +9,16 @@ spec fn are_settled_in_order(
   precision: F64,
   viewport: Rect?,
   offsets: [Point],
+  pixel_size: F64?,
   start: Taken,
 ) -> Bool {
   placements.size <= shapes.size and every i, placement in placements {
     taken_after(start, placements[..i]) is some(earlier)
-      and settle(shapes[i], precision, viewport, offsets, earlier) returns _
-      and identical(placement, settle(shapes[i], precision, viewport, offsets, earlier))
+      and settle_and_nudge(shapes[i], precision, viewport, offsets, pixel_size, earlier) returns _
+      and identical(
+        placement,
+        settle_and_nudge(shapes[i], precision, viewport, offsets, pixel_size, earlier),
+      )
   }
 }
 
@@ -128,10 +132,16 @@ spec fn none_usable(
 }
 
 // The limits that README.md gives, written apart from the code that tests them.
-spec fn is_acceptable_map(obstacles: [List<Point>], spacing: F64, offsets: [Point]) -> Bool {
+spec fn is_acceptable_map(
+  obstacles: [List<Point>],
+  spacing: F64,
+  offsets: [Point],
+  pixel_size: F64?,
+) -> Bool {
   (every ring in obstacles { is_within_limits(ring) })
     and is_within_limits(offsets)
     and 0.0 <= spacing <= 1e100
+    and if pixel_size is some(size) { 0.0 < size <= 1e100 }
 }
 
 spec fn is_acceptable_entry(
@@ -162,7 +172,31 @@ pub proof fn later_shapes_change_nothing(
 
   claim identical(few[..], all[..count])
 
-  if is_acceptable_map(obstacles, spacing, offsets) {
+  later_shapes_change_no_nudge(
+    shapes, count, precision, viewport, obstacles, spacing, offsets, none,
+  )
+}
+
+// The same holds with any pixel size.
+pub proof fn later_shapes_change_no_nudge(
+  shapes: [MapShape],
+  count: Size,
+  precision: F64,
+  viewport: Rect?,
+  obstacles: [List<Point>],
+  spacing: F64,
+  offsets: [Point],
+  pixel_size: F64?,
+) {
+  require count <= shapes.size
+  require Taken.new(obstacles, spacing) returns _  // It only doesn't if memory runs out.
+
+  spec few = lay_out(shapes[..count], precision, viewport, obstacles, spacing, offsets, pixel_size)
+  spec all = lay_out(shapes, precision, viewport, obstacles, spacing, offsets, pixel_size)
+
+  claim identical(few[..], all[..count])
+
+  if is_acceptable_map(obstacles, spacing, offsets, pixel_size) {
     settle_alike(
       few,
       all,
@@ -171,6 +205,7 @@ pub proof fn later_shapes_change_nothing(
       precision,
       viewport,
       offsets,
+      pixel_size,
       Taken.new(obstacles, spacing),
     )
   }
@@ -184,15 +219,16 @@ proof fn settle_alike(
   precision: F64,
   viewport: Rect?,
   offsets: [Point],
+  pixel_size: F64?,
   start: Taken,
 ) {
   require count <= one.size and count <= other.size
-  require are_settled_in_order(one, shapes, precision, viewport, offsets, start)
-  require are_settled_in_order(other, shapes, precision, viewport, offsets, start)
+  require are_settled_in_order(one, shapes, precision, viewport, offsets, pixel_size, start)
+  require are_settled_in_order(other, shapes, precision, viewport, offsets, pixel_size, start)
 
   claim identical(one[..count], other[..count])
 
   if count > 0 {
-    settle_alike(one, other, count - 1, shapes, precision, viewport, offsets, start)
+    settle_alike(one, other, count - 1, shapes, precision, viewport, offsets, pixel_size, start)
   }
 }

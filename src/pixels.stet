@@ -30,3 +30,9 @@ fn steps(start: F64, pixel_size: F64, slack: F64) -> List<F64> {
   shorter = if inward.abs() <= outward.abs() { inward } else { outward }
   if shorter.abs() <= slack { [shorter] } else { [min(inward, outward), max(inward, outward)] }
 }
+
+// Whether two points are under a pixel apart on each axis. Rounding can stretch a nudge to a whole
+// pixel, so a name that's been moved is measured again.
+pub fn are_within(pixel_size: F64, one: Point, other: Point) -> Bool {
+  (one.x - other.x).abs() < pixel_size and (one.y - other.y).abs() < pixel_size
+}
