@@ -14,9 +14,44 @@ fn settle_and_nudge(
   chosen = settle(entry, precision, viewport, offsets, taken)
   pixel = pixel_size else return chosen
   match chosen {
+    :label(label) => :label(label.nudged(pixel, entry.shape, viewport, taken) else label)
     :callout(callout) => :callout(callout.nudged(pixel, entry.shape, viewport, taken) else callout)
-    :label(_) | :point(_) | :covered | :hidden | :invalid(_) => chosen
+    :point(_) | :covered | :hidden | :invalid(_) => chosen
   }
+}
+
+fn Label.nudged(self, pixel_size: F64, shape: Shape, viewport: Rect?, taken: Taken) -> Label? {
+  used = try shape.alternatives.get(@alternative)
+  if used.degrees % 90.0 != 0.0 { return none }
+
+  // The shape's own margin is used, since the map's may be far wider. `is_clear` allows for the
+  // rounding of whatever is really near.
+  whole = try Region.new(shape.outline, shape.holes, viewport)
+  (bounds, margin) = (whole.bounds(), whole.margin)
+  region = whole.among(taken.neighbors(bounds))
+
+  box = used.footprint()
+  for nudge in pixels.nudges(Rect.around(@corners).min, pixel_size, margin) {
+    center = @center + nudge
+    clearance = region.nearest(box, center).gap
+    moved = Label { ..self, center, corners: box.corners(center), clearance }
+    if moved.is_within(pixel_size, self)
+        and clearance > margin
+        and is_safe(:label(moved), shape, viewport)
+        and taken.is_clear(moved.corners, taken.spacing) {
+      return moved
+    }
+  }
+
+  none
+}
+
+fn Label.is_within(self, pixel_size: F64, other: Label) -> Bool {
+  for i, corner in @corners {
+    if not pixels.are_within(pixel_size, corner, other.corners[i]) { return false }
+  }
+
+  pixels.are_within(pixel_size, @center, other.center)
 }
 
 fn Callout.nudged(self, pixel_size: F64, shape: Shape, viewport: Rect?, taken: Taken) -> Callout? {

@@ -14,6 +14,113 @@ fn area(outline: [Point], width: F64, height: F64, degrees: F64 = 0.0) -> MapSha
 
 fn field() -> MapShape { area(rectangle(0.25, 0.75, 100.25, 40.75), 60.0, 20.0) }
 
+// Expects a label that starts at (x, y), and has this clearance.
+fn expect_label(placement: MapPlacement, x: F64, y: F64, clearance: F64) {
+  :label(label) = placement else panic("expected a label")
+  bounds = Rect.around(label.corners)
+  expect is_at(bounds.min, x, y) and is_at(bounds.center(), label.center.x, label.center.y)
+  expect label.clearance.is_near(clearance, 1e-12)
+}
+
+fn is_at(found: Point, x: F64, y: F64) -> Bool { (found - point(x, y)).length() < 1e-12 }
+
+fn alone(entry: MapShape, pixel_size: F64? = 1.0) -> MapPlacement {
+  lay_out([entry], precision, pixel_size: pixel_size)[0]
+}
+
+test "a label takes the shortest nudge, and reports where it ends up" {
+  expect_label(alone(field()), 20.0, 11.0, 9.75)
+  expect alone(field()) is :label(label) and label.center == point(50.0, 21.0)
+  expect_label(alone(field(), 4.0), 20.0, 12.0, 8.75)
+  expect_label(alone(field(), 0.25), 20.25, 10.75, 10.0)
+  expect_label(alone(field(), none), 20.25, 10.75, 10.0)
+}
+
+test "of four equal nudges, a label takes the one to the lower x and y" {
+  (width, height, degrees) =
+    each((61.0, 15.0, 0.0), (15.0, 61.0, 90.0), (61.0, 15.0, 180.0), (15.0, 61.0, 270.0))
+  positive = area(rectangle(0.0, 0.0, 100.0, 40.0), width, height, degrees)
+  negative = area(rectangle(-100.0, -40.0, 0.0, 0.0), width, height, degrees)
+  expect_label(alone(positive), 19.0, 12.0, 12.0)
+  expect_label(alone(negative), -81.0, -28.0, 12.0)
+  expect_label(alone(positive, 0.5), 19.5, 12.5, 12.5)
+  expect_label(alone(negative, 0.5), -80.5, -27.5, 12.5)
+}
+
+fn turned_by(degrees: F64) -> MapPlacement {
+  alone(area(rectangle(0.0, 0.0, 100.0, 100.0), 60.5, 21.5, degrees))
+}
+
+test "a label is nudged if it's turned by a multiple of 90 degrees" {
+  sideways = turned_by(each(90.0, -90.0, 450.0))
+  expect_label(sideways, 39.0, 20.0, 19.5)
+  expect sideways is :label(label) and is_at(label.center, 49.75, 50.25)
+  expect_label(turned_by(180.0), 20.0, 39.0, 19.5)
+}
+
+test "a label at any other angle isn't nudged" {
+  degrees = each(30.0, 45.0, 90.0.nextafter(0.0), -1e-300, 1e100)
+  expect turned_by(degrees) is :label(label) and is_at(label.center, 50.0, 50.0)
+}
+
+test "a nudged label's clearance counts an obstacle, less the spacing" {
+  square = area(rectangle(0.0, 0.0, 40.0, 40.0), 20.0, 20.0)
+  line = [point(49.5, 0.0), point(49.5, 40.0)]
+  expect_label(lay_out([square], precision, none, [line], 10.0, [], 1.0)[0], 10.0, 10.0, 9.5)
+  expect lay_out([square], precision, none, [line], 10.0)[0] is :label(label)
+    and label.corners[0].x.is_near(9.75, precision)
+    and label.clearance.is_near(9.75, precision)
+}
+
+test "a label stays, and keeps its alternative, if every nudge would touch an edge or nearly" {
+  var snug = area(rectangle(each(0.0, -2e-14), 0.25, 21.0, 30.25), 20.0, 10.0)
+  snug.shape.alternatives.push(Alternative { width: 5.0, height: 5.0 })
+  expect_label(alone(snug), 0.5, 10.25, 0.5)
+}
+
+// The precision is so coarse that the box is first put in the middle, from (5, 5) to (9, 9). Its
+// shortest nudge is to (0, 0), and the next is to (0, 12).
+fn in_plaza(holes: [List<Point>], obstacles: [List<Point>], spacing: F64 = 0.0) -> MapPlacement {
+  var plaza = area(rectangle(-9.0, -9.0, 23.0, 23.0), 4.0, 4.0)
+  plaza.shape.holes = holes
+  lay_out([plaza], 100.0, none, obstacles, spacing, pixel_size: 12.0)[0]
+}
+
+test "a label takes a longer nudge, and doesn't land on, around or in a hole or an obstacle" {
+  expect_label(in_plaza([], []), 0.0, 0.0, 9.0)
+  ring = each(
+    rectangle(-1.0, -1.0, 0.0, 0.0),
+    rectangle(0.25, 0.25, 0.5, 0.5),
+    rectangle(-0.25, -0.25, 4.25, 4.25),
+  )
+
+  expect_label(in_plaza([ring], []), 0.0, 12.0, 7.0)
+  expect_label(in_plaza([], [ring]), 0.0, 12.0, 7.0)
+}
+
+test "a label takes a longer nudge to keep the spacing" {
+  expect_label(in_plaza([], [[point(-2.0, 0.0)]], 2.0), 0.0, 12.0, 7.0)
+  expect_label(in_plaza([], [[point(-2.0, 0.0)]], 1.75), 0.0, 0.0, 0.25)
+}
+
+test "a label isn't nudged right out of its shape or the viewport" {
+  plot = rectangle(40.0, 40.0, 50.0, 50.0)
+  expect_label(alone(area(plot, 4.0, 4.0), 30.0), 43.0, 43.0, 3.0)
+  wide = area(rectangle(0.0, 0.0, 100.0, 100.0), 4.0, 4.0)
+  expect_label(lay_out([wide], precision, Rect.around(plot), pixel_size: 30.0)[0], 43.0, 43.0, 3.0)
+}
+
+test "a label is nudged however wide the spacing is, if nothing is taken" {
+  expect lay_out([field()], precision, spacing: 1e100, pixel_size: 1.0) == [alone(field())]
+}
+
+test "a nudged label takes the place where it ends up, and not the one that it left" {
+  left = area(rectangle(30.0, 10.75, 31.0, 11.0), 9.0, 9.0)
+  entered = area(rectangle(30.0, 30.75, 31.0, 31.0), 9.0, 9.0)
+  placed = lay_out([field(), left, entered], precision, pixel_size: 1.0)
+  expect placed[1] is :point(_) and placed[2] == :covered
+}
+
 fn rock(text: TextSize? = TextSize { width: 40.5, height: 10.5 }) -> MapShape {
   MapShape { ..area(rectangle(0.0, 0.0, 10.5, 10.5), 60.0, 14.0), text }
 }
@@ -65,10 +172,9 @@ test "an offset is passed over as ever, though a nudge would have made it usable
 }
 
 test "a later label keeps off a text where it ends up" {
-  meadow = area(rectangle(20.0, -10.0, 50.0, 5.5), 10.0, 4.0)
-  expect lay_out([rock(), meadow], precision, offsets: [up_right], pixel_size: 1.0)[1]
-      is :label(label)
-    and label.clearance.is_near(3.0, precision)
+  meadow = area(rectangle(20.0, -10.0, 50.0, 6.5), 10.0, 4.0)
+  placed = lay_out([rock(), meadow], precision, offsets: [up_right], pixel_size: 1.0)
+  expect placed[1] is :label(label) and label.center.y == 1.0 and label.clearance == 3.5
 }
 
 test "the longest text is nudged, whichever way it runs" {
