@@ -12,6 +12,7 @@ data Chart {
   obstacles: List<List<Point>>,
   spacing: F64,
   offsets: List<Point>,
+  pixel_size: F64? = none,
 }
 
 fn Chart.viewport(self) -> Rect? {
@@ -19,7 +20,11 @@ fn Chart.viewport(self) -> Rect? {
 }
 
 fn Chart.lay_out(self, precision: F64) -> List<MapPlacement> {
-  labelfit.lay_out(@entries, precision, @viewport(), @obstacles, @spacing, @offsets)
+  labelfit.lay_out(@entries, precision, @viewport(), @obstacles, @spacing, @offsets, @pixel_size)
+}
+
+fn Chart.scene(self, shape: Shape, taken: [List<Point>]) -> Scene {
+  Scene { outline: shape.outline, holes: shape.holes, view: @view, taken, spacing: @spacing }
 }
 
 // The map is about 100 across, around `origin`, and is then scaled.
@@ -66,6 +71,8 @@ fn random_size(edit rng: Rng, scale: F64) -> TextSize {
   TextSize { width: between(edit rng, 0.0, 35.0) * scale, height: F64(rng.below(4)) * 3.1 * scale }
 }
 
+fn random_pixel_size(edit rng: Rng) -> F64 { [0.3, 1.0, 4.0, 15.0][rng.below(4)] }
+
 // Returns a result's label or callout text, which is empty if it has neither.
 fn name_of(placement: MapPlacement) -> List<Point> {
   match placement {
@@ -87,11 +94,13 @@ fn text_at(anchor: Point, offset: Point, size: TextSize) -> List<Point> {
 }
 
 fn is_usable(scene: Scene, anchor: Point, offset: Point, size: TextSize) -> Bool {
-  text = text_at(anchor, offset, size)
+  is_clear(scene, text_at(anchor, offset, size), [anchor, anchor + offset])
+}
+
+fn is_clear(scene: Scene, text: [Point], leader: [Point]) -> Bool {
   if scene.view is some(view) and (Scene { outline: view }).clearance(text) == 0.0 { return false }
   scene.taken.all(thing => {
-    between_solids(text, thing) > scene.spacing
-      and between_solids([anchor, anchor + offset], thing) > 0.0
+    between_solids(text, thing) > scene.spacing and between_solids(leader, thing) > 0.0
   })
 }
 
@@ -161,14 +170,7 @@ test "each result on a map keeps every rule, as the model sees them" (seed: u64)
   var taken = copy chart.obstacles
   for i, placement in placements {
     shape = chart.entries[i].shape
-    scene = Scene {
-      outline: shape.outline,
-      holes: shape.holes,
-      view: chart.view,
-      taken,
-      spacing: chart.spacing,
-    }
-
+    scene = chart.scene(shape, taken)
     judge(placement, chart.entries[i], scene, chart.offsets, precision)
 
     alone = labelfit.place(shape, precision, chart.viewport())
@@ -186,12 +188,101 @@ test "each result on a map keeps every rule, as the model sees them" (seed: u64)
   }
 }
 
+// Returns where the ticket would nudge a name that the scene has room for.
+fn best_nudge(chosen: MapPlacement, scene: Scene, pixel_size: F64) -> Point {
+  start = Rect.around(name_of(chosen)).min
+  var best: Point? = none
+  for i in 0..9 {
+    pixel = (start / pixel_size).map(at => at.round()) + point(F64(i / 3 - 1), F64(i % 3 - 1))
+    nudge = pixel * pixel_size - start
+    if nudge.max_abs_component() > pixel_size - 1e-12 { continue }
+    if best is some(shortest) and nudge.length() > shortest.length() - 1e-12 { continue }
+
+    name = moved(name_of(chosen), 1.0, nudge)
+    is_allowed = if chosen is :callout(callout) {
+      is_clear(scene, name, [callout.point, callout.end + nudge])
+    } else {
+      scene.clearance(name) > 1e-12
+    }
+
+    if is_allowed { best = nudge }
+  }
+
+  best else point(0.0, 0.0)
+}
+
+fn expect_slid(before: [Point], after: [Point], nudge: Point, pixel_size: F64) {
+  for i, at in before {
+    expect (at + nudge - after[i]).length() < 1e-12
+    expect (after[i] - at).max_abs_component() < pixel_size
+  }
+}
+
+test "a name takes the shortest nudge that the model allows, and nothing else changes" (seed: u64) {
+  set_time_limit(120s)
+  var rng = random.new(seed)
+  var chart = random_chart(edit rng)
+  pixel_size = random_pixel_size(edit rng)
+
+  // Each shape has a map of its own, where the earlier names are obstacles. So leaving out the
+  // pixel size shows where its name was before the nudge.
+  for entry in copy chart.entries {
+    chart.entries = [entry]
+    chosen = chart.lay_out(0.1)[0]
+    crisp = Chart { ..chart, pixel_size }.lay_out(0.1)[0]
+    scene = chart.scene(entry.shape, chart.obstacles)
+    match (chosen, crisp) {
+      (:label(before), :label(after))
+          if entry.shape.alternatives[before.alternative].degrees % 90.0 == 0.0 => {
+        nudge = best_nudge(chosen, scene, pixel_size)
+        expect_slid(
+          name_of(chosen) + [before.center],
+          name_of(crisp) + [after.center],
+          nudge,
+          pixel_size,
+        )
+        expect after.alternative == before.alternative
+        expect after.clearance.is_near(before.clearance, nudge.length() + 1e-11)
+      }
+      (:callout(before), :callout(after)) => {
+        nudge = best_nudge(chosen, scene, pixel_size)
+        expect_slid(name_of(chosen) + [before.end], name_of(crisp) + [after.end], nudge, pixel_size)
+        expect after.point == before.point and after.offset == before.offset
+      }
+      else => expect crisp == chosen
+    }
+
+    chart.obstacles.extend([name_of(crisp), leader_of(crisp)])
+  }
+}
+
+test "a nudged label has the clearance that it reports, among the names as they ended up" (
+  seed: u64,
+) {
+  set_time_limit(120s)
+  var rng = random.new(seed)
+  pixel_size = random_pixel_size(edit rng)
+  chart = Chart { ..random_chart(edit rng), pixel_size }
+  var taken = copy chart.obstacles
+  for i, placement in chart.lay_out(0.1) {
+    if placement is :label(label) {
+      scene = chart.scene(chart.entries[i].shape, taken)
+      expect label.clearance > 0.0
+        and scene.clearance(label.corners).is_near(label.clearance, 1e-11)
+    }
+
+    taken.extend([name_of(placement), leader_of(placement)])
+  }
+}
+
 test "adding shapes to the end changes no earlier result" (seed: u64) {
   var rng = random.new(seed)
-  chart = random_chart(edit rng)
-  count = rng.below(chart.entries.size)
-  shorter = Chart { ..chart, entries: chart.entries[..count] }
-  expect shorter.lay_out(0.1) == chart.lay_out(0.1)[..count]
+  plain = random_chart(edit rng)
+  count = rng.below(plain.entries.size)
+  for chart in [plain, Chart { ..plain, pixel_size: random_pixel_size(edit rng) }] {
+    shorter = Chart { ..chart, entries: chart.entries[..count] }
+    expect shorter.lay_out(0.1) == chart.lay_out(0.1)[..count]
+  }
 }
 
 fn are_apart(one: [Point], other: [Point], spacing: F64) -> Bool {
@@ -208,9 +299,19 @@ test "at any scale, names keep the spacing from each other and obstacles, and le
   reach = [0.0, 2e7, 1e12][rng.below(3)]
   origin = random_point(edit rng, reach)
   chart = random_chart(edit rng, scale, origin)
-  placements = chart.lay_out((reach + 100.0) * scale * 8e-13)
+  precision = (reach + 100.0) * scale * 8e-13
+  expect_all_clear(chart, precision)
+  expect_all_clear(Chart { ..chart, pixel_size: random_pixel_size(edit rng) * scale }, precision)
+}
+
+fn expect_all_clear(chart: Chart, precision: F64) {
+  placements = chart.lay_out(precision)
   for i, placement in placements {
     expect placement is not :invalid(_)
+    if placement is :label(label) {
+      expect exact.is_strictly_inside(chart.scene(chart.entries[i].shape, []), label.corners)
+    }
+
     (name, leader) = (name_of(placement), leader_of(placement))
     others = placements[..i] + placements[i + 1..]
     for solid in chart.obstacles + others.map(other => name_of(other)) {
