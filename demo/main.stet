@@ -7,6 +7,7 @@ import markup
 const letter_width = 0.6
 const viewport = Rect { min: Point { x: 0.0, y: 0.0 }, max: Point { x: 860.0, y: 480.0 } }
 const spacing = 4.0
+const pixel_size = 1.0
 const callout_font_size = 14.0
 const offsets = [point(16.0, -22.0), point(-16.0, -22.0), point(24.0, 0.0), point(-24.0, 0.0)]
 
@@ -50,7 +51,8 @@ fn main() {
 
   peaks = [peak(point(785.0, 405.0))]
   var drawing = areas.map(area => draw_area(area)) + peaks.map(ring => draw_peak(ring))
-  for i, placement in labelfit.lay_out(shapes, 0.25, viewport, peaks, spacing, offsets) {
+  placements = labelfit.lay_out(shapes, 0.25, viewport, peaks, spacing, offsets, pixel_size)
+  for i, placement in placements {
     name = areas[i].name
     match placement {
       :label(label) => drawing.push(draw_label(label, settings(name)[label.alternative]))
