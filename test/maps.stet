@@ -55,11 +55,30 @@ fn pairs_of_squares(side: Size) -> Duration {
   )
 }
 
-fn main() {
-  // Sixteen times the map would take 256 times as long if each shape looked at all the others.
-  _ = pairs_of_squares(100)
-  (small, large) = (pairs_of_squares(60), pairs_of_squares(240))
+fn nudged_pairs(side: Size) -> Duration {
+  corners = grid(side).map(corner => corner + point(0.25, 0.75))
+  pairs = corners.flat_map(corner => List.filled(2, square(corner, 40.0)))
+  dots = corners.map(corner => List.filled(1, corner))
+  run(
+    "nudged squares in pairs",
+    () => lay_out(pairs, precision, none, dots, 2.0, pixel_size: 1.0),
+    (_, placement) => {
+      :label(label) = placement else return false
+      start = label.corners[0]
+      (start - start.map(at => at.round())).length() < 1e-9 and label.clearance > 3.9
+    },
+  )
+}
+
+// Sixteen times the map would take 256 times as long if each shape looked at all the others.
+fn check_growth(small: Duration, large: Duration) {
   if large > small * 80 { fail TooSlow { small, large } }
+}
+
+fn main() {
+  _ = pairs_of_squares(100)
+  check_growth(pairs_of_squares(60), pairs_of_squares(240))
+  check_growth(nudged_pairs(60), nudged_pairs(240))
 
   // Real shapes come in no useful order.
   var corners = grid(100), rng = random.new(1)
