@@ -1,4 +1,5 @@
-// The claims in layout.stet are written in terms of these definitions, which are never compiled.
+// The claims in layout.stet and nudging.stet are written in terms of these definitions, which are
+// never compiled.
 
 part of labelfit
 
@@ -129,6 +130,42 @@ spec fn none_usable(
   every index, offset in offsets {
     not callout_at(anchor, index, offset, size).is_usable(viewport, taken, margin)
   }
+}
+
+// An upright name has moved by under a pixel on each axis, and kept what was chosen for it.
+spec fn is_nudge_of(
+  after: MapPlacement,
+  before: MapPlacement,
+  pixel_size: F64,
+  shape: Shape,
+) -> Bool {
+  match (after, before) {
+    (:label(now), :label(was)) => now.alternative == was.alternative
+      and shape.alternatives.get(was.alternative) is some(used)
+      and used.degrees % 90.0 == 0.0
+      and is_under(now.center - was.center, pixel_size)
+      and every i in 0..4 { is_under(now.corners[i] - was.corners[i], pixel_size) }
+    (:callout(now), :callout(was)) => now.offset == was.offset
+      and identical(now.point, was.point)
+      and is_under(now.end - was.end, pixel_size)
+      and is_under(now.text.min - was.text.min, pixel_size)
+      and is_under(now.text.max - was.text.max, pixel_size)
+    else => false
+  }
+}
+
+spec fn is_under(move: Point, pixel_size: F64) -> Bool {
+  -pixel_size < move.x < pixel_size and -pixel_size < move.y < pixel_size
+}
+
+// The label's corners and clearance are those of its alternative at its center, and it has room.
+spec fn is_measured(label: Label, shape: Shape, viewport: Rect?, taken: Taken) -> Bool {
+  used = shape.alternatives.get(label.alternative) else return false
+  whole = Region.new(shape.outline, shape.holes, viewport) else return false
+  region = whole.among(taken.neighbors(whole.bounds()))
+  identical(label.corners, used.footprint().corners(label.center))
+    and identical(label.clearance, region.nearest(used.footprint(), label.center).gap)
+    and label.clearance > rounding_margin(shape.outline, shape.holes)
 }
 
 // The limits that README.md gives, written apart from the code that tests them.

@@ -11,6 +11,16 @@ fn settle_and_nudge(
   pixel_size: F64?,
   taken: Taken,
 ) -> MapPlacement {
+  spec settled = settle(entry, precision, viewport, offsets, taken)
+
+  claim identical(result, settled)
+    or (pixel_size is some(size) and is_nudge_of(result, settled, size, entry.shape))
+  claim covers_nothing(result, taken)
+  claim if result is :label(label) {
+    is_safe(:label(label), entry.shape, viewport)
+      and (identical(result, settled) or is_measured(label, entry.shape, viewport, taken))
+  }
+
   chosen = settle(entry, precision, viewport, offsets, taken)
   pixel = pixel_size else return chosen
   match chosen {
@@ -21,6 +31,13 @@ fn settle_and_nudge(
 }
 
 fn Label.nudged(self, pixel_size: F64, shape: Shape, viewport: Rect?, taken: Taken) -> Label? {
+  claim if result is some(label) {
+    is_nudge_of(:label(label), :label(self), pixel_size, shape)
+      and is_safe(:label(label), shape, viewport)
+      and covers_nothing(:label(label), taken)
+      and is_measured(label, shape, viewport, taken)
+  }
+
   used = try shape.alternatives.get(@alternative)
   if used.degrees % 90.0 != 0.0 { return none }
 
@@ -47,6 +64,10 @@ fn Label.nudged(self, pixel_size: F64, shape: Shape, viewport: Rect?, taken: Tak
 }
 
 fn Label.is_within(self, pixel_size: F64, other: Label) -> Bool {
+  claim result
+    == (is_under(@center - other.center, pixel_size)
+      and every i in 0..4 { is_under(@corners[i] - other.corners[i], pixel_size) })
+
   for i, corner in @corners {
     if not pixels.are_within(pixel_size, corner, other.corners[i]) { return false }
   }
@@ -55,6 +76,11 @@ fn Label.is_within(self, pixel_size: F64, other: Label) -> Bool {
 }
 
 fn Callout.nudged(self, pixel_size: F64, shape: Shape, viewport: Rect?, taken: Taken) -> Callout? {
+  claim if result is some(callout) {
+    is_nudge_of(:callout(callout), :callout(self), pixel_size, shape)
+      and covers_nothing(:callout(callout), taken)
+  }
+
   margin = rounding_margin(shape.outline, shape.holes)
   for nudge in pixels.nudges(@text.min, pixel_size, margin) {
     text = Rect { min: @text.min + nudge, max: @text.max + nudge }
