@@ -152,6 +152,21 @@ test "a text takes a longer nudge to keep off the viewport, or keep the spacing"
     == [longer]
 }
 
+test "a nudged text's miss counts as a touch if the shape's rounding could hide it" {
+  var coarse = rock()
+  coarse.shape.holes = [[point(1e9, 0.0)]]
+  (miss, x) = each((1e-5, 16.0), (1e-3, 15.0))
+  expect lay_out([coarse], precision, none, [[point(15.0 - miss, -10.0)]], 0.0, [up_right], 1.0)
+    == [from_rock(point(x, -4.5), point(x, -15.0))]
+}
+
+test "a tie goes to the lower x, though the pixel size was rounded" {
+  // Both names start at x = 20.25. As a float, 0.3 is a little low, which brings 20.4 nearer.
+  expect_label(alone(field(), 0.3), 20.1, 10.8, 9.95)
+  placed = lay_out([rock()], precision, offsets: [point(15.0, -10.0)], pixel_size: 0.3)
+  expect placed[0] is :callout(callout) and is_at(callout.text.min, 20.1, -15.3)
+}
+
 test "a text takes a longer nudge if its leader would touch something" {
   on_leader = point(5.25, 5.25).mix(point(15.0, -4.5), 0.5)
   offset = point(10.0, -9.5)
