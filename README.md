@@ -62,9 +62,9 @@ viewport)` returns one for each shape, in order. The viewport can be left out.
 These two calls label each shape on its own, so the labels of shapes that overlap may overlap too.
 
 ## A whole map
-`lay_out(shapes, precision, viewport, obstacles, spacing, offsets)` keeps names off each other and
-off your symbols. The last four can be left out. Give the most important shapes first, since they're
-settled in order, and each has to avoid what's **taken**: the obstacles, and the earlier shapes'
+`lay_out(shapes, precision, viewport, obstacles, spacing, offsets, pixel_size)` keeps names off each
+other and off your symbols. The last five can be left out. Give the most important shapes first, since
+they're settled in order, and each has to avoid what's **taken**: the obstacles, and the earlier shapes'
 labels, callout texts and leaders.
 
 ```stet
@@ -99,7 +99,7 @@ That prints `offset 1, text from x = -45`.
 | `:point(point)` | No alternative was found to fit, and there's no text size or no usable offset. It takes nothing. |
 | `:covered` | The shape is visible, but no point in it has any clearance. If something taken is within the spacing of its visible bounds, a clearance of up to 1/10,000 of their longer side, or the finest precision, may count as none. |
 | `:hidden` | `place` calls it hidden too. |
-| `:invalid(problem)` | `:bad_obstacle(index)`, `:bad_offset(index)` and `:bad_spacing` are given to every shape. `:bad_text_size` is for one shape, and `:placing(problem)` holds one of `place`'s problems. |
+| `:invalid(problem)` | `:bad_obstacle(index)`, `:bad_offset(index)`, `:bad_spacing` and `:bad_pixel_size` are given to every shape. `:bad_text_size` is for one shape, and `:placing(problem)` holds one of `place`'s problems. |
 
 - **Clearance** here is the lesser of `place`'s, and the distance to the nearest taken thing less the
   spacing. A shape whose visible bounds are further than the spacing from everything taken gets the
@@ -113,6 +113,23 @@ That prints `offset 1, text from x = -45`.
   shape. A miss that rounding could hide counts as a touch.
 - **Limits** are those of coordinates for obstacles and offsets, and those of sizes for the spacing
   and texts.
+
+### Whole pixels
+Text that starts between pixels looks blurry. Pass `pixel_size: 1.0` for most screens, or 0.5 for a
+dense one. It has to be above 0 and at most 1e100. Each result is then chosen as above, and **nudged**:
+its box slides by less than a pixel on each axis, so that its lowest x and lowest y are multiples of the
+pixel size, but for rounding.
+
+- **Only upright names move.** Those are callouts' texts, and labels whose angle is a multiple of 90
+  degrees. A name keeps its size, angle, and alternative or offset. A leader's end moves with its text,
+  and its point stays.
+- **The shortest safe nudge is used,** and between equals, the one to the lower x and then the lower y.
+  It's safe if a label still has some clearance, or a callout's text and leader are still usable.
+- **A name with no safe nudge stays where it is,** between pixels.
+- **A label reports where it ends up.** Its clearance may fall short of the best by the precision plus
+  the length of its nudge.
+- **Later shapes avoid a name where it ends up.** So they may get another spot, alternative or offset
+  than they would on the same map without a pixel size.
 
 ## Speed
 On one core, a shape of 100 points takes about 0.2 ms. A coast of a million points takes 0.25 s, a
@@ -128,6 +145,7 @@ On a map of even density, `lay_out` takes time about in step with the number of 
 20,000 overlapping squares among 10,000 dots take 0.5 s, and 115,200 take 3 s. test/maps.stet has
 these cases. A shape with something taken near it is searched twice, once alone, and those things
 cost it about what as many holes would. So a pile is slower: 1,000 names in one square take 6 s.
+A pixel size adds about 15% for the overlapping squares, and 0.1 s for a shape of a million points.
 
 There's no time limit, so give a call on untrusted shapes one of your own. Each alternative that's
 tried is a search of its own, and these are slow:
@@ -191,6 +209,7 @@ inside its shape and the viewport, and touches no hole. If it weren't, that shap
 
 ### For a whole map
 These proofs also take on trust what a result takes, and finding the taken things that are nearby.
+What they say of how a label, a point or an offset is chosen is about the result before any nudge.
 
 **Proved:**
 - Each shape gets exactly one result, in order. Adding shapes to the end changes no earlier result.
@@ -201,6 +220,9 @@ These proofs also take on trust what a result takes, and finding the taken thing
   label or point.
 - A callout uses the first offset that's found usable, and is only a point alone if there's no text
   size or no such offset.
+- Nothing is nudged without a pixel size. With one, only upright names are, and they keep their
+  alternative, or their offset and point.
+- A nudged label's corners and clearance are worked out again at its new center.
 
 **Proved, if the geometry is right:** near something taken, the rules above for labels and callouts'
 points hold with the map's clearance, and a shape is only covered if no point has more of it than
@@ -208,12 +230,15 @@ points hold with the map's clearance, and a shape is only covered if no point ha
 as finer than 2e-13 of the spacing, and the 128 halvings are assumed again.
 
 **Checked on every call:** a label or a point passes the check above. A label or a text is further than
-the spacing from the taken things that are found near it, and a leader touches none. It's proved
-that no answer skips these checks.
+the spacing from the taken things that are found near it, and a leader touches none. A nudge is
+passed over unless the name passes these checks again, and has moved by less than a pixel on each axis.
+It's proved that no answer skips these checks.
 
 **Only tested,** mostly against the model on random maps:
 - That every label, text and leader is recorded as taken, and that none, nor any obstacle, is missed.
   So it's tested, at scales from 1e-90 to 1e87, that no name covers another.
 - Where a text goes for an offset, and whether it's inside the viewport.
+- That a name takes the shortest safe nudge if it has one, and then starts on a whole pixel. That a
+  text keeps its size and its leader's end, and a label loses no more clearance than its nudge's length.
 - That texts and leaders as long as 1e100 cost their neighbors no precision.
 - How the time grows.
