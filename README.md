@@ -162,17 +162,18 @@ tried is a search of its own, and these are slow:
   thinner one may in practice never finish.
 
 ## What's proved, checked and tested
-The proofs are about how a result is chosen. They take the geometry on trust: where a box could go,
-whether a spot is inside, how far it is from an edge, and how much room an area could have at most.
+The proofs are about how a result is chosen. The **geometry** is only tested: how a size and an angle
+become a box, where the box could go, whether a spot is inside, how far it is from an edge, and the
+most room that a part of the shape could have. So is working out the finest precision, and the
+**visible bounds**, which are the upright rectangle around the outline, cut down to the viewport.
 
 **Proved:**
 - `place`, `place_all` and `lay_out` never panic, and always end. That says nothing of how long they
-  take, or of running out of memory.
-  (`stet add` still mentions two loops, since it doesn't run the proofs.)
-  It doesn't cover `Rect`'s own methods: `Rect.around` panics if it's given no points.
+  take, or of running out of memory. It doesn't cover `Rect`'s own methods: `Rect.around` panics if
+  it's given no points. (`stet add` doesn't run the proofs, so it still warns of two loops.)
 - `place_all` gives each shape exactly one result, in order, and it's the one that `place` gives.
-- A shape is refused for its numbers exactly if they're outside the limits above. Working out the
-  finest precision from its coordinates is only tested.
+- A shape is refused for its numbers exactly if they're outside the limits above. Which problem is
+  named is only tested.
 - A label uses the first alternative for which the search finds a spot. A shape only gets a callout
   if the search found a spot for none, and the callout's point doesn't depend on the precision.
 
@@ -181,64 +182,73 @@ whether a spot is inside, how far it is from an edge, and how much room an area 
   is its distance from the nearest one.
 - A label's clearance is within the precision of the best.
 - No box with more room than the precision is passed over.
-- A callout's point has at least half of the most clearance, but for the exception above.
-- It's also within 1/256 of the visible bounds' longer side of having the most clearance, or within
-  the finest precision if that's more.
+- A callout's point has at least half the clearance of the roomiest point, unless the difference is
+  too small to see, as described above.
+- A callout's point falls short of the most clearance by at most 1/256 of the visible bounds' longer
+  side, or by the finest precision if that's more.
 - A shape is only hidden if it has under three points, its bounds have no area in view, or no
   visible point in it is further from an edge than the finest precision.
 
-The last five also assume that no area needs halving more than 128 times, which is only tested.
+The search cuts a shape into ever smaller halves, at most 128 deep. All but the first of those rules
+assume that this is deep enough, which is only tested.
 
-**Checked on every call,** against every edge, in floating point: a label, or a callout's point, is
-inside its shape and the viewport, and touches no hole. If it weren't, that shape would get
-`:invalid(:failed_check)` in its place. It's proved that no answer skips the check.
+**Checked on every call,** against every edge: a label, or a callout's point, is inside its shape and
+the viewport, and touches no hole. It's proved that no answer skips the check. But it measures with the
+same geometry as the search, so it could miss a mistake there.
+
+A shape whose answer fails a check gets `:invalid(:failed_check)`, and so no name. The proofs allow
+that for any shape, alone or on a map. That it never happens is only tested.
 
 **Only tested:**
-- The geometry, including how a size and an angle become a box. It, the check above and whole
-  placements are compared with a plain model on random shapes, some of which cross themselves.
-- That an area's bound is never too low. It's tried on areas where it has nothing to spare, and on
-  ones that thousands of edges cross. It's proved that an area is only cut into pieces once the look
-  for its edges has ended short of its limit, but that the look misses none is only tested.
-- Working out the visible bounds, which set how close a callout has to be to the roomiest point.
-- That no answer fails the check.
+- The geometry. It, the check above and whole placements are compared with a plain, slow version on
+  random shapes, some of which cross themselves.
+- That the search never underrates the room in a part of a shape, and so skips a better spot. That's
+  tried where its estimate has nothing to spare, and where thousands of edges cross the part.
 - That rounding never lets a label touch an edge. Tight fits, far-off holes and extreme scales are
   judged in exact arithmetic.
-- That a sliver just a few rounding margins thick still gets a callout.
+- That a sliver about as thin as the finest precision still gets a callout.
 - That repeated rings are settled quickly at any precision, and so are straight corridors of any
   length, alone or side by side.
 
 ### For a whole map
-These proofs also take on trust what a result takes, and finding the taken things that are nearby.
-What they say of how a label, a point or an offset is chosen is about the result before any nudge.
+Every call checks that no name covers another, or an obstacle. But that check depends on three jobs
+that are only tested: recording what each result takes, finding the taken things near a name, and
+measuring the distance to them. On a map, those count as geometry too.
+
+The rules for choosing a label, a point or an offset are about the result before any nudge.
 
 **Proved:**
 - Each shape gets exactly one result, in order. Adding shapes to the end changes no earlier result.
-- A shape is refused for its own numbers, or the map's, exactly if they're outside the limits. Which
-  problem is named, and working out the finest precision, are only tested.
+- A shape is refused for its own numbers, or the map's, exactly if they're outside the limits.
 - A valid shape is hidden exactly if `place` hides it.
-- If nothing taken is found near a shape's visible bounds, or near what `place` gives it, it gets that
-  label or point.
+- A valid shape keeps the label or point that `place` gives it, if both that and its visible bounds
+  are found to be further than the spacing from everything taken.
 - A callout uses the first offset that's found usable, and is only a point alone if there's no text
   size or no such offset.
 - Nothing is nudged without a pixel size. With one, only upright names are, and they keep their
   alternative, or their offset and point.
 - A nudged label's corners and clearance are worked out again at its new center.
 
-**Proved, if the geometry is right:** near something taken, the rules above for labels and callouts'
-points hold with the map's clearance, and a shape is only covered if no point has more of it than
-1/10,000 of the visible bounds' longer side, or the finest precision. In these, no precision counts
-as finer than 2e-13 of the spacing, and the 128 halvings are assumed again.
+**Proved, if the geometry is right** and the search goes deep enough:
+- Near something taken, the rules above for labels and callouts' points hold with the map's clearance.
+- A shape is only covered if no point has more clearance than 1/10,000 of the visible bounds' longer
+  side, or than the finest precision if that's more.
 
-**Checked on every call:** a label or a point passes the check above. A label or a text is further than
-the spacing from the taken things that are found near it, and a leader touches none. A nudge is
-passed over unless the name passes these checks again, and has moved by less than a pixel on each axis.
-It's proved that no answer skips these checks.
+In those two, a precision that's finer than 2e-13 of the spacing counts as that much.
 
-**Only tested,** mostly against the model on random maps:
-- That every label, text and leader is recorded as taken, and that none, nor any obstacle, is missed.
-  So it's tested, at scales from 1e-90 to 1e87, that no name covers another.
-- Where a text goes for an offset, and whether it's inside the viewport.
-- That a name takes the shortest safe nudge if it has one, and then starts on a whole pixel. That a
-  text keeps its size and its leader's end, and a label loses no more clearance than its nudge's length.
+**Checked on every call,** and it's proved that no answer skips these:
+- A label or a point is inside its shape and the viewport, and touches no hole.
+- A label or a text is further than the spacing from the taken things that are found near it, and a
+  leader touches none.
+- A nudge is only used if the name passes those checks again, and has moved by less than a pixel on
+  each axis.
+
+**Only tested,** mostly against the slow version on random maps:
+- The three jobs above, at scales from 1e-90 to 1e87.
+- Where a text goes for an offset, and whether the offset is usable. That includes keeping the text
+  inside the viewport, before and after a nudge.
+- That names end up on whole pixels, by the shortest safe nudge if they have one.
+- That a nudged text keeps its size and stays at its leader's end, and that a nudged label loses no
+  more clearance than its nudge's length.
 - That texts and leaders as long as 1e100 cost their neighbors no precision.
 - How the time grows.
