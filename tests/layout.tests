@@ -4,7 +4,7 @@ import labelfit {
   Alternative, Callout, Label, MapPlacement, MapProblem, MapShape, Point, Rect, Shape, TextSize,
   lay_out, point,
 }
-import ./shapes { rectangle }
+import ./shapes { circle, rectangle }
 
 const precision = 0.01
 
@@ -42,6 +42,22 @@ test "the spacing applies to an obstacle, and not to the shape's edge" {
   obstacles = [rectangle(50.0, -10.0, 110.0, 110.0)]
   placed = lay_out([square], precision, obstacles: obstacles, spacing: 4.0)
   expect center_of(placed[0], 1, 8.0).x.is_near(23.0, precision)
+}
+
+test "a bent road is closed and filled, unless it goes there and back" {
+  park = area(rectangle(300.0, 20.0, 450.0, 120.0), [(60.0, 14.0)])
+  road: List<Point> = [point(-10.0, -10.0), point(500.0, -10.0), point(500.0, 500.0)]
+  expect lay_out([park], precision, obstacles: [road]) == [:covered]
+  _ = center_of(lay_out([park], precision, obstacles: [road + [road[1]]])[0], 0, 43.0)
+}
+
+test "a far-off contour covers what it goes around, unless it goes there and back" {
+  square = area(rectangle(-20.0, -20.0, 20.0, 20.0), [(20.0, 6.0)])
+  contour = circle(point(0.0, 0.0), 5000.0, 360)
+  expect lay_out([square], precision, none, [contour], 2.0) == [:covered]
+
+  line = contour + [contour[0]] + contour[1..].reversed()
+  _ = center_of(lay_out([square], precision, none, [line], 2.0)[0], 0, 10.0)
 }
 
 test "a shape under a label is covered, and one around a label gets a point" {

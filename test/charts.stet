@@ -1,0 +1,43 @@
+// What the scripts that time awkward maps have in common.
+
+import labelfit { Alternative, MapPlacement, MapShape, Point, Rect, Shape, point }
+import math { tau }
+
+pub const precision = 0.25
+pub const name = Alternative { width: 60.0, height: 14.0 }
+
+data WrongAnswer { title: Text }
+data TooSlow { title: Text, time: Duration, limit: Duration }
+
+pub data Chart { shapes: List<MapShape>, obstacles: List<List<Point>> = [], spacing: F64 = 0.0 }
+
+// Lays out the map, and returns how long that took. It fails if that's over the limit, or the
+// placements aren't right.
+pub fn Chart.run(
+  self,
+  title: Str,
+  limit: Duration,
+  are_right: fn([MapPlacement]) -> Bool,
+) -> Duration {
+  start = Clock.monotonic()
+  placements = labelfit.lay_out(@shapes, precision, none, @obstacles, @spacing)
+  time = Clock.monotonic() - start
+  Console.print("{title}: {time.ms()} ms")
+  if placements.size != @shapes.size or not are_right(placements) { fail WrongAnswer { title } }
+  if time > limit { fail TooSlow { title, time, limit } }
+  time
+}
+
+pub fn area(outline: [Point], box: Alternative = name) -> MapShape {
+  MapShape { shape: Shape { outline, alternatives: [box] } }
+}
+
+pub fn rectangle(x0: F64, y0: F64, x1: F64, y1: F64) -> List<Point> {
+  Rect { min: point(x0, y0), max: point(x1, y1) }.corners()
+}
+
+pub fn circle(center: Point, radius: F64, count: Size) -> List<Point> {
+  List.filled_by(count, i => center + direction(F64(i) / F64(count)) * radius)
+}
+
+pub fn direction(turns: F64) -> Point { point((turns * tau).cos(), (turns * tau).sin()) }
