@@ -59,7 +59,28 @@ fn Envelope.along(points: [Point], baseline: Point) -> Envelope {
   Envelope { center, box: Footprint { half: half + vec2(slack, slack), baseline } }
 }
 
-fn Envelope.area(self) -> F64 { @box.half.x * @box.half.y }
+fn Envelope.area(self) -> F64 { 4.0 * @box.half.x * @box.half.y }
+
+// How well an envelope stands in for a ring. A hollow ring fills little of it, and a coiled one
+// goes around in it many times.
+pub type Fit = snug | hollow | coiled
+
+pub fn Envelope.fit(self, ring: [Point]) -> Fit {
+  if ring.size < 3 { return :snug }
+
+  // A line from the center that follows the ring sweeps out what the ring fills, if its way back
+  // is taken off.
+  var filled = 0.0, swept = 0.0, from = ring[ring.size - 1]
+  for to in ring {
+    triangle = (from - @center).cross(to - @center) / 2.0
+    filled += triangle
+    swept += triangle.abs()
+    from = to
+  }
+
+  if swept > @area() * 2.0 { return :coiled }
+  if filled.abs() < @area() / 4.0 { :hollow } else { :snug }
+}
 
 pub fn Envelope.contains(self, point: Point) -> Bool {
   offset = @box.in_own_axes(point - @center).abs()
@@ -71,4 +92,8 @@ pub fn Envelope.contains(self, point: Point) -> Bool {
 pub fn Envelope.least_gap(self, box: Footprint, center: Point) -> F64 {
   offset = @center - center
   max(@box.separation(box, offset), box.separation(@box, offset))
+}
+
+pub fn Envelope.may_be_within(self, distance: F64, other: Envelope) -> Bool {
+  not (@least_gap(other.box, other.center) > distance)
 }

@@ -143,24 +143,23 @@ fn Holes.collect_span(self, span: Span, edit nearby: Nearby) {
   @collect_span(late, edit nearby)
 }
 
-// Whether any hole passes a test. Only those that may be within `distance` of `area` are tried.
-pub fn Holes.any_near(self, area: Envelope, distance: F64, passes: fn(Hole) -> Bool) -> Bool {
-  @whole() is some(all) and @any_in_span(all, area, distance, passes)
+// Whether any hole passes a test. A hole or a group is skipped unless its envelope `may_matter`.
+pub fn Holes.any_where(self, may_matter: fn(Envelope) -> Bool, passes: fn(Hole) -> Bool) -> Bool {
+  @whole() is some(all) and @any_in_span(all, may_matter, passes)
 }
 
 fn Holes.any_in_span(
   self,
   span: Span,
-  area: Envelope,
-  distance: F64,
+  may_matter: fn(Envelope) -> Bool,
   passes: fn(Hole) -> Bool,
 ) -> Bool {
   require span.end <= @holes.size
 
   decreases span.height()
 
-  if @envelope(span).least_gap(area.box, area.center) > distance { return false }
+  if not may_matter(@envelope(span)) { return false }
   if span.is_single() { return passes(@holes[span.start]) }
   (early, late) = span.halves()
-  @any_in_span(early, area, distance, passes) or @any_in_span(late, area, distance, passes)
+  @any_in_span(early, may_matter, passes) or @any_in_span(late, may_matter, passes)
 }

@@ -97,10 +97,14 @@ fn Taken.any_near(self, area: [Point], distance: F64, passes: fn(Hole) -> Bool) 
   require area.size > 0
 
   (envelope, window) = (Envelope.of_path(area), Rect.around(area))
-  @obstacles.any_near(envelope, distance, passes) or @marks.any(group => {
-    group.any_near(envelope, distance, mark => {
-      points = clip.part_near(mark.ring().corners(), window, distance)
-      points.size > 0 and passes(Hole.new(Ring.new(points)))
+  @obstacles.any_where(part => part.may_be_within(distance, envelope), passes)
+    or @marks.any(group => {
+      group.any_where(
+        part => part.may_be_within(distance, envelope),
+        mark => {
+          points = clip.part_near(mark.ring().corners(), window, distance)
+          points.size > 0 and passes(Hole.new(Ring.new(points)))
+        },
+      )
     })
-  })
 }

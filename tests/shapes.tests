@@ -86,6 +86,29 @@ pub fn random_obstacle(edit rng: Rng) -> List<Point> {
   if rng.below(6) == 0 { scribble(edit rng, count) } else { blob(edit rng, center, radius, count) }
 }
 
+// A line, a band or a closed curve that winds through a random scene, or else a scribble. It may
+// go around several times, and cross itself.
+pub fn random_winding_ring(edit rng: Rng) -> List<Point> {
+  (center, count) = (random_point(edit rng, 10.0), 3 + rng.below(25))
+  (start, laps) = (rng.float(), between(edit rng, 0.3, [1.0, 5.0][rng.below(2)]))
+  (inner, outer) = (between(edit rng, 3.0, 45.0), between(edit rng, 20.0, 45.0))
+  course = List.filled_by(count, i => {
+    along = F64(i) / F64(count)
+    direction(start + laps * along) * (inner + (outer - inner) * along)
+  })
+
+  ring = match rng.below(8) {
+    0 => return scribble(edit rng, count)
+    1 => course
+    2..=4 => there_and_back(course)
+    else => course + moved(course.reversed(), between(edit rng, 0.8, 1.0), vec2(0.0, 0.0))
+  }
+
+  moved(ring, 1.0, center)
+}
+
+pub fn there_and_back(line: [Point]) -> List<Point> { line + line[1..line.size - 1].reversed() }
+
 // A turned box near a random scene, or else its diagonal or one of its corners.
 pub fn random_mark(edit rng: Rng) -> List<Point> {
   (center, size) = (random_point(edit rng, 50.0), random_point(edit rng, 25.0).abs())

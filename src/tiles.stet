@@ -1,0 +1,97 @@
+// What some long rings fill, cut into tiles that an index can tell apart.
+//
+// A tile is the part of a ring that's in a rectangle. Some of its edges run along the cuts, where
+// the ring has none. So tiles say what's covered, but their edges aren't walls.
+
+import ./clip
+import ./envelope { Envelope }
+import ./geometry { Point, Rect }
+import ./holes { Hole, Holes }
+import ./region { rounding_margin }
+import ./ring { Nearest, Ring }
+
+// This leaves both sides of a tile about a thousandth of its ring's longer one.
+const most_halvings = 20
+
+pub data Tiles { parts: Holes }
+
+// Whether the point is in what the rings fill.
+pub fn Tiles.cover(self, point: Point) -> Bool {
+  @parts.any_where(
+    envelope => envelope.contains(point),
+    tile => {
+      is_well_inside(tile.ring().bounds, point) and tile.ring().winding(point) != 0
+    },
+  )
+}
+
+// A point on a cut could seem to be covered where nothing is filled. The cuts lie along a tile's
+// bounds, and tiles overlap, so such a point is left to the next tile.
+fn is_well_inside(bounds: Rect, point: Point) -> Bool {
+  slack = rounding_margin([bounds.min, bounds.max], []) / 16.0
+  bounds.min.x + slack < point.x < bounds.max.x - slack
+    and bounds.min.y + slack < point.y < bounds.max.y - slack
+}
+
+// Cuts up what a ring fills, until each tile is snug in its envelope or no thicker than `grain`. A
+// line that goes there and back has no tiles.
+pub fn cut(ring: [Point], grain: F64) -> List<Hole> {
+  overlap = rounding_margin(ring, [])
+  var done = List<List<Point>>(), loose = List.filled(1, simplified(ring))
+  for _ in 0..most_halvings {
+    // Each cut adds points, and could add without end to a ring whose edges cross everywhere.
+    if loose.sum(tile => tile.size) > 4 * ring.size + 256 { break }
+
+    var halves = List<List<Point>>()
+    for tile in take loose {
+      if tile.size < 3 { continue }
+      envelope = Envelope.of_path(tile)
+      if envelope.box.inner_radius() * 2.0 <= grain or envelope.fit(tile) is :snug {
+        done.push(tile)
+        continue
+      }
+
+      (early, late) = Rect.around(tile).halves()
+      for half in [early, late] { halves.push(simplified(clip.part_near(tile, half, overlap))) }
+    }
+
+    loose = halves
+  }
+
+  (done + loose).filter_map(tile => if tile.size < 3 {
+    none
+  } else {
+    some(Hole.sharing(Ring.new(tile)))
+  })
+}
+
+// Leaves out the points that change nothing of what a ring fills.
+fn simplified(ring: [Point]) -> List<Point> {
+  // A path keeps its ends, so the second pass starts from the middle.
+  once = simplified_path(ring)
+  simplified_path(once[once.size / 2..] + once[..once.size / 2])
+}
+
+fn simplified_path(path: [Point]) -> List<Point> {
+  var kept = List<Point>()
+  for next in path {
+    while kept.size >= 2 and is_idle(kept[kept.size - 2], kept[kept.size - 1], next) {
+      decreases kept.size
+
+      _ = kept.pop()
+    }
+
+    kept.push(next)
+  }
+
+  kept
+}
+
+// Whether a path stays at the middle point, goes straight back from it, or passes it along an axis.
+// These need no arithmetic, so rounding can't change what's filled.
+fn is_idle(before: Point, middle: Point, after: Point) -> Bool {
+  middle == after
+    or before == after
+    or before.x == middle.x == after.x
+    or before.y == middle.y == after.y
+}
