@@ -46,7 +46,7 @@ test "a sample's score limits the clearance around it, from within what's taken 
 
 test "no point of a cell has more clearance than its bound" (seed: u64) {
   var rng = random.new(seed)
-  scene = each(shapes.random_scene(edit rng), shapes.random_crowded_scene(edit rng))
+  scene = shapes.scene_of_kind(edit rng, each(shapes.SceneKind.all))
   region = region_of(scene) else return
   box = Footprint.new(between(edit rng, 0.0, 15.0), 1.0, between(edit rng, 0.0, 180.0))
   for _ in 0..10 {

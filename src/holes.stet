@@ -11,7 +11,7 @@ import ./span { Span }
 // would slow a search among many of them by nearly a tenth.
 type Held = alone(Ring) | in_common(Frozen<Ring>)
 
-pub type Hole { held: Held, envelope: Envelope }
+pub type Hole { held: Held, pub readonly envelope: Envelope }
 
 pub fn Hole.new(take ring: Ring) -> Hole { Hole { envelope: ring.enclose(), held: :alone(ring) } }
 

@@ -82,7 +82,7 @@ pub fn rounding_margin(outline: [Point], holes: [List<Point>]) -> F64 {
 pub fn Region.bounds(self) -> Rect { @frame.bounds }
 
 pub fn Region.contains(self, point: Point) -> Bool {
-  @is_in_shape(point) and not (@neighbors is some(near) and near.things.cover(point))
+  @is_in_shape(point) and not (@neighbors is some(near) and near.cover(point))
 }
 
 // Where rings cross themselves or each other, fill rules disagree. This accepts only the points

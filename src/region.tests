@@ -5,7 +5,7 @@ import ../tests/shapes { between, random_point, rectangle, region_of }
 
 test "a region gives the model's clearance" (seed: u64) {
   var rng = random.new(seed)
-  scene = each(shapes.random_scene(edit rng), shapes.random_crowded_scene(edit rng))
+  scene = shapes.scene_of_kind(edit rng, each(shapes.SceneKind.all))
   region = region_of(scene)
   for _ in 0..20 {
     box = Footprint.new(between(edit rng, 0.0, 12.0), 2.0, between(edit rng, 0.0, 180.0))

@@ -36,7 +36,7 @@ pub data Nearby {
 pub fn Nearby.is_full(self) -> Bool { @edges.size >= @most }
 
 pub type Ring {
-  // The first point is repeated at the end.
+  // The first point is repeated at the end, unless this is a stretch.
   points: List<Point>,
   // Each run is a Span of edges, where edge i goes from point i to the next.
   spreads: List<F64>,
@@ -47,6 +47,9 @@ pub type Ring {
   // ones.
   straight_spread: F64,
   pub readonly bounds: Rect,
+  // A stretch is a run of another ring's edges, which isn't closed and fills nothing. It keeps that
+  // ring's bounds, which say how much rounding to allow for.
+  is_stretch: Bool = false,
 } where spreads.size > 0 and points.size == spreads.size + 1 and envelopes.size == spreads.size
 
 pub fn Ring.new(points: [Point]) -> Ring {
@@ -84,6 +87,32 @@ fn Ring.measure_runs(edit self, run: Span) {
   (early, late) = run.halves()
   @measure_runs(early)
   @measure_runs(late)
+}
+
+// Cuts the ring into stretches that stray no more than `most_spread` from their chords.
+pub fn Ring.stretches(self, most_spread: F64) -> List<Ring> { @stretches_of(@whole(), most_spread) }
+
+fn Ring.stretches_of(self, run: Span, most_spread: F64) -> List<Ring> {
+  require run.end <= @spreads.size
+
+  decreases run.height()
+
+  if not run.is_single() and @wall(run).spread > most_spread {
+    (early, late) = run.halves()
+    return @stretches_of(early, most_spread) + @stretches_of(late, most_spread)
+  }
+
+  // A run is halved the same way wherever it starts, so it needn't be measured again.
+  [
+    Ring {
+      points: copy @points[run.start..=run.end],
+      spreads: copy @spreads[run.start..run.end],
+      envelopes: copy @envelopes[run.start..run.end],
+      straight_spread: @straight_spread,
+      bounds: @bounds,
+      is_stretch: true,
+    },
+  ]
 }
 
 pub fn Ring.corners(self) -> [Point] { @points[..@spreads.size] }
@@ -181,24 +210,46 @@ pub fn Ring.is_apart_from(self, other: Ring, distance: F64) -> Bool {
   @winding(other.points[0]) == 0 and other.winding(@points[0]) == 0
 }
 
-pub fn Ring.collect_edges(self, edit nearby: Nearby) { @collect_run(@whole(), edit nearby) }
+pub fn Ring.collect_edges(self, edit nearby: Nearby) {
+  if nearby.is_full() { return }
+  _ = @any_edge_near(Envelope { center: nearby.center, box: nearby.box }, nearby.distance, edge => {
+    nearby.edges.push(edge)
+    nearby.is_full()
+  })
+}
 
-fn Ring.collect_run(self, run: Span, edit nearby: Nearby) {
+// Whether any edge that's within `distance` of `area` passes a test. They're tried in order.
+pub fn Ring.any_edge_near(
+  self,
+  area: Envelope,
+  distance: F64,
+  passes: fn(Segment) -> Bool,
+) -> Bool {
+  @any_in_run(@whole(), area, distance, passes)
+}
+
+fn Ring.any_in_run(
+  self,
+  run: Span,
+  area: Envelope,
+  distance: F64,
+  passes: fn(Segment) -> Bool,
+) -> Bool {
   require run.end <= @spreads.size
 
   decreases run.height()
 
-  if nearby.is_full() { return }
-  if @gaps(run, nearby.box, nearby.center).least > nearby.distance { return }
-  if run.is_single() { return nearby.edges.push(@chord(run)) }
+  if @gaps(run, area.box, area.center).least > distance { return false }
+  if run.is_single() { return passes(@chord(run)) }
   (early, late) = run.halves()
-  @collect_run(early, edit nearby)
-  @collect_run(late, edit nearby)
+  @any_in_run(early, area, distance, passes) or @any_in_run(late, area, distance, passes)
 }
 
 // Returns how many times the ring goes counterclockwise around a point. A point on the ring, or
 // within a rounding error of it, may count as being on either side.
-pub fn Ring.winding(self, point: Point) -> Int { @crossings(@whole(), point) }
+pub fn Ring.winding(self, point: Point) -> Int {
+  if @is_stretch { 0 } else { @crossings(@whole(), point) }
+}
 
 fn Ring.crossings(self, run: Span, point: Point) -> Int {
   require run.end <= @spreads.size

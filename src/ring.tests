@@ -41,6 +41,19 @@ test "a wall that's found in one spot limits the clearance in every other" (seed
   }
 }
 
+test "a ring's stretches have all of its edges, and fill nothing" (seed: u64) {
+  var rng = random.new(seed)
+  points = random_ring(edit rng)
+  stretches = Ring.new(points).stretches([0.0, 3.0, 30.0][rng.below(3)])
+  expect stretches.flat_map(stretch => copy stretch.corners()) == points
+  for _ in 0..10 {
+    (box, center) = (Footprint.new(5.0, 1.0, 30.0), random_point(edit rng, 50.0))
+    gap = stretches.map(stretch => stretch.nearest(box, center).gap).min() else F64.infinity()
+    expect max(gap, 0.0).is_near(model.box_to_ring(box.corners(center), points), 1e-12)
+    expect stretches.all(stretch => stretch.winding(center) == 0)
+  }
+}
+
 test "the index finds the same winding as a look at every edge" (seed: u64) {
   var rng = random.new(seed)
   points = random_ring(edit rng)

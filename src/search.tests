@@ -145,7 +145,7 @@ test "a cell is settled long before it runs out of splits, at the finest precisi
 
 test "the spot fits, and the model finds none that's better by the precision" (seed: u64) {
   var rng = random.new(seed)
-  scene = each(shapes.random_scene(edit rng), shapes.random_crowded_scene(edit rng))
+  scene = shapes.scene_of_kind(edit rng, each(shapes.SceneKind.all))
   (width, height) = (between(edit rng, 0.0, 35.0), between(edit rng, 0.1, 8.0))
   degrees = F64(rng.below(12)) * 15.0
   precision = [1.0, 0.01, 1e-6][rng.below(3)]

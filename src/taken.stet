@@ -9,13 +9,17 @@ import ./holes { Hole, Holes }
 import ./neighbors { Neighbors }
 import ./region { margin_fraction, rounding_margin }
 import ./ring { Ring }
+import ./sprawl
+import ./tiles { Tiles }
 
 // The rounding margin for each unit of spacing. It's a quarter of a coordinate's, so it's only too
 // coarse for a valid precision if the spacing reaches across every shape, and covers them anyway.
 const spacing_margin = margin_fraction / 4.0
 
 pub type Taken {
+  // An obstacle that sprawls is here as stretches, and what it fills is in `tiles`.
   obstacles: Holes,
+  tiles: Tiles,
   // A group can't be added to, so the marks are in several, whose sizes are falling powers of two.
   // Then each mark is only regrouped about log n times.
   marks: List<Holes>,
@@ -25,13 +29,14 @@ pub type Taken {
 }
 
 pub fn Taken.new(obstacles: [List<Point>], spacing: F64) -> Taken {
-  things = obstacles.filter_map(ring => if ring.size > 0 {
-    some(Hole.sharing(Ring.new(ring)))
-  } else {
-    none
-  })
-
-  Taken { obstacles: Holes.new(things), marks: [], spacing, margin: rounding_margin([], obstacles) }
+  (things, fills) = sprawl.index(obstacles)
+  Taken {
+    obstacles: things,
+    tiles: fills,
+    marks: [],
+    spacing,
+    margin: rounding_margin([], obstacles),
+  }
 }
 
 // The mark has to be convex.
@@ -51,6 +56,7 @@ pub fn Taken.add(edit self, mark: [Point]) {
 pub fn Taken.is_clear(self, mark: [Point], distance: F64) -> Bool {
   require mark.size > 0
 
+  if @tiles.cover(mark[0]) { return false }
   not @any_near(mark, distance, thing => comes_within(thing.ring(), mark, distance))
 }
 
@@ -63,6 +69,7 @@ fn comes_within(thing: Ring, mark: [Point], distance: F64) -> Bool {
 
 // Whether anything taken is within the spacing of the bounds, by more than rounding could explain.
 pub fn Taken.crowds(self, bounds: Rect) -> Bool {
+  if @tiles.cover(bounds.center()) { return true }
   @any_near(bounds.corners(), @spacing, thing => {
     gap = thing.ring().nearest(Footprint.covering(bounds), bounds.center()).gap
     gap < @spacing - rounding_error(thing.ring().bounds, bounds)
@@ -80,9 +87,24 @@ pub fn Taken.neighbors(self, bounds: Rect) -> Neighbors {
     smothering > 0.0 and thing.ring().nearest(Footprint.point(), bounds.center()).gap < smothering
   })
 
+  area = Envelope.of_path(bounds.corners())
+  var parts = List<Hole>()
+  _ = @tiles.parts.any_where(
+    part => part.may_be_within(0.0, area),
+    tile => {
+      parts.push(tile)
+      false
+    },
+  )
+
   // A mark has been cut down, so its coordinates only exceed the shape's by the spacing.
   margin = max(@margin, @spacing * spacing_margin)
-  Neighbors { things: Holes.new(things), spacing: @spacing, margin }
+  Neighbors {
+    things: Holes.new(things),
+    tiles: Tiles { parts: Holes.new(parts) },
+    spacing: @spacing,
+    margin,
+  }
 }
 
 // Returns the most that a gap between things with these bounds could be off by. It's well under the
@@ -97,14 +119,29 @@ fn Taken.any_near(self, area: [Point], distance: F64, passes: fn(Hole) -> Bool) 
   require area.size > 0
 
   (envelope, window) = (Envelope.of_path(area), Rect.around(area))
-  @obstacles.any_where(part => part.may_be_within(distance, envelope), passes)
-    or @marks.any(group => {
-      group.any_where(
-        part => part.may_be_within(distance, envelope),
-        mark => {
-          points = clip.part_near(mark.ring().corners(), window, distance)
-          points.size > 0 and passes(Hole.new(Ring.new(points)))
-        },
-      )
-    })
+  if @obstacles.any_where(
+    part => part.may_be_within(distance, envelope),
+    thing => {
+      not goes_around(thing, envelope, distance + @margin) and passes(thing)
+    },
+  ) {
+    return true
+  }
+
+  @marks.any(group => {
+    group.any_where(
+      part => part.may_be_within(distance, envelope),
+      mark => {
+        points = clip.part_near(mark.ring().corners(), window, distance)
+        points.size > 0 and passes(Hole.new(Ring.new(points)))
+      },
+    )
+  })
+}
+
+// Whether a thing that's thicker than the area keeps further than `distance` from it.
+fn goes_around(thing: Hole, area: Envelope, distance: F64) -> Bool {
+  thing.envelope.box.inner_radius() > area.box.half.max_abs_component()
+    and not thing.ring().any_edge_near(area, distance, _ => true)
+    and thing.ring().winding(area.center) == 0
 }

@@ -9,6 +9,7 @@ test "a mark is clear exactly if the model finds it further than the distance fr
 ) {
   var rng = random.new(seed)
   var things = List.filled_by(rng.below(4), _ => random_obstacle(edit rng))
+  if each(false, true) { things.append(shapes.random_sprawl(edit rng)) }
   var taken = Taken.new(things, 0.0)
   for _ in 0..40 {
     mark = random_mark(edit rng)

@@ -162,7 +162,8 @@ fn is_undisturbed(scene: Scene) -> Bool {
 test "each result on a map keeps every rule, as the model sees them" (seed: u64) {
   set_time_limit(120s)
   var rng = random.new(seed)
-  chart = random_chart(edit rng)
+  var chart = random_chart(edit rng)
+  if each(false, true) { chart.obstacles = shapes.random_sprawl(edit rng) }
   precision = [0.5, 1e-4][rng.below(2)]
   placements = chart.lay_out(precision)
   expect placements.size == chart.entries.size
@@ -298,7 +299,11 @@ test "at any scale, names keep the spacing from each other and obstacles, and le
   scale = [1e-90, 1e-6, 1.0, 1e87][rng.below(4)]
   reach = [0.0, 2e7, 1e12][rng.below(3)]
   origin = random_point(edit rng, reach)
-  chart = random_chart(edit rng, scale, origin)
+  var chart = random_chart(edit rng, scale, origin)
+  if each(false, true) {
+    chart.obstacles = shapes.random_sprawl(edit rng).map(ring => moved(ring, scale, origin))
+  }
+
   precision = (reach + 100.0) * scale * 8e-13
   expect_all_clear(chart, precision)
   expect_all_clear(Chart { ..chart, pixel_size: random_pixel_size(edit rng) * scale }, precision)

@@ -10,6 +10,8 @@ import ./model { Scene }
 
 pub type Point = Vec2<F64>
 
+pub type SceneKind = alone | crowded | sprawling
+
 pub fn region_of(scene: Scene) -> Region? {
   region =
     try Region.new(scene.outline, scene.holes, scene.view.map(corners => Rect.around(corners)))
@@ -77,6 +79,28 @@ pub fn random_crowded_scene(edit rng: Rng) -> Scene {
   scene.taken = List.filled_by(1 + rng.below(6), _ => random_obstacle(edit rng))
   scene.spacing = between(edit rng, 0.0, [0.0, 3.0, 25.0][rng.below(3)])
   scene
+}
+
+// A random scene among winding obstacles, most of which are cut up.
+pub fn random_sprawling_scene(edit rng: Rng) -> Scene {
+  var scene = random_scene(edit rng)
+  scene.taken = random_sprawl(edit rng)
+  scene.spacing = between(edit rng, 0.0, [0.0, 1.0, 4.0][rng.below(3)])
+  scene
+}
+
+// The specks are hollow, and take next to no room. They make the rings around them count as nested.
+pub fn random_sprawl(edit rng: Rng) -> List<List<Point>> {
+  speck = there_and_back(circle(random_point(edit rng, 5.0), 0.01, 3))
+  List.filled(6, speck) + List.filled_by(1 + rng.below(3), _ => random_winding_ring(edit rng))
+}
+
+pub fn scene_of_kind(edit rng: Rng, kind: SceneKind) -> Scene {
+  match kind {
+    :alone => random_scene(edit rng)
+    :crowded => random_crowded_scene(edit rng)
+    :sprawling => random_sprawling_scene(edit rng)
+  }
 }
 
 // An obstacle near a random scene. It may be empty, a dot or a line, or cross itself.

@@ -1,0 +1,58 @@
+// Indexes a map's obstacles, and cuts up those that sprawl, as contours and rivers do.
+//
+// An index only knows an obstacle by its envelope, so one that winds seems to be near everything
+// that it goes around. Such a ring is indexed as nearly straight stretches of its edges instead,
+// and what it fills as tiles.
+
+import ./geometry { Point }
+import ./holes { Hole, Holes }
+import ./ring { Ring }
+import ./tiles { Tiles }
+
+// A stretch or a tile is thin enough at this fraction of its ring's longer side.
+const fineness = 1.0 / 1024.0
+
+// Looking at this many hollow rings, one within another, is cheaper than cutting them up.
+const most_nested = 6
+
+// Returns the whole obstacles and the stretches, and then the tiles.
+pub fn index(obstacles: [List<Point>]) -> (Holes, Tiles) {
+  var things = List<Hole>(), hollow = List<Hole>(), sprawling = List<Hole>()
+  for ring in obstacles {
+    if ring.is_empty() { continue }
+    thing = Hole.sharing(Ring.new(ring))
+    match thing.envelope.fit(ring) {
+      :snug => things.push(thing)
+      :hollow => hollow.push(thing)
+      :coiled => sprawling.push(thing)
+    }
+  }
+
+  all_hollow = Holes.new(hollow)
+  for thing in all_hollow.items() {
+    if goes_around_many(thing, all_hollow) { sprawling.push(thing) } else { things.push(thing) }
+  }
+
+  var parts = List<Hole>()
+  for thing in sprawling {
+    grain = thing.ring().bounds.extent().max_abs_component() * fineness
+    for stretch in take thing.ring().stretches(grain) { things.push(Hole.sharing(stretch)) }
+    parts.append(tiles.cut(thing.ring().corners(), grain))
+  }
+
+  (Holes.new(things), Tiles { parts: Holes.new(parts) })
+}
+
+// The thing is one of `all`, and counts itself.
+fn goes_around_many(thing: Hole, all: Holes) -> Bool {
+  var allowed: Size = most_nested
+  all.any_where(
+    part => part.may_be_within(0.0, thing.envelope),
+    other => {
+      if not thing.envelope.contains(other.envelope.center) { return false }
+      if allowed == 0 { return true }
+      allowed -= 1
+      false
+    },
+  )
+}
