@@ -106,6 +106,10 @@ That prints `offset 1, text from x = -45`.
   very label or point that `place` gives it.
 - **An obstacle** is a solid ring that's read as a hole is, so it may be a dot or a line. Its
   coordinates count toward every shape's finest precision.
+- **A line that bends,** such as a road, a river or a contour, has to go there and back. Its points
+  alone are closed and filled like any ring, and would cover whatever is inside the bend. So pass the
+  road a, b, c as `[a, b, c, b]`, or in general as `line + line[1..line.size - 1].reversed()`. If the
+  line is a loop, first repeat its first point at its end.
 - **A leader** runs straight from the point to the point plus an offset. On each axis, the text starts
   at its end if the offset is positive, ends there if it's negative, and is centered there if it's 0.
 - **An offset is usable** if the text is inside the viewport without touching it, the text is further
