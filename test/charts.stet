@@ -35,6 +35,11 @@ fn Chart.time(self, title: Str, are_right: fn([MapPlacement]) -> Bool) -> Durati
   time
 }
 
+// A clearance may fall short of the best by the precision.
+pub fn has_clearance(placement: MapPlacement, best: F64) -> Bool {
+  placement is :label(label) and best - precision <= label.clearance <= best + 1e-9
+}
+
 pub fn area(outline: [Point], box: Alternative = name) -> MapShape {
   MapShape { shape: Shape { outline, alternatives: [box] } }
 }

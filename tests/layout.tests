@@ -44,6 +44,15 @@ test "the spacing applies to an obstacle, and not to the shape's edge" {
   expect center_of(placed[0], 1, 8.0).x.is_near(23.0, precision)
 }
 
+test "dots just outside a street count against its label, however it's turned" {
+  degrees = each(0.0, 29.0, 45.0)
+  var street = area(shapes.turned(rectangle(0.0, 0.0, 200.0, 20.0), degrees), [(60.0, 14.0)])
+  street.shape.alternatives[0].degrees = degrees
+  dots = List.filled_by(21, i => shapes.turned([point(10.0 * F64(i), 21.0)], degrees))
+  expect lay_out([street], 0.25, none, dots, 2.0)[0] is :label(label)
+    and 2.25 <= label.clearance <= 2.5 + 1e-12
+}
+
 test "a bent road is closed and filled, unless it goes there and back" {
   park = area(rectangle(300.0, 20.0, 450.0, 120.0), [(60.0, 14.0)])
   road: List<Point> = [point(-10.0, -10.0), point(500.0, -10.0), point(500.0, 500.0)]
