@@ -182,7 +182,7 @@ fn place_among(taken: Taken, shape: Shape, precision: F64, viewport: Rect?) -> P
   if not taken.crowds(bounds) and keeps_spacing(alone, taken) { return alone }
 
   whole = Region.new(shape.outline, shape.holes, viewport) else return alone
-  found = try choose_uncovered(whole.among(taken.neighbors(bounds)), shape.alternatives, precision)
+  found = try choose_uncovered(whole.among(taken.neighbors(whole)), shape.alternatives, precision)
   if keeps_spacing(found, taken) {
     checked(found, shape, viewport)
   } else {

@@ -76,10 +76,9 @@ spec fn wastes_none_left(
   precision: F64,
   viewport: Rect?,
 ) -> Bool {
-  bounds = visible_bounds(shape.outline, viewport) else return false
   whole = Region.new(shape.outline, shape.holes, viewport) else return false
   found is some(:invalid(:failed_check))
-    or is_best_in(whole.among(taken.neighbors(bounds)), found, shape.alternatives, precision)
+    or is_best_in(whole.among(taken.neighbors(whole)), found, shape.alternatives, precision)
 }
 
 // The rules of `place` hold in the region, or it's covered.
@@ -162,7 +161,7 @@ spec fn is_under(move: Point, pixel_size: F64) -> Bool {
 spec fn is_measured(label: Label, shape: Shape, viewport: Rect?, taken: Taken) -> Bool {
   used = shape.alternatives.get(label.alternative) else return false
   whole = Region.new(shape.outline, shape.holes, viewport) else return false
-  region = whole.among(taken.neighbors(whole.bounds()))
+  region = whole.among(taken.neighbors(whole))
   identical(label.corners, used.footprint().corners(label.center))
     and identical(label.clearance, region.nearest(used.footprint(), label.center).gap)
     and label.clearance > rounding_margin(shape.outline, shape.holes)

@@ -44,8 +44,8 @@ fn Label.nudged(self, pixel_size: F64, shape: Shape, viewport: Rect?, taken: Tak
   // The shape's own margin is used, since the map's may be far wider. `is_clear` allows for the
   // rounding of whatever is really near.
   whole = try Region.new(shape.outline, shape.holes, viewport)
-  (bounds, margin) = (whole.bounds(), whole.margin)
-  region = whole.among(taken.neighbors(bounds))
+  margin = whole.margin
+  region = whole.among(taken.neighbors(whole))
 
   box = used.footprint()
   for nudge in pixels.nudges(Rect.around(@corners).min, pixel_size, margin) {

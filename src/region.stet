@@ -1,6 +1,7 @@
 // The visible part of a shape, which is inside its outline and the viewport, and outside its holes.
 // On a map, it's also outside whatever is taken.
 
+import ./envelope { Envelope }
 import ./footprint { Footprint }
 import ./geometry { Point, Rect, Segment }
 import ./holes { Hole, Holes }
@@ -91,6 +92,14 @@ fn Region.is_in_shape(self, point: Point) -> Bool {
   @frame.bounds.contains(point) and @outline.winding(point) % 2 != 0 and not @holes.cover(point)
 }
 
+// Whether some of the visible shape may be within `distance` of an area, whatever is taken.
+pub fn Region.may_be_within(self, distance: F64, area: Envelope) -> Bool {
+  if @is_in_shape(area.center) { return true }
+  var nearby = Nearby { box: area.box, center: area.center, distance: distance + @margin, most: 1 }
+  @collect_shape_edges(edit nearby)
+  nearby.is_full()
+}
+
 // Returns the wall that's nearest to the box, whichever side of it the box is on.
 pub fn Region.nearest(self, box: Footprint, center: Point) -> Nearest {
   var nearest = @nearest_of_shape(box, center)
@@ -125,9 +134,13 @@ pub fn Region.edges_near(
   most: Int = Int.max_value(),
 ) -> List<Segment> {
   var nearby = Nearby { box, center, distance: @margin, most }
+  @collect_shape_edges(edit nearby)
+  if @neighbors is some(near) { near.things.collect_edges(edit nearby) }
+  nearby.edges
+}
+
+fn Region.collect_shape_edges(self, edit nearby: Nearby) {
   @outline.collect_edges(edit nearby)
   @frame.collect_edges(edit nearby)
   @holes.collect_edges(edit nearby)
-  if @neighbors is some(near) { near.things.collect_edges(edit nearby) }
-  nearby.edges
 }

@@ -7,7 +7,7 @@ import ./footprint { Footprint }
 import ./geometry { Point, Rect }
 import ./holes { Hole, Holes }
 import ./neighbors { Neighbors }
-import ./region { margin_fraction, rounding_margin }
+import ./region { Region, margin_fraction, rounding_margin }
 import ./ring { Ring }
 import ./sprawl
 import ./tiles { Tiles }
@@ -57,7 +57,7 @@ pub fn Taken.is_clear(self, mark: [Point], distance: F64) -> Bool {
   require mark.size > 0
 
   if @tiles.cover(mark[0]) { return false }
-  not @any_near(mark, distance, thing => comes_within(thing.ring(), mark, distance))
+  not @any_near(Reach.around(mark, distance), thing => comes_within(thing.ring(), mark, distance))
 }
 
 fn comes_within(thing: Ring, mark: [Point], distance: F64) -> Bool {
@@ -70,27 +70,31 @@ fn comes_within(thing: Ring, mark: [Point], distance: F64) -> Bool {
 // Whether anything taken is within the spacing of the bounds, by more than rounding could explain.
 pub fn Taken.crowds(self, bounds: Rect) -> Bool {
   if @tiles.cover(bounds.center()) { return true }
-  @any_near(bounds.corners(), @spacing, thing => {
+  @any_near(Reach.around(bounds.corners(), @spacing), thing => {
     gap = thing.ring().nearest(Footprint.covering(bounds), bounds.center()).gap
     gap < @spacing - rounding_error(thing.ring().bounds, bounds)
       or thing.ring().winding(bounds.center()) != 0
   })
 }
 
-// Returns the things that could limit the clearance of a box within the bounds.
-pub fn Taken.neighbors(self, bounds: Rect) -> Neighbors {
+// Returns the things that could limit the clearance of a box in the region. Those are within the
+// spacing of its shape, since the shape's own edge is nearer than any other.
+pub fn Taken.neighbors(self, region: Region) -> Neighbors {
+  bounds = region.bounds()
+  reach = Reach { ..Reach.around(bounds.corners(), @spacing), region }
+
   // A wide spacing may reach the whole map, but one thing that leaves no room is as good as all.
   smothering = @spacing - bounds.radius()
   var things = List<Hole>()
-  _ = @any_near(bounds.corners(), @spacing, thing => {
+  _ = @any_near(reach, thing => {
     things.push(thing)
     smothering > 0.0 and thing.ring().nearest(Footprint.point(), bounds.center()).gap < smothering
   })
 
-  area = Envelope.of_path(bounds.corners())
+  overlapping = Reach { ..reach, distance: 0.0 }
   var parts = List<Hole>()
   _ = @tiles.parts.any_where(
-    part => part.may_be_within(0.0, area),
+    part => overlapping.may_meet(part),
     tile => {
       parts.push(tile)
       false
@@ -113,16 +117,13 @@ fn rounding_error(one: Rect, other: Rect) -> F64 {
   rounding_margin([one.min, one.max, other.min, other.max], []) / 8.0
 }
 
-// Whether anything taken passes a test. Only what may be within `distance` of `area` is tried, so
-// a mark may be cut down.
-fn Taken.any_near(self, area: [Point], distance: F64, passes: fn(Hole) -> Bool) -> Bool {
-  require area.size > 0
-
-  (envelope, window) = (Envelope.of_path(area), Rect.around(area))
+// Whether anything taken passes a test. Only what may be in reach is tried, so a mark may be cut
+// down.
+fn Taken.any_near(self, reach: Reach, passes: fn(Hole) -> Bool) -> Bool {
   if @obstacles.any_where(
-    part => part.may_be_within(distance, envelope),
+    part => reach.may_meet(part),
     thing => {
-      not goes_around(thing, envelope, distance + @margin) and passes(thing)
+      not goes_around(thing, reach.area, reach.distance + @margin) and passes(thing)
     },
   ) {
     return true
@@ -130,13 +131,32 @@ fn Taken.any_near(self, area: [Point], distance: F64, passes: fn(Hole) -> Bool) 
 
   @marks.any(group => {
     group.any_where(
-      part => part.may_be_within(distance, envelope),
+      part => reach.may_meet(part),
       mark => {
-        points = clip.part_near(mark.ring().corners(), window, distance)
+        points = clip.part_near(mark.ring().corners(), reach.window, reach.distance)
         points.size > 0 and passes(Hole.new(Ring.new(points)))
       },
     )
   })
+}
+
+// What's within `distance` of some points, which `area` and `window` are both around. If there's a
+// region, it also has to be that near its shape, which may fill very little of its bounds.
+data Reach { area: Envelope, window: Rect, distance: F64, region: read Region? = none }
+
+fn Reach.around(points: [Point], distance: F64) -> Reach {
+  require points.size > 0
+
+  Reach { area: Envelope.of_path(points), window: Rect.around(points), distance }
+}
+
+fn Reach.may_meet(self, part: Envelope) -> Bool {
+  if not part.may_be_within(@distance, @area) { return false }
+
+  // The shape is slower to ask, and would seldom rule out a part that's thicker than its bounds.
+  region = @region else return true
+  part.box.inner_radius() > @area.box.half.max_abs_component()
+    or region.may_be_within(@distance, part)
 }
 
 // Whether a thing that's thicker than the area keeps further than `distance` from it.

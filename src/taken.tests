@@ -24,6 +24,32 @@ test "a mark is clear exactly if the model finds it further than the distance fr
   }
 }
 
+test "a shape's neighbors are the dots within the spacing of it, as obstacles or as marks" (
+  seed: u64,
+) {
+  var rng = random.new(seed)
+  scene = shapes.random_scene(edit rng)
+  region = shapes.region_of(scene) else return
+  dots = List.filled_by(200, _ => List.filled(1, random_point(edit rng, 45.0)))
+  var taken = Taken.new(dots[..100], between(edit rng, 0.0, 3.0))
+  for dot in dots[100..] { taken.add(dot) }
+
+  found = taken.neighbors(region).things.items().map(thing => thing.ring().corners()[0])
+  rings = [scene.outline, copy region.bounds().corners()[..]] + scene.holes
+  for dot in dots {
+    spot = [dot[0]; 4]
+    step = random_point(edit rng, 1.0).normalize_or_zero() * taken.spacing * 0.999
+    if scene.clearance(spot) > 0.0 or scene.clearance([dot[0] + step; 4]) > 0.0 {
+      expect found.has(dot[0])
+    }
+
+    if scene.clearance(spot) == 0.0
+        and rings.all(ring => model.box_to_ring(spot, ring) > taken.spacing + 1e-9) {
+      expect not found.has(dot[0])
+    }
+  }
+}
+
 test "no mark is lost as they're regrouped, and the groups stay few" {
   var taken = Taken.new([], 0.0)
   dots = List.filled_by(1000, i => vec2(F64(i * 37 % 100), F64(i / 100)))

@@ -16,7 +16,7 @@ pub fn region_of(scene: Scene) -> Region? {
   region =
     try Region.new(scene.outline, scene.holes, scene.view.map(corners => Rect.around(corners)))
   if scene.taken.is_empty() { return region }
-  region.among(Taken.new(scene.taken, scene.spacing).neighbors(region.bounds()))
+  region.among(Taken.new(scene.taken, scene.spacing).neighbors(region))
 }
 
 pub fn between(edit rng: Rng, low: F64, high: F64) -> F64 { low + rng.float() * (high - low) }
