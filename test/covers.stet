@@ -1,7 +1,12 @@
 // Lays out shapes that have no room, which has to be quick however many edges lie over them.
 
 import labelfit { Point, point }
-import ./charts { Chart, area, circle, has_clearance, rectangle }
+import random { Rng }
+import ./charts { Chart, area, circle, direction, has_clearance, rectangle }
+
+const middle = point(500.0, 500.0)
+
+type Cover = disk | strips | tiles
 
 // Returns points in the square from (0, 0) to (1000, 1000), by Park and Miller's generator.
 fn drawn_points(count: Size) -> List<Point> {
@@ -41,4 +46,53 @@ fn panels() {
   _ = wider.run("a label beside the panel", 2s, placed => has_clearance(placed[0], 20.0))
 }
 
-fn main() { panels() }
+// Returns rings that together cover the square, turned by any angle. Strips overlap, and tiles
+// meet.
+fn random_cover(edit rng: Rng, cover: Cover) -> List<List<Point>> {
+  count = 2 + rng.below(8)
+  lines = List.filled_by(count + 1, i => 1500.0 * F64(i) / F64(count) - 750.0)
+  rings = match cover {
+    :disk => List.filled(1, circle(Point.zero(), 720.0, 20 + rng.below(2000)))
+    :strips => List.filled_by(count, i => rectangle(lines[i], -750.0, lines[i + 1] + 9.0, 750.0))
+    :tiles => List.filled_by(count * count, i => {
+      rectangle(lines[i / count], lines[i % count], lines[i / count + 1], lines[i % count + 1])
+    })
+  }
+
+  turn = direction(rng.float())
+  rings.map(ring => ring.map(vertex => middle + vertex.rotate(turn)))
+}
+
+fn expect_hidden(title: Str, outline: [Point], holes: [List<Point>], limit: Duration) {
+  var entry = area(outline)
+  entry.shape.holes = holes
+  _ = Chart { shapes: [entry] }.run(title, limit, placed => placed[0] is :hidden)
+}
+
+fn drawn_panels(edit rng: Rng) {
+  for cover in Cover.all {
+    symbols = drawn_points(10_000)
+      .map(center => { circle(center, 4.0 + rng.float() * 8.0, 3 + rng.below(40)) })
+
+    var rings = symbols + random_cover(edit rng, cover)
+    rng.shuffle(edit rings)
+    expect_covered("symbols and {cover.name} as obstacles", rings, 2s)
+    expect_hidden("symbols and {cover.name} as holes", square(), rings, 2s)
+  }
+}
+
+// These are contours that don't go there and back, so each is filled.
+fn nested_disks() {
+  shapes = drawn_points(10_000).map(at => area(rectangle(at.x, at.y, at.x + 9.0, at.y + 9.0)))
+  obstacles = List.filled_by(100, i => circle(middle, 10.0 * F64(i + 1), 360))
+  _ = Chart { shapes, obstacles }.run("10,000 squares under 100 disks", 2s, placed => {
+    placed.all(placement => placement is :covered)
+  })
+}
+
+fn main() {
+  var rng = random.new(1)
+  panels()
+  drawn_panels(edit rng)
+  nested_disks()
+}
