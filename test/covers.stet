@@ -90,9 +90,27 @@ fn nested_disks() {
   })
 }
 
+fn fan_and_scribble() {
+  rim = circle(middle, 800.0, 3600)
+  fan = List.filled_by(3600, i => copy [middle, rim[i], rim[(i + 1) % 3600]][..])
+  expect_hidden("a fan of holes", square(), fan, 5s)
+  expect_covered("a fan of obstacles", fan, 5s)
+
+  var opened = area(square())
+  opened.shape.holes = copy fan[900..]
+  _ = Chart { shapes: [opened] }.run("three quarters of a fan", 5s, placed => {
+    has_clearance(placed[0], 220.0)
+  })
+
+  scribble = drawn_points(1000)
+  expect_hidden("a scribble that's traced twice", scribble + scribble, [], 5s)
+  _ = Chart { shapes: [area(scribble)] }.run("a scribble", 5s, placed => placed[0] is :label(_))
+}
+
 fn main() {
   var rng = random.new(1)
   panels()
   drawn_panels(edit rng)
   nested_disks()
+  fan_and_scribble()
 }
