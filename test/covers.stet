@@ -107,10 +107,56 @@ fn fan_and_scribble() {
   _ = Chart { shapes: [area(scribble)] }.run("a scribble", 5s, placed => placed[0] is :label(_))
 }
 
+// Returns triangles that go around a point near the middle, in no order and facing either way.
+// Each is wider than its share of the turn by `overlap` shares, and longer by up to `raggedness`.
+fn random_fan(edit rng: Rng, overlap: F64, raggedness: F64) -> List<List<Point>> {
+  count = 2000 + rng.below(3000)
+  hub = middle + direction(rng.float()) * 50.0
+  var fan = List.filled_by(count, i => {
+    (from, to) = (F64(i), F64((i + 1) % count) + overlap)
+    length = 800.0 + rng.float() * raggedness
+    var triangle = [hub] + [from, to].map(step => hub + direction(step / F64(count)) * length)
+    if rng.below(2) == 0 { triangle.reverse() }
+    triangle
+  })
+
+  rng.shuffle(edit fan)
+  fan
+}
+
+fn drawn_fans(edit rng: Rng) {
+  for (title, fan) in [
+    ("a shuffled fan", random_fan(edit rng, 0.0, 0.0)),
+    ("a fan that overlaps", random_fan(edit rng, 0.1, 0.0)),
+    ("a ragged fan", random_fan(edit rng, 0.0, 30.0)),
+    ("two fans", random_fan(edit rng, 0.0, 0.0) + random_fan(edit rng, 0.0, 0.0)),
+  ] {
+    expect_hidden("{title} as holes", square(), fan, 5s)
+    expect_covered("{title} as obstacles", fan, 5s)
+  }
+}
+
+fn drawn_scribbles(edit rng: Rng) {
+  once = List.filled_by(1000, _ => point(rng.float(), rng.float()) * 1000.0)
+  twice = once + once
+  in_thirds = List.filled_by(3000, i => twice[i / 3].mix(twice[i / 3 + 1], F64(i % 3) / 3.0))
+  expect_hidden("a scribble that's traced four times", twice + twice, [], 5s)
+  expect_hidden("a scribble that's traced back", once + once.reversed(), [], 5s)
+  expect_hidden("a scribble that's traced again in thirds", once + in_thirds, [], 5s)
+  expect_hidden("a scribble that's its own hole", once, [once], 5s)
+
+  speck = [once[0], once[0] + point(0.01, 0.0), once[0] + point(0.0, 0.01)]
+  _ = Chart { shapes: [area(twice + speck)] }.run("a speck on a scribble", 5s, placed => {
+    placed[0] is :point(anchor) and (anchor - once[0]).length() < 0.01
+  })
+}
+
 fn main() {
   var rng = random.new(1)
   panels()
   drawn_panels(edit rng)
   nested_disks()
   fan_and_scribble()
+  drawn_fans(edit rng)
+  drawn_scribbles(edit rng)
 }
