@@ -3,6 +3,7 @@
 // The search's proof takes these bounds on trust. That they hold is geometry in floats, which is
 // tested against a model.
 
+import ./blocking
 import ./bundles
 import ./footprint { Footprint }
 import ./geometry { Point, Rect, Segment }
@@ -62,6 +63,10 @@ pub fn estimate_cell(
   // cells that would take, the more cuts are worth making instead.
   settling_radius = target + box.inner_radius()
   most_cuts = (radius / settling_radius / 2.0).to_int_clamped(0, 1 << 40)
+  if bound > target and is_found_blocked(region, corners, most_cuts) {
+    return Estimate { bound: min(bound, region.margin) }
+  }
+
   if bound > target
       and most_cuts >= most_bundles
       and bound_by_pieces(region, box, rect, most_cuts, target) is some(tighter) {
@@ -69,6 +74,16 @@ pub fn estimate_cell(
   }
 
   Estimate { bound }
+}
+
+// Whether a cell that seems to have nothing visible in it is quickly shown to have none. Splitting
+// it could take a cell for each cut each way, and this may take a small part of that many steps.
+fn is_found_blocked(region: Region, corners: [Sample; 4], most_cuts: Size) -> Bool {
+  side = min(most_cuts / 8, 1 << 30)
+  side >= 2
+    and corners.any(corner => not corner.is_inside)
+    and corners.all(corner => corner.score <= region.margin)
+    and blocking.is_blocked(region, Rect { min: corners[0].at, max: corners[2].at }, side * side)
 }
 
 // Bounds the clearance over the convex polygon with these corners.

@@ -100,6 +100,28 @@ fn Holes.span_covers(self, span: Span, point: Point) -> Bool {
   @span_covers(early, point) or @span_covers(late, point)
 }
 
+// Returns the holes that go around the point, apart from any that are shorter than `shortest`.
+pub fn Holes.over(self, point: Point, shortest: F64) -> List<read Hole> {
+  @span_over(@whole() else return [], point, shortest)
+}
+
+fn Holes.span_over(self, span: Span, point: Point, shortest: F64) -> List<read Hole> {
+  require span.end <= @holes.size
+
+  decreases span.height()
+
+  around = @envelope(span)
+  if not around.contains(point) or around.box.half.length() * 2.0 < shortest { return [] }
+  if span.is_single() {
+    return if @holes[span.start].ring().winding(point) != 0 { [@holes[span.start]] } else { [] }
+  }
+
+  (early, late) = span.halves()
+  var found = @span_over(early, point, shortest)
+  found.append(@span_over(late, point, shortest))
+  found
+}
+
 // Replaces `nearest` if a wall of one of the holes is nearer.
 pub fn Holes.find_nearer(self, box: Footprint, center: Point, edit nearest: Nearest) {
   if @whole() is some(all) { @search_span(all, box, center, edit nearest) }

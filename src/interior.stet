@@ -1,5 +1,6 @@
 // Finds a point inside a region, however thin the region is.
 
+import ./blocking
 import ./footprint { Footprint }
 import ./geometry { Point, Segment }
 import ./region { Region }
@@ -81,7 +82,10 @@ fn precision_for(region: Region, fraction: F64) -> F64 {
 fn spot_beside_an_edge(region: Region) -> Spot? {
   claim if result is some(spot) { is_measured(region, spot) }
 
-  for edge in region.edges_near(Footprint.covering(region.bounds()), region.bounds().center()) {
+  // Edges that cross often have many stretches, so it pays to know where to start, if anywhere.
+  likeliest = try blocking.find_opening(region)
+  for edge in [likeliest]
+      + region.edges_near(Footprint.covering(region.bounds()), region.bounds().center()) {
     along = (edge.to - edge.from).normalize() else continue
     for middle in stretch_middles(region, edge, along) {
       spot = step_away(region, middle, along.perpendicular())

@@ -17,8 +17,7 @@ pub fn Piece.middle(self) -> Point {
 pub fn cut(rect: Rect, edges: [Segment], tolerance: F64) -> List<Piece> {
   var pieces: List<Piece> = [Piece { corners: rect.corners() }]
   for edge in edges {
-    along = (edge.to - edge.from).normalize() else continue
-    line = Line { through: edge.from, along, tolerance }
+    line = Line.of(edge, tolerance) else continue
     var others = List<Piece>()
     for edit piece in pieces {
       if piece.straddles(line) { others.push(piece.split_off(line)) }
@@ -31,7 +30,12 @@ pub fn cut(rect: Rect, edges: [Segment], tolerance: F64) -> List<Piece> {
 }
 
 // `along` has a length of 1.
-data Line { through: Point, along: Point, tolerance: F64 }
+pub data Line { through: Point, along: Point, tolerance: F64 }
+
+// Returns none if the edge is a dot.
+pub fn Line.of(edge: Segment, tolerance: F64) -> Line? {
+  Line { through: edge.from, along: try (edge.to - edge.from).normalize(), tolerance }
+}
 
 // Returns how far a point is to the left of the line, which is negative if it's to the right.
 fn Line.side(self, point: Point) -> F64 {
@@ -39,13 +43,33 @@ fn Line.side(self, point: Point) -> F64 {
   if side.abs() <= @tolerance { 0.0 } else { side }
 }
 
-fn Piece.straddles(self, line: Line) -> Bool {
+pub fn Piece.straddles(self, line: Line) -> Bool {
   @corners.any(corner => line.side(corner) < 0.0)
     and @corners.any(corner => line.side(corner) > 0.0)
 }
 
+// Returns the part of an edge that's in the piece, if there's any. `line` is the edge's own.
+pub fn Piece.part_of(self, edge: Segment, line: Line) -> Segment? {
+  // These are distances along the line.
+  var enters = F64.infinity(), leaves = -F64.infinity()
+  for i, corner in @corners {
+    next = @corners[(i + 1) % @corners.size]
+    (here, there) = (line.side(corner), line.side(next))
+    if here == there or min(here, there) > 0.0 or max(here, there) < 0.0 { continue }
+    distance = line.along.dot(corner.mix(next, here / (here - there)) - line.through)
+    (enters, leaves) = (min(enters, distance), max(leaves, distance))
+  }
+
+  length = line.along.dot(edge.to - edge.from)
+  if enters >= length or leaves <= 0.0 { return none }
+  Segment {
+    from: if enters > 0.0 { line.through + line.along * enters } else { edge.from },
+    to: if leaves < length { line.through + line.along * leaves } else { edge.to },
+  }
+}
+
 // Keeps the part that's to the left of a line, and returns the part to the right.
-fn Piece.split_off(edit self, line: Line) -> Piece {
+pub fn Piece.split_off(edit self, line: Line) -> Piece {
   sides = @corners.map(corner => line.side(corner))
   var left = List<Point>(), right = List<Point>()
   for i, corner in @corners {

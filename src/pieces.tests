@@ -27,6 +27,21 @@ test "the pieces fill the rectangle, and each is on one side of every edge" (dra
   expect area.is_near(12.0, 1e-12)
 }
 
+test "the part of an edge that's in a piece stops at its sides, or at the edge's ends" {
+  piece = Piece { corners: Rect { min: vec2(0.0, 0.0), max: vec2(4.0, 3.0) }.corners() }
+  (from, to, expected) = each(
+    (-2.0, 9.0, some((0.0, 4.0))),
+    (9.0, 1.0, some((4.0, 1.0))),
+    (1.0, 2.0, some((1.0, 2.0))),
+    (4.0, 9.0, none),
+    (-2.0, -1.0, none),
+  )
+
+  edge = Segment { from: vec2(from, 1.0), to: vec2(to, 1.0) }
+  line = Line.of(edge, 1e-14) else panic("the edge has a length")
+  expect piece.part_of(edge, line).map(part => (part.from.x, part.to.x)) == expected
+}
+
 test "copies of an edge cut no more pieces than the edge does" {
   edge = Segment { from: vec2(-0.1, 0.7), to: vec2(4.3, 2.3) }
   copies = List.filled_by(40, i => if i % 2 == 0 {

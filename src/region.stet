@@ -12,7 +12,7 @@ import ./ring { Nearby, Nearest, Ring }
 pub const margin_fraction = 1e-13
 
 pub type Region {
-  outline: Ring,
+  pub readonly outline: Ring,
   holes: Holes,
   // The viewport, cut down to the outline's bounds so that a huge one costs no accuracy. The cut
   // changes no clearance, since the outline is always at least as near as its bounds.
@@ -90,6 +90,18 @@ pub fn Region.contains(self, point: Point) -> Bool {
 // that the even-odd and the nonzero rule both fill.
 fn Region.is_in_shape(self, point: Point) -> Bool {
   @frame.bounds.contains(point) and @outline.winding(point) % 2 != 0 and not @holes.cover(point)
+}
+
+// Returns the holes, taken things and tiles that go around the point, apart from any that are
+// shorter than `shortest`. For a point on a tile's edge, that tile may be a mistake.
+pub fn Region.holes_over(self, point: Point, shortest: F64) -> List<read Hole> {
+  var found = @holes.over(point, shortest)
+  if @neighbors is some(near) {
+    found.append(near.things.over(point, shortest))
+    found.append(near.tiles.parts.over(point, shortest))
+  }
+
+  found
 }
 
 // Whether some of the visible shape may be within `distance` of an area, whatever is taken.

@@ -83,12 +83,11 @@ pub fn Taken.neighbors(self, region: Region) -> Neighbors {
   bounds = region.bounds()
   reach = Reach { ..Reach.around(bounds.corners(), @spacing), region }
 
-  // A wide spacing may reach the whole map, but one thing that leaves no room is as good as all.
-  smothering = @spacing - bounds.radius()
+  // Very many things may reach the shape, but one that leaves no room is as good as all.
   var things = List<Hole>()
   _ = @any_near(reach, thing => {
     things.push(thing)
-    smothering > 0.0 and thing.ring().nearest(Footprint.point(), bounds.center()).gap < smothering
+    smothers(thing, bounds, @spacing)
   })
 
   overlapping = Reach { ..reach, distance: 0.0 }
@@ -109,6 +108,15 @@ pub fn Taken.neighbors(self, region: Region) -> Neighbors {
     spacing: @spacing,
     margin,
   }
+}
+
+// Whether the thing is within the spacing of every point in the circle around the bounds.
+fn smothers(thing: Hole, bounds: Rect, spacing: F64) -> Bool {
+  depth_needed = bounds.radius() - spacing
+  if thing.envelope.box.inner_radius() <= depth_needed { return false }
+  gap = thing.ring().nearest(Footprint.point(), bounds.center()).gap
+  depth = if thing.ring().winding(bounds.center()) != 0 { gap } else { -gap }
+  depth > depth_needed
 }
 
 // Returns the most that a gap between things with these bounds could be off by. It's well under the

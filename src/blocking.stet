@@ -1,0 +1,160 @@
+// Finds out whether a rectangle has nothing visible in it.
+//
+// A sample only knows its nearest edge, even if that's buried under something else. So a search
+// would have to split its cells until they fitted between all such edges. This instead asks what
+// blocks the middle of a piece, and cuts the piece only along that ring's edges. A piece that none
+// of them crosses is blocked all over, whatever else lies in it.
+
+import ./envelope { Envelope }
+import ./footprint { Footprint }
+import ./geometry { Point, Rect, Segment }
+import ./pieces { Line, Piece }
+import ./region { Region }
+import ./ring { Ring }
+
+// Cutting along a curve would leave one piece with ever more corners, so that one is halved.
+const most_corners = 8
+
+// Returns none if no point in the region has more clearance than its margin. Otherwise it returns
+// an edge beside which one may.
+pub fn find_opening(region: Region) -> Segment? {
+  Survey { region, shortest: 0.0 }.find_opening(region.bounds(), Int.max_value())
+}
+
+// Whether it takes at most this many steps to show that no point in the cell has more clearance
+// than the region's margin. Holes that are small for the cell are left to the search's splitting.
+pub fn is_blocked(region: Region, cell: Rect, most_steps: Int) -> Bool {
+  Survey { region, shortest: cell.radius() / 2.0 }.find_opening(cell, most_steps) is none
+}
+
+// It doesn't try a hole that's shorter than `shortest`.
+data Survey { region: read Region, shortest: F64 }
+
+// What to do with a piece. An open one may have room beside the edge.
+type Verdict = blocked | cut(Line) | open(Segment)
+
+// A ring that has a piece's middle on its wrong side, `depth` from its nearest edge. `share` is
+// roughly how much of the piece a ring of its size and direction could block.
+data Blocker { ring: read Ring, depth: F64, share: F64 }
+
+// The part of an edge that's in a piece, and the line of the whole edge.
+data Crossing { part: Segment, line: Line }
+
+// A point that's this near a cut counts as on it.
+fn Survey.tolerance(self) -> F64 { @region.margin / 16.0 }
+
+// A point that's further than this from an edge is surely on the side that it seems to be.
+fn Survey.safe_distance(self) -> F64 { @region.margin / 4.0 }
+
+fn Survey.find_opening(self, rect: Rect, most_steps: Int) -> Segment? {
+  var pending: List<Piece> = [Piece { corners: rect.corners() }]
+  for _ in 0..most_steps {
+    var piece = try pending.pop()
+    match @judge(piece) {
+      :blocked => {}
+      :open(edge) => return edge
+      :cut(line) => {
+        pending.push(piece.split_off(line))
+        pending.push(piece)
+      }
+    }
+  }
+
+  @region.nearest(Footprint.point(), (try pending.pop()).middle()).wall.chord
+}
+
+fn Survey.judge(self, piece: Piece) -> Verdict {
+  corners = piece.corners
+  if corners.is_empty() { return :blocked }
+  diagonal = Segment { from: corners[0], to: corners[corners.size / 2] }
+  if corners.size > most_corners and @cut_along(diagonal, piece) is some(line) { return :cut(line) }
+
+  area = Envelope.of_path(corners)
+  blocker = @best_blocker(piece.middle(), area.box) else return @judge_unblocked(piece)
+
+  // Most edges have something visible beside them, so one is tried before all are gathered.
+  first = @crossings(blocker.ring, piece, area, 1).first() else return :blocked
+  if @is_exposed(first) { return :open(first.part) }
+
+  crossings = @crossings(blocker.ring, piece, area)
+  if crossings.get(crossings.size / 2) is some(median) { :cut(median.line) } else { :blocked }
+}
+
+// Nothing surely blocks the piece's middle, so it's either visible or on an edge, as it is where
+// two holes meet.
+fn Survey.judge_unblocked(self, piece: Piece) -> Verdict {
+  middle = piece.middle()
+  wall = @region.nearest(Footprint.point(), middle).wall
+  if piece.corners.all(corner => wall.limit(Footprint.point(), corner) <= @region.margin) {
+    return :blocked
+  }
+
+  if not (wall.chord.distance_to(middle) <= @safe_distance()) { return :open(wall.chord) }
+  if @cut_along(wall.chord, piece) is some(line) { return :cut(line) }
+
+  // The piece is a sliver that runs on past the wall's end, or the wall is a dot.
+  farthest = piece.corners.max_by(corner => (corner - middle).length_squared()) else middle
+  across = Segment { from: middle, to: middle + (farthest - middle).perpendicular() }
+  if @cut_along(across, piece) is some(line) { :cut(line) } else { :open(wall.chord) }
+}
+
+// Returns the segment's line, if that passes through the piece.
+fn Survey.cut_along(self, segment: Segment, piece: Piece) -> Line? {
+  line = try Line.of(segment, @tolerance())
+  if piece.straddles(line) { line } else { none }
+}
+
+// The ring that lies along a piece is preferred to a thicker one that lies across it. Otherwise two
+// sets of long, thin holes would be cut at all their crossings.
+fn Survey.best_blocker(self, middle: Point, area: Footprint) -> Blocker? {
+  var best: Blocker? = none
+  for hole in @region.holes_over(middle, @shortest) {
+    half = hole.envelope.box.half
+    shares = half.over(half.max(hole.envelope.box.reach_of(area)))
+    other = @blocker(hole.ring(), middle, shares.x * shares.y) else continue
+    if best is some(so_far) and (so_far.share, so_far.depth) >= (other.share, other.depth) {
+      continue
+    }
+
+    best = other
+  }
+
+  if @region.outline.winding(middle) % 2 != 0 { return best }
+  outside = @blocker(@region.outline, middle, 1.0) else return best
+  if best is some(hole) and hole.depth >= outside.depth { best } else { outside }
+}
+
+fn Survey.blocker(self, ring: Ring, middle: Point, share: F64) -> Blocker? {
+  from ring
+
+  depth = ring.nearest(Footprint.point(), middle).gap
+  if depth > @safe_distance() { Blocker { ring, depth, share } } else { none }
+}
+
+// Returns the ring's edges that pass through the piece, in order. `area` is the piece's envelope.
+fn Survey.crossings(
+  self,
+  ring: Ring,
+  piece: Piece,
+  area: Envelope,
+  most: Int = Int.max_value(),
+) -> List<Crossing> {
+  var found = List<Crossing>()
+  _ = ring.any_edge_near(area, @region.margin, edge => {
+    line = @cut_along(edge, piece) else return false
+    part = piece.part_of(edge, line) else return false
+    found.push(Crossing { part, line })
+    found.size >= most
+  })
+
+  found
+}
+
+// Whether the region is visible just beside the crossing's middle.
+fn Survey.is_exposed(self, crossing: Crossing) -> Bool {
+  middle = crossing.part.from.mix(crossing.part.to, 0.5)
+  step = crossing.line.along.perpendicular() * @region.margin * 2.0
+  [middle + step, middle - step].any(point => {
+    @region.contains(point) and @region.edges_near(Footprint.point(), point, 1).is_empty()
+  })
+}
