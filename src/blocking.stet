@@ -8,12 +8,16 @@
 import ./envelope { Envelope }
 import ./footprint { Footprint }
 import ./geometry { Point, Rect, Segment }
-import ./pieces { Line, Piece }
+import ./parity
+import ./pieces { Crossing, Line, Piece }
 import ./region { Region }
 import ./ring { Ring }
 
 // Cutting along a curve would leave one piece with ever more corners, so that one is halved.
 const most_corners = 8
+
+// It's quicker to make this many cuts along a hole than to see whether it follows the outline.
+const few_cuts = 8
 
 // Returns none if no point in the region has more clearance than its margin. Otherwise it returns
 // an edge beside which one may.
@@ -35,15 +39,13 @@ type Verdict = blocked | cut(Line) | open(Segment)
 
 // A ring that has a piece's middle on its wrong side, `depth` from its nearest edge. `share` is
 // roughly how much of the piece a ring of its size and direction could block.
-data Blocker { ring: read Ring, depth: F64, share: F64 }
-
-// The part of an edge that's in a piece, and the line of the whole edge.
-data Crossing { part: Segment, line: Line }
+data Blocker { ring: read Ring, depth: F64, share: F64, is_outline: Bool = false }
 
 // A point that's this near a cut counts as on it.
 fn Survey.tolerance(self) -> F64 { @region.margin / 16.0 }
 
-// A point that's further than this from an edge is surely on the side that it seems to be.
+// A point that's further than this from an edge is surely on the side that it seems to be, even if
+// the edge is paired off with one that's a little apart from it.
 fn Survey.safe_distance(self) -> F64 { @region.margin / 4.0 }
 
 fn Survey.find_opening(self, rect: Rect, most_steps: Int) -> Segment? {
@@ -76,8 +78,30 @@ fn Survey.judge(self, piece: Piece) -> Verdict {
   first = @crossings(blocker.ring, piece, area, 1).first() else return :blocked
   if @is_exposed(first) { return :open(first.part) }
 
-  crossings = @crossings(blocker.ring, piece, area)
+  var crossings = @crossings(blocker.ring, piece, area)
+  if blocker.is_outline {
+    crossings = parity.unpaired(crossings)
+  } else if crossings.size > few_cuts
+      and @is_outline_retraced(blocker.ring, crossings, piece, area) {
+    return :blocked
+  }
+
   if crossings.get(crossings.size / 2) is some(median) { :cut(median.line) } else { :blocked }
+}
+
+// Whether the hole is wherever the outline has its inside, all over the piece. A visible point is
+// in the outline and not the hole, so the two would go around it an odd number of times in all.
+fn Survey.is_outline_retraced(
+  self,
+  hole: Ring,
+  crossings: [Crossing],
+  piece: Piece,
+  area: Envelope,
+) -> Bool {
+  (outline, middle) = (@region.outline, piece.middle())
+  outline.winding(middle).floor_mod(2) == hole.winding(middle).floor_mod(2)
+    and outline.nearest(Footprint.point(), middle).gap > @safe_distance()
+    and parity.unpaired(crossings + @crossings(outline, piece, area)).is_empty()
 }
 
 // Nothing surely blocks the piece's middle, so it's either visible or on an edge, as it is where
@@ -121,7 +145,8 @@ fn Survey.best_blocker(self, middle: Point, area: Footprint) -> Blocker? {
 
   if @region.outline.winding(middle) % 2 != 0 { return best }
   outside = @blocker(@region.outline, middle, 1.0) else return best
-  if best is some(hole) and hole.depth >= outside.depth { best } else { outside }
+  if best is some(hole) and hole.depth >= outside.depth { return best }
+  Blocker { ..outside, is_outline: true }
 }
 
 fn Survey.blocker(self, ring: Ring, middle: Point, share: F64) -> Blocker? {

@@ -28,6 +28,62 @@ test "a cell is only called blocked if the model finds no room in it" (seed: u64
   expect_no_room_is_lost(edit rng, scene)
 }
 
+// Returns the same ring from another start, either way around, with its edges in one to three
+// parts.
+fn retraced(edit rng: Rng, ring: [Point]) -> List<Point> {
+  (parts, start) = (1 + rng.below(3), rng.below(ring.size))
+  from_start = ring[start..] + ring[..=start]
+  var again = List.filled_by(ring.size * parts, i => {
+    from_start[i / parts].mix(from_start[i / parts + 1], F64(i % parts) / F64(parts))
+  })
+
+  if rng.below(2) == 0 { again.reverse() }
+  again
+}
+
+// Joins two rings by a line that goes there and back.
+fn joined(one: [Point], other: [Point]) -> List<Point> { one + [one[0]] + other + [other[0]] }
+
+fn random_scribble(edit rng: Rng) -> List<Point> {
+  count = 3 + rng.below(20)
+  if rng.below(2) == 0 { return shapes.scribble(edit rng, count) }
+  List.filled_by(count, _ => random_point(edit rng, 40.0))
+}
+
+test "a cell is only called blocked if the model finds no room in it, among retraced rings" (
+  seed: u64,
+) {
+  var rng = random.new(seed)
+  (ring, other) = (random_scribble(edit rng), shapes.scribble(edit rng, 3))
+  twice = joined(ring, retraced(edit rng, ring))
+  square = rectangle(-45.0, -45.0, 45.0, 45.0)
+  for scene in [
+    Scene { outline: joined(twice, ring) },
+    Scene { outline: joined(twice, other) },
+    Scene { outline: joined(square, twice) },
+    Scene { outline: square, holes: [twice] },
+    Scene { outline: joined(square, ring), holes: [retraced(edit rng, ring)] },
+    Scene { outline: joined(ring, other), holes: [retraced(edit rng, ring)] },
+  ] {
+    expect_no_room_is_lost(edit rng, scene)
+  }
+}
+
+test "a retraced ring leaves no opening, unless a corner is a hair off" (seed: u64) {
+  var rng = random.new(seed)
+  ring = List.filled_by(3 + rng.below(20), _ => random_point(edit rng, 40.0))
+  var again = retraced(edit rng, ring)
+  is_off = each(false, true)
+  if is_off {
+    at = rng.below(again.size)
+    along = (again[(at + 1) % again.size] - again[at]).normalize_or_zero()
+    again[at] += along.perpendicular() * 10.0.pow(between(edit rng, -8.0, 0.0))
+  }
+
+  region = region_of(Scene { outline: joined(ring, again) }) else panic("the bounds have an area")
+  expect (find_opening(region) is not none) == is_off
+}
+
 type Mask = fan | strips | tiles
 
 // Returns rings that meet along their edges, and cover everything within 40 of the origin. Each has

@@ -5,6 +5,9 @@ import ./geometry { Point, Rect, Segment }
 // A convex polygon.
 pub data Piece { corners: List<Point> }
 
+// The part of an edge that's in a piece, and the line of the whole edge.
+pub data Crossing { part: Segment, line: Line }
+
 pub fn Piece.middle(self) -> Point {
   var sum = Point.zero()
   for corner in @corners { sum += corner }
@@ -38,7 +41,7 @@ pub fn Line.of(edge: Segment, tolerance: F64) -> Line? {
 }
 
 // Returns how far a point is to the left of the line, which is negative if it's to the right.
-fn Line.side(self, point: Point) -> F64 {
+pub fn Line.side(self, point: Point) -> F64 {
   side = @along.cross(point - @through)
   if side.abs() <= @tolerance { 0.0 } else { side }
 }
