@@ -35,15 +35,26 @@ pub fn cut(rect: Rect, edges: [Segment], tolerance: F64) -> List<Piece> {
 // `along` has a length of 1.
 pub data Line { through: Point, along: Point, tolerance: F64 }
 
-// Returns none if the edge is a dot.
+// Returns none if the edge is a dot. It's the very same line whichever way the edge runs.
 pub fn Line.of(edge: Segment, tolerance: F64) -> Line? {
-  Line { through: edge.from, along: try (edge.to - edge.from).normalize(), tolerance }
+  is_forward = (edge.from.x, edge.from.y) < (edge.to.x, edge.to.y)
+  (start, end) = if is_forward { (edge.from, edge.to) } else { (edge.to, edge.from) }
+  Line { through: start, along: try (end - start).normalize(), tolerance }
 }
 
 // Returns how far a point is to the left of the line, which is negative if it's to the right.
 pub fn Line.side(self, point: Point) -> F64 {
   side = @along.cross(point - @through)
   if side.abs() <= @tolerance { 0.0 } else { side }
+}
+
+// Returns how far along the line a point is.
+fn Line.position(self, point: Point) -> F64 { @along.dot(point - @through) }
+
+// Moves a point that's on the line to the nearer of two positions, unless it's between them.
+fn Line.confine(self, point: Point, low: F64, high: F64) -> Point {
+  if @position(point) < low { return @through + @along * low }
+  if @position(point) > high { @through + @along * high } else { point }
 }
 
 pub fn Piece.straddles(self, line: Line) -> Bool {
@@ -53,21 +64,20 @@ pub fn Piece.straddles(self, line: Line) -> Bool {
 
 // Returns the part of an edge that's in the piece, if there's any. `line` is the edge's own.
 pub fn Piece.part_of(self, edge: Segment, line: Line) -> Segment? {
-  // These are distances along the line.
   var enters = F64.infinity(), leaves = -F64.infinity()
   for i, corner in @corners {
     next = @corners[(i + 1) % @corners.size]
     (here, there) = (line.side(corner), line.side(next))
     if here == there or min(here, there) > 0.0 or max(here, there) < 0.0 { continue }
-    distance = line.along.dot(corner.mix(next, here / (here - there)) - line.through)
-    (enters, leaves) = (min(enters, distance), max(leaves, distance))
+    position = line.position(corner.mix(next, here / (here - there)))
+    (enters, leaves) = (min(enters, position), max(leaves, position))
   }
 
-  length = line.along.dot(edge.to - edge.from)
-  if enters >= length or leaves <= 0.0 { return none }
+  (from, to) = (line.position(edge.from), line.position(edge.to))
+  if enters >= max(from, to) or leaves <= min(from, to) { return none }
   Segment {
-    from: if enters > 0.0 { line.through + line.along * enters } else { edge.from },
-    to: if leaves < length { line.through + line.along * leaves } else { edge.to },
+    from: line.confine(edge.from, enters, leaves),
+    to: line.confine(edge.to, enters, leaves),
   }
 }
 

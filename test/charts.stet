@@ -9,7 +9,12 @@ pub const name = Alternative { width: 60.0, height: 14.0 }
 data WrongAnswer { title: Text }
 data TooSlow { title: Text, time: Duration, limit: Duration }
 
-pub data Chart { shapes: List<MapShape>, obstacles: List<List<Point>> = [], spacing: F64 = 0.0 }
+pub data Chart {
+  shapes: List<MapShape>,
+  obstacles: List<List<Point>> = [],
+  spacing: F64 = 0.0,
+  viewport: Rect? = none,
+}
 
 // Lays out the map, and returns how long that took. It fails if that's over the limit, or the
 // placements aren't right.
@@ -28,7 +33,7 @@ pub fn Chart.run(
 
 fn Chart.time(self, title: Str, are_right: fn([MapPlacement]) -> Bool) -> Duration {
   start = Clock.monotonic()
-  placements = labelfit.lay_out(@shapes, precision, none, @obstacles, @spacing)
+  placements = labelfit.lay_out(@shapes, precision, @viewport, @obstacles, @spacing)
   time = Clock.monotonic() - start
   Console.print("{title}: {time.ms()} ms")
   if placements.size != @shapes.size or not are_right(placements) { fail WrongAnswer { title } }

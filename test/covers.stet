@@ -1,6 +1,6 @@
 // Lays out shapes that have no room, which has to be quick however many edges lie over them.
 
-import labelfit { Point, point }
+import labelfit { Point, Rect, point }
 import random { Rng }
 import ./charts { Chart, area, circle, direction, has_clearance, rectangle }
 
@@ -144,6 +144,10 @@ fn drawn_scribbles(edit rng: Rng) {
   expect_hidden("a scribble that's traced back", once + once.reversed(), [], 5s)
   expect_hidden("a scribble that's traced again in thirds", once + in_thirds, [], 5s)
   expect_hidden("a scribble that's its own hole", once, [once], 5s)
+
+  viewport = Rect { min: point(200.0, 190.0), max: point(800.0, 770.0) }
+  partly_seen = Chart { shapes: [area(once + once.reversed())], viewport }
+  _ = partly_seen.run("the middle of one that's traced back", 5s, placed => placed[0] is :hidden)
 
   speck = [once[0], once[0] + point(0.01, 0.0), once[0] + point(0.0, 0.01)]
   _ = Chart { shapes: [area(twice + speck)] }.run("a speck on a scribble", 5s, placed => {
