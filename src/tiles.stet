@@ -40,7 +40,7 @@ pub fn cut(ring: [Point], grain: F64) -> List<Hole> {
   var done = List<List<Point>>(), loose = List.filled(1, simplified(ring))
   for _ in 0..most_halvings {
     // Each cut adds points, and could add without end to a ring whose edges cross everywhere.
-    if loose.sum(tile => tile.size) > 4 * ring.size + 256 { break }
+    if loose.sum(tile => F64(tile.size)) > F64(4 * ring.size + 256) { break }
 
     var halves = List<List<Point>>()
     for tile in take loose {
