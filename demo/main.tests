@@ -28,3 +28,48 @@ test "each level label starts on a whole pixel" {
     expect start.split(',').all(coordinate => coordinate.ends_with(".0"))
   }
 }
+
+// Returns the text between two markers.
+fn between(text: Str, before: Str, after: Str) -> Str {
+  from text
+
+  (text.cut_text(before).1 else panic("there's no {before}")).cut_text(after).0
+}
+
+fn number(text: Str) -> F64 { text.to_float() else panic("{text} isn't a number") }
+
+fn y_of(pair: Str) -> F64 { number(pair.cut(',').1 else panic("{pair} isn't a point")) }
+
+// Returns the y of the baseline of each line of a level label.
+fn baselines(label: Str) -> List<F64> {
+  center = y_of(between(label, "translate(", ")"))
+  label.split_text("<text y='").list()[1..].map(line => center + number(line.cut('\'').0))
+}
+
+// Returns the y of a callout's baseline.
+fn baseline(callout: Str) -> F64 { y_of(between(callout, "<text transform=\"translate(", ")")) }
+
+fn is_whole(y: F64) -> Bool { y.is_near(y.round(), 1e-9) }
+
+test "each of the map's nine upright lines has its baseline on a whole pixel, inside its box" {
+  picture = drawn()
+  var lines = 0
+  for label in picture.split_text("<polygon points=\"") {
+    if not label.contains("rotate(0)") { continue }
+    ys = label.cut('"').0.words().map(corner => y_of(corner))
+    for y in baselines(label) {
+      expect is_whole(y) and ys[0] < y < ys[2]
+      lines += 1
+    }
+  }
+
+  // Each callout's text is on the side of its leader's end that the leader points to.
+  for callout in picture.split_text("<circle").list()[1..] {
+    leader = between(callout, "<path d=\"M", "\"").words().map(end => y_of(end))
+    top = if leader[1] < leader[0] { leader[1] - callout_font_size } else { leader[1] - 7.0 }
+    expect is_whole(baseline(callout)) and top < baseline(callout) < top + callout_font_size
+    lines += 1
+  }
+
+  expect lines == 9
+}
