@@ -1,3 +1,4 @@
+import random
 import system { FakeLog, FakeStdout }
 
 fn drawn() -> Text {
@@ -72,4 +73,27 @@ test "each of the map's nine upright lines has its baseline on a whole pixel, in
   }
 
   expect lines == 9
+}
+
+// A name with no safe nudge has a box that starts between pixels.
+test "an upright name's baselines are on whole pixels, whatever its size and place" (seed: u64) {
+  var rng = random.new(seed)
+  center = point(rng.float(), rng.float()) * 400.0
+  (degrees, count, font_size) = (each(0.0, -90.0), 1 + rng.below(3), F64(8 + rng.below(30)))
+  setting = Setting { lines: List.filled(count, "Name"), font_size, degrees }
+  label = Label { alternative: 0, center, corners: [center; 4], clearance: 1.0 }
+
+  // The lines of a name that's turned by -90 degrees follow each other along +x.
+  drawing = draw_label(label, setting).text()
+  (x, y) = between(drawing, "translate(", ")").cut(',')
+  middle = number(if degrees == 0.0 { y else "" } else { x })
+  for i, line in drawing.split_text("<text y='").list()[1..] {
+    down = number(line.cut('\'').0)
+    top = (F64(i) - F64(count) / 2.0) * font_size
+    expect is_whole(middle + down) and top < down < top + font_size
+  }
+
+  text = Rect { min: center, max: center + point(40.0, callout_font_size) }
+  callout = draw_callout(Callout { point: center, offset: 0, end: center, text }, "Name").text()
+  expect is_whole(baseline(callout)) and text.min.y < baseline(callout) < text.max.y
 }
