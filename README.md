@@ -133,7 +133,10 @@ pixel size, but for rounding.
 - **A label reports where it ends up.** Its clearance may fall short of the best by the precision plus
   the length of its nudge.
 - **Later shapes avoid a name where it ends up.** So they may get another spot, alternative or offset
-  than they would on the same map without a pixel size.
+  than they would on the same map without a pixel size. That can cost a later shape its name
+  altogether.
+- **The last step is yours.** Only the box is put on whole pixels, since the package can't see the text
+  in it. So round each line's baseline to a whole pixel as you draw it, as demo/main.stet does.
 
 ## Speed
 On one core, a shape of 100 points takes about 0.2 ms. A coast of a million points takes 0.25 s, a

@@ -5,6 +5,10 @@ import markup
 
 // A monospaced letter is this wide, as a fraction of the font's size.
 const letter_width = 0.6
+
+// A line's baseline is this far down it, as a fraction of the font's size.
+const ascent = 0.8
+
 const viewport = Rect { min: Point { x: 0.0, y: 0.0 }, max: Point { x: 860.0, y: 480.0 } }
 const spacing = 4.0
 const pixel_size = 1.0
@@ -78,10 +82,12 @@ fn draw_area(area: Area) -> Html {
 }
 
 fn draw_label(label: Label, setting: Setting) -> Html {
+  // This and y are measured down the name, which for a level one is along +y.
+  middle = label.center.dot(heading(setting.degrees + 90.0))
   var lines = List<Html>()
   for i, line in setting.lines {
-    // The text's baseline is 0.8 of the way down its line.
-    y = (F64(i) + 0.8 - F64(setting.lines.size) / 2.0) * setting.font_size
+    var y = (F64(i) + ascent - F64(setting.lines.size) / 2.0) * setting.font_size
+    if setting.degrees % 90.0 == 0.0 { y = nearest_pixel(middle + y) - middle }
     lines.push("<text y='{y.to_fixed(1)}'>{line}</text>")
   }
 
@@ -94,7 +100,8 @@ fn draw_label(label: Label, setting: Setting) -> Html {
 }
 
 fn draw_callout(callout: Callout, name: Str) -> Html {
-  baseline = point(callout.text.center().x, callout.text.min.y + 0.8 * callout_font_size)
+  y = nearest_pixel(callout.text.min.y + ascent * callout_font_size)
+  baseline = point(callout.text.center().x, y)
   """
 
     <circle transform="translate({coordinates([callout.point])})" r="2.5"/>
@@ -102,6 +109,9 @@ fn draw_callout(callout: Callout, name: Str) -> Html {
     <text transform="translate({coordinates([baseline])})" font-size="{callout_font_size}" font-style="italic">{name}</text>
     """
 }
+
+// The package puts a name's box on whole pixels, but only we know where its baselines are.
+fn nearest_pixel(position: F64) -> F64 { (position / pixel_size).round() * pixel_size }
 
 fn draw_peak(ring: [Point]) -> Html { "\n<polygon points='{coordinates(ring)}' fill='#8a6d4b'/>" }
 

@@ -64,10 +64,12 @@ test "each of the map's nine upright lines has its baseline on a whole pixel, in
     }
   }
 
-  // Each callout's text is on the side of its leader's end that the leader points to.
+  // A callout's text is above a leader that goes up, and centered on one that's level but for its
+  // nudge.
   for callout in picture.split_text("<circle").list()[1..] {
     leader = between(callout, "<path d=\"M", "\"").words().map(end => y_of(end))
-    top = if leader[1] < leader[0] { leader[1] - callout_font_size } else { leader[1] - 7.0 }
+    is_level = leader[1].is_near(leader[0], pixel_size)
+    top = leader[1] - callout_font_size * if is_level { 0.5 } else { 1.0 }
     expect is_whole(baseline(callout)) and top < baseline(callout) < top + callout_font_size
     lines += 1
   }
