@@ -90,15 +90,11 @@ pub fn Taken.neighbors(self, region: Region) -> Neighbors {
     smothers(thing, bounds, @spacing)
   })
 
-  overlapping = Reach { ..reach, distance: 0.0 }
   var parts = List<Hole>()
-  _ = @tiles.parts.any_where(
-    part => overlapping.may_meet(part),
-    tile => {
-      parts.push(tile)
-      false
-    },
-  )
+  _ = Reach { ..reach, distance: 0.0 }.any_of(@tiles.parts, tile => {
+    parts.push(tile)
+    false
+  })
 
   // A mark has been cut down, so its coordinates only exceed the shape's by the spacing.
   margin = max(@margin, @spacing * spacing_margin)
@@ -128,24 +124,14 @@ fn rounding_error(one: Rect, other: Rect) -> F64 {
 // Whether anything taken passes a test. Only what may be in reach is tried, so a mark may be cut
 // down.
 fn Taken.any_near(self, reach: Reach, passes: fn(Hole) -> Bool) -> Bool {
-  if @obstacles.any_where(
-    part => reach.may_meet(part),
-    thing => {
-      not goes_around(thing, reach.area, reach.distance + @margin) and passes(thing)
-    },
-  ) {
-    return true
-  }
-
-  @marks.any(group => {
-    group.any_where(
-      part => reach.may_meet(part),
-      mark => {
-        points = clip.part_near(mark.ring().corners(), reach.window, reach.distance)
-        points.size > 0 and passes(Hole.new(Ring.new(points)))
-      },
-    )
+  has_obstacle = reach.any_of(@obstacles, thing => {
+    not goes_around(thing, reach.area, reach.distance + @margin) and passes(thing)
   })
+
+  has_obstacle or @marks.any(group => reach.any_of(group, mark => {
+    points = clip.part_near(mark.ring().corners(), reach.window, reach.distance)
+    points.size > 0 and passes(Hole.new(Ring.new(points)))
+  }))
 }
 
 // What's within `distance` of some points, which `area` and `window` are both around. If there's a
@@ -156,6 +142,11 @@ fn Reach.around(points: [Point], distance: F64) -> Reach {
   require points.size > 0
 
   Reach { area: Envelope.of_path(points), window: Rect.around(points), distance }
+}
+
+// Whether any of the things that may be in reach passes a test.
+fn Reach.any_of(self, things: Holes, passes: fn(Hole) -> Bool) -> Bool {
+  things.any_where(part => @may_meet(part), passes)
 }
 
 fn Reach.may_meet(self, part: Envelope) -> Bool {
