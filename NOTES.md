@@ -1,11 +1,7 @@
 # Notes
 
 ## Open questions
-- Should a name stay between pixels if every nudge would break rule 1 or 7? The ticket doesn't say, and
-  those rules outrank it. So a name takes the shortest nudge that keeps them, or else isn't moved.
-- Is it all right that a pixel size changes which result a later shape gets? Rules 7 and 8 make each
-  shape avoid the earlier names where they end up. So it may get another spot, alternative or offset
-  than on the same map without a pixel size. Rule 9 is read as being about a name's own nudge.
+None.
 
 ## Rules that must always hold
 1. A label lies wholly inside its shape and the viewport, and touches no hole.
@@ -16,15 +12,21 @@
 5. A callout points at a visible spot inside its shape, with at least half the room of the roomiest.
    The one exception is a spot that falls short of the most by no more than 1/10,000 of the visible
    bounds' longer side, or by no more than the finest precision.
-6. A shape that I can see is never called hidden.
+6. A shape that I can see is never called hidden. Speed costs me no name: a shape with room for a label
+   or a callout is never called covered or hidden, beyond the exceptions under "Other rules".
 
 When a whole map is laid out, clearance in those rules also counts what's taken, less the spacing, and:
 
-7. Every label and callout text is further than the spacing from every other, and from every obstacle.
-   No leader touches an obstacle, or another shape's label, text or leader.
+7. Every label and callout text is further than the spacing from every other, and from every obstacle,
+   however long, bent or turned that is. No leader touches an obstacle, or another shape's label, text
+   or leader.
 8. Adding shapes to the end of my list never changes an earlier result.
 9. No name is nudged by a whole pixel or more on either axis.
-10. Without a pixel size, nothing is nudged, and every answer is as it was before there were pixel sizes.
+10. Without a pixel size, nothing is nudged.
+
+And whenever the package changes:
+
+11. What's quick stays as quick. A name may move to another spot that these rules allow.
 
 ## Other rules
 - The viewport's edge counts toward clearance, so a label sits in the middle of the visible part.
@@ -32,6 +34,8 @@ When a whole map is laid out, clearance in those rules also counts what's taken,
   answer that fails the last check becomes `:invalid(:failed_check)`, and costs only that shape.
 - A box with no more room than the precision may be found to fit, or be passed over.
 - A search never gives up, even on the slow inputs that README.md lists.
+- On one core, a shape under a panel and 10,000 symbols takes under 2 s. One under a fan of 3,600
+  holes takes under 5 s, and so does a scribble of 1,000 points that's traced twice.
 - A box that would touch an edge doesn't fit. Nor does one whose clearance is under 1e-13 of the
   shape's largest coordinate, since rounding could hide a touch.
 - A shape counts as hidden if its visible part is nowhere thicker than a few times that distance,
@@ -56,6 +60,8 @@ When a whole map is laid out, clearance in those rules also counts what's taken,
 - Shapes are settled in order. What's taken is the obstacles, and the earlier labels, callout texts
   and leaders. These are solid, and a turned label takes only its turned box.
 - An obstacle is read as a hole is, and counts toward every shape's finest precision.
+- A map among long, winding obstacles takes at most three times as long as with each of their edges an
+  obstacle of its own. 400 long streets among 160,000 dots take under 3 s on one core, at any angle.
 - The spacing doesn't apply to the edges of a shape, its holes or the viewport. A leader may come
   within the spacing of what's taken, but later labels and texts keep the spacing from it.
 - A callout uses the first offset whose text is strictly inside the viewport and further than the

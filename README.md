@@ -154,6 +154,15 @@ these cases. A shape with something taken near it is searched twice, once alone,
 cost it about what as many holes would. So a pile is slower: 1,000 names in one square take 6 s.
 A pixel size adds about 15% for the overlapping squares, and 0.1 s for a shape of a million points.
 
+An obstacle costs little for a shape that it isn't near, however either one winds or is turned. 40,000
+squares among 140 contours take 1.4 s, and 1.2 s if each contour is cut into its edges. 400 long streets
+among 160,000 dots take 0.2 s upright, and 0.6 s turned. test/contours.stet and test/streets.stet have
+these cases.
+
+A shape with no room is quick too. One under a panel and 10,000 symbols takes 0.04 s, one under a fan
+of 3,600 triangles takes 0.5 s, and a scribble of 1,000 points that's traced twice takes 1 ms.
+test/covers.stet has these cases.
+
 There's no time limit, so give a call on untrusted shapes one of your own. Each alternative that's
 tried is a search of its own, and these are slow:
 - **Tens of thousands of gaps that nearly tie.** Among 40,000 evenly spaced holes, each box that
@@ -164,6 +173,8 @@ tried is a search of its own, and these are slow:
   is small enough to fit between its laps.
 - **A callout among thousands of narrow gaps or a thread of many turns.** One takes 20 s if holes
   leave only 40,000 specks, or in a hair-thin spiral of 30 turns.
+- **A shape that only a tangle covers.** One under 100,000 small symbols and no panel takes 15 s. A
+  scribble of 1,000 points takes 15 s under an obstacle that's the same scribble, and 25 s under a fan.
 - **A hairline box in a hair-thin corridor that's partly blocked,** at a precision finer than the
   corridor. That takes seconds if the corridor is 100,000 times as long as it's wide, and a much
   thinner one may in practice never finish.
@@ -171,8 +182,9 @@ tried is a search of its own, and these are slow:
 ## What's proved, checked and tested
 The proofs are about how a result is chosen. The **geometry** is only tested: how a size and an angle
 become a box, where the box could go, whether a spot is inside, how far it is from an edge, and the
-most room that a part of the shape could have. So is working out the finest precision, and the
-**visible bounds**, which are the upright rectangle around the outline, cut down to the viewport.
+most room that a part of the shape could have, which is none if it's found to be wholly covered. So is
+working out the finest precision, and the **visible bounds**, which are the upright rectangle around
+the outline, cut down to the viewport.
 
 **Proved:**
 - `place`, `place_all` and `lay_out` never panic, and always end. That says nothing of how long they
@@ -211,6 +223,8 @@ that for any shape, alone or on a map. That it never happens is only tested.
   random shapes, some of which cross themselves.
 - That the search never underrates the room in a part of a shape, and so skips a better spot. That's
   tried where its estimate has nothing to spare, and where thousands of edges cross the part.
+- That a part with room in it is never taken to be wholly covered. That's tried on masks with a part
+  missing or a hair too small, and on rings that are traced again a hair off.
 - That rounding never lets a label touch an edge. Tight fits, far-off holes and extreme scales are
   judged in exact arithmetic.
 - That a sliver about as thin as the finest precision still gets a callout.
@@ -220,7 +234,8 @@ that for any shape, alone or on a map. That it never happens is only tested.
 ### For a whole map
 Every call checks that no name covers another, or an obstacle. But that check depends on three jobs
 that are only tested: recording what each result takes, finding the taken things near a name, and
-measuring the distance to them. On a map, those count as geometry too.
+measuring the distance to them. On a map, those count as geometry too. Finding them includes cutting
+up a winding obstacle, and leaving out of a shape's search what's further than the spacing from it.
 
 The rules for choosing a label, a point or an offset are about the result before any nudge.
 
@@ -258,4 +273,4 @@ In those two, a precision that's finer than 2e-13 of the spacing counts as that 
 - That a nudged text keeps its size and stays at its leader's end, and that a nudged label loses no
   more clearance than its nudge's length.
 - That texts and leaders as long as 1e100 cost their neighbors no precision.
-- How the time grows.
+- How the time grows, and that winding obstacles, turned maps and covered shapes are quick.
