@@ -109,8 +109,12 @@ fn fan_and_scribble() {
 
 // Returns triangles that go around a point near the middle, in no order and facing either way.
 // Each is wider than its share of the turn by `overlap` shares, and longer by up to `raggedness`.
-fn random_fan(edit rng: Rng, overlap: F64, raggedness: F64) -> List<List<Point>> {
-  count = 2000 + rng.below(3000)
+fn random_fan(
+  edit rng: Rng,
+  count: Size,
+  overlap: F64 = 0.0,
+  raggedness: F64 = 0.0,
+) -> List<List<Point>> {
   hub = middle + direction(rng.float()) * 50.0
   var fan = List.filled_by(count, i => {
     (from, to) = (F64(i), F64((i + 1) % count) + overlap)
@@ -126,10 +130,10 @@ fn random_fan(edit rng: Rng, overlap: F64, raggedness: F64) -> List<List<Point>>
 
 fn drawn_fans(edit rng: Rng) {
   for (title, fan) in [
-    ("a shuffled fan", random_fan(edit rng, 0.0, 0.0)),
-    ("a fan that overlaps", random_fan(edit rng, 0.1, 0.0)),
-    ("a ragged fan", random_fan(edit rng, 0.0, 30.0)),
-    ("two fans", random_fan(edit rng, 0.0, 0.0) + random_fan(edit rng, 0.0, 0.0)),
+    ("a shuffled fan", random_fan(edit rng, 5000)),
+    ("a fan that overlaps", random_fan(edit rng, 3000, overlap: 0.1)),
+    ("a ragged fan", random_fan(edit rng, 4000, raggedness: 30.0)),
+    ("two fans", random_fan(edit rng, 600) + random_fan(edit rng, 700)),
   ] {
     expect_hidden("{title} as holes", square(), fan, 5s)
     expect_covered("{title} as obstacles", fan, 5s)

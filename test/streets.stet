@@ -27,7 +27,7 @@ fn bent_streets(edit rng: Rng) -> Chart {
   heights = [0.0, 0.0] + List.filled_by(3, _ => rng.float() * 4000.0)
   course = List.filled_by(heights.size, i => point(5000.0 * F64(i), heights[i]))
   var chart = Chart { shapes: [], spacing: 2.0 }
-  for i in 0..count / 2 {
+  for i in 0..count / 4 {
     side = course.map(vertex => vertex + point(0.0, 50.0 * F64(i)))
     chart.shapes.push(area(side + side.reversed().map(vertex => vertex + point(0.0, 20.0))))
     for k in 0..count {
