@@ -53,6 +53,8 @@ viewport)` returns one for each shape, in order. The viewport can be left out.
 - **Angles** are in degrees, about the box's center, from +x toward +y, as in SVG's `rotate`.
 - **Rings** may run either way, and needn't repeat their first point. Coordinates are planar, so
   project a map first.
+- **An outline that's traced twice is `:hidden`,** though SVG's default fill rule draws it. So its name
+  is lost, and no problem is reported.
 - **Holes** go in `holes`. A label crosses no edge, not even a seam with fill on both sides. So if
   your tool joins each hole to the outline by a seam, take them apart and pass the holes as holes,
   or you may get a callout where a label looks as if it would fit.
@@ -117,6 +119,13 @@ That prints `offset 1, text from x = -45`.
   shape. A miss that rounding could hide counts as a touch.
 - **Limits** are those of coordinates for obstacles and offsets, and those of sizes for the spacing
   and texts.
+
+A shape never makes way for a later one, and a callout gets few tries. So watch for these:
+- **Only one point is tried for a callout.** If no offset is usable there, the shape gets no text, even
+  where another point that's just as roomy would do.
+- **A callout's text can cost a later shape its name.** The text may lie right on that shape, which can
+  leave it `:covered`.
+- **A later label can cover a bare `:point`,** and so any marker that you draw there.
 
 ### Whole pixels
 Text that starts between pixels looks blurry. Pass `pixel_size: 1.0` for most screens, or 0.5 for a
