@@ -1,6 +1,7 @@
 import random { Rng }
 import ./tests/model { Scene }
-import ./tests/shapes { between, circle, rectangle }
+import ./tests/shapes { between }
+import ./test/support/outlines { circle, rect, rectangle, turned }
 
 fn box(width: F64, height: F64, degrees: F64 = 0.0) -> Alternative {
   Alternative { width, height, degrees }
@@ -8,10 +9,6 @@ fn box(width: F64, height: F64, degrees: F64 = 0.0) -> Alternative {
 
 fn field(alternatives: [Alternative]) -> Shape {
   Shape { outline: rectangle(0.0, 0.0, 40.0, 100.0), alternatives }
-}
-
-fn view(x0: F64, y0: F64, x1: F64, y1: F64) -> Rect {
-  Rect { min: point(x0, y0), max: point(x1, y1) }
 }
 
 fn ring_of(corners: [(Int, Int)]) -> List<Point> { corners.map(((x, y)) => point(F64(x), F64(y))) }
@@ -31,9 +28,9 @@ test "a label gets its position, its corners and its clearance" {
 }
 
 test "the first alternative that fits is used, though a later one would have more room" {
-  (wide, turned, small) = (box(90.0, 10.0), box(90.0, 10.0, 90.0), box(9.0, 1.0))
-  expect label_of(place(field([wide, turned, small]), 0.1)).alternative == 1
-  expect label_of(place(field([wide, small, turned]), 0.1)).alternative == 1
+  (wide, sideways, small) = (box(90.0, 10.0), box(90.0, 10.0, 90.0), box(9.0, 1.0))
+  expect label_of(place(field([wide, sideways, small]), 0.1)).alternative == 1
+  expect label_of(place(field([wide, small, sideways]), 0.1)).alternative == 1
 }
 
 test "a positive angle turns x toward y" {
@@ -58,7 +55,7 @@ test "a ring's label goes in its band, and not at its center" {
 test "a label is placed along one of 250 piers" {
   piers = List.filled_by(250, i => (F64(i) * 24.0, F64(i) * 24.0 + 12.0))
   marina = Shape {
-    outline: shapes.turned(shapes.comb(piers, 6000.0, 6.0), 30.0),
+    outline: turned(shapes.comb(piers, 6000.0, 6.0), 30.0),
     alternatives: [box(40.0, 10.0, 120.0)],
   }
 
@@ -136,13 +133,13 @@ test "a label doesn't cross a seam, but fits once the hole is passed as a hole" 
 
 test "a label is centered in the part that's visible" {
   far = each(500.0, 1e300, F64.infinity())
-  label = label_of(place(field([box(20.0, 10.0)]), 0.1, view(-far, 80.0, far, far)))
+  label = label_of(place(field([box(20.0, 10.0)]), 0.1, rect(-far, 80.0, far, far)))
   expect label.center == point(20.0, 90.0) and label.clearance == 5.0
 }
 
 test "a shape gets a callout if nothing fits" {
   expect place(field([box(40.0, 10.0), box(1e100, 1e100)]), 0.1) == :callout(point(20.0, 50.0))
-  expect place(field([]), 0.1, view(0.0, 0.0, 2.0, 2.0)) == :callout(point(1.0, 1.0))
+  expect place(field([]), 0.1, rect(0.0, 0.0, 2.0, 2.0)) == :callout(point(1.0, 1.0))
 }
 
 // A river that runs along x, from the origin to `end`, and through a lake.
@@ -162,18 +159,18 @@ fn room_at_callout(shape: Shape, viewport: Rect? = none) -> F64 {
 
 test "a river's callout points at its lake, wherever that is, and at any precision" {
   left = 20.0 + 40.0 * F64(each(0..47))
-  shape = river(point(1920.0, 2.0), view(left, -7.0, left + 16.0, 9.0))
+  shape = river(point(1920.0, 2.0), rect(left, -7.0, left + 16.0, 9.0))
   expect room_at_callout(shape) >= 4.0
   for precision in [100.0, 1e-6] { expect place(shape, precision) == place(shape, 0.25) }
 }
 
 test "a longer, thinner river's callout points at its lake too" {
-  expect room_at_callout(river(point(3000.0, 1.0), view(700.0, -9.5, 720.0, 10.5))) >= 5.0
+  expect room_at_callout(river(point(3000.0, 1.0), rect(700.0, -9.5, 720.0, 10.5))) >= 5.0
 }
 
 test "a river's callout points at the stream if its lake is out of view" {
-  shape = river(point(1920.0, 2.0), view(500.0, -7.0, 516.0, 9.0))
-  expect room_at_callout(shape, view(600.0, -50.0, 1600.0, 50.0)) >= 0.5
+  shape = river(point(1920.0, 2.0), rect(500.0, -7.0, 516.0, 9.0))
+  expect room_at_callout(shape, rect(600.0, -50.0, 1600.0, 50.0)) >= 0.5
 }
 
 test "each shape gets one result, in order, whatever is wrong with the others" {
@@ -187,7 +184,7 @@ test "each shape gets one result, in order, whatever is wrong with the others" {
       Shape { outline: [], alternatives: small },
     ],
     0.1,
-    view(0.0, 0.0, 100.0, 100.0),
+    rect(0.0, 0.0, 100.0, 100.0),
   )
 
   expect placements[..] is [:invalid(:bad_coordinate), :label(_), :hidden, :callout(_), :hidden]
@@ -204,7 +201,7 @@ test "unusable numbers are refused, with the reason" {
     expect place(field([good, wrong]), 0.1) == :invalid(:bad_alternative(1))
   }
 
-  for wrong in [view(F64.nan(), 0.0, 9.0, 9.0), view(0.0, 9.0, 9.0, 0.0)] {
+  for wrong in [rect(F64.nan(), 0.0, 9.0, 9.0), rect(0.0, 9.0, 9.0, 0.0)] {
     expect place(field([good]), 0.1, wrong) == :invalid(:bad_viewport)
   }
 }
@@ -230,7 +227,7 @@ test "coordinates and sizes are accepted up to 1e100, and no further" {
 }
 
 test "unusable numbers make a shape invalid even if it's out of view" {
-  elsewhere = view(200.0, 0.0, 300.0, 100.0)
+  elsewhere = rect(200.0, 0.0, 300.0, 100.0)
   expect place(field([box(1.0, 1.0)]), 0.1, elsewhere) == :hidden
   expect place(field([box(-1.0, 1.0)]), 0.1, elsewhere) == :invalid(:bad_alternative(0))
   expect place(field([box(1.0, 1.0)]), 0.0, elsewhere) is :invalid(:bad_precision(_))

@@ -1,6 +1,7 @@
 import random
 import vectors { vec2 }
-import ../tests/shapes { between, random_point, rectangle }
+import ../tests/shapes { between, random_point }
+import ../test/support/outlines { rectangle }
 
 test "a box is refused if it's outside, touches an edge, covers a hole or leaves the viewport" {
   outline = rectangle(0.0, 0.0, 40.0, 40.0)

@@ -1,7 +1,8 @@
 import random { Rng }
 import vectors { vec2 }
 import ../tests/model { Scene }
-import ../tests/shapes { between, circle, moved, random_point, rectangle, region_of, turned }
+import ../tests/shapes { between, moved, random_point, region_of }
+import ../test/support/outlines { circle, rectangle, turned }
 
 // Checks random cells of the scene. None that has room in it may be called blocked.
 fn expect_no_room_is_lost(edit rng: Rng, scene: Scene) {

@@ -1,7 +1,8 @@
 import random { Rng }
 import vectors { vec2 }
 import ../tests/model { Scene }
-import ../tests/shapes { between, random_point, rectangle, region_of }
+import ../tests/shapes { between, random_point, region_of }
+import ../test/support/outlines { rectangle }
 
 fn bound_for(region: Region, box: Footprint, rect: Rect, target: F64) -> F64 {
   [a, b, c, d] = rect.corners()

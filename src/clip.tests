@@ -1,6 +1,7 @@
 import random
 import ../tests/model
-import ../tests/shapes { between, random_point, rectangle }
+import ../tests/shapes { between, random_point }
+import ../test/support/outlines { rectangle }
 
 const plot = Rect { min: vec2(0.0, 0.0), max: vec2(10.0, 20.0) }
 

@@ -1,13 +1,14 @@
 import random { Rng }
 import ../tests/shapes { between, random_point }
 import ./geometry { Segment }
+import ../test/support/outlines { turned }
 
 // A path that's long and thin, or not, at some angle and some distance from the origin.
 fn random_path(edit rng: Rng) -> List<Point> {
   stretch = vec2(1.0, [0.0, 0.01, 1.0][rng.below(3)])
   path = List.filled_by(1 + rng.below(9), _ => random_point(edit rng, 20.0).times(stretch))
   offset = random_point(edit rng, [0.0, 20.0, 2e7][rng.below(3)])
-  shapes.turned(path, between(edit rng, 0.0, 360.0)).map(point => point + offset)
+  turned(path, between(edit rng, 0.0, 360.0)).map(point => point + offset)
 }
 
 test "an envelope holds its paths, and no edge of theirs is nearer than it says" (seed: u64) {
@@ -29,6 +30,6 @@ test "an envelope holds its paths, and no edge of theirs is nearer than it says"
 
 test "an envelope stays close around a slanted path that runs to and fro" {
   zigzag = List.filled_by(9, i => vec2(F64(i), F64(i % 2) * 1000.0))
-  envelope = Envelope.of_path(shapes.turned(zigzag, each(0.0, 30.0, 117.0)))
+  envelope = Envelope.of_path(turned(zigzag, each(0.0, 30.0, 117.0)))
   expect envelope.box.inner_radius() < 8.0
 }

@@ -1,7 +1,8 @@
 import random
 import vectors { vec2 }
 import ../tests/model { Scene }
-import ../tests/shapes { circle, rectangle, region_of }
+import ../tests/shapes { region_of }
+import ../test/support/outlines { circle, rectangle }
 
 fn point_in(scene: Scene) -> Point? { interior_point(try region_of(scene)) }
 

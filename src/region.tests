@@ -1,7 +1,8 @@
 import random
 import vectors { vec2 }
 import ../tests/model { Scene }
-import ../tests/shapes { between, random_point, rectangle, region_of }
+import ../tests/shapes { between, random_point, region_of }
+import ../test/support/outlines { rectangle }
 
 test "a region gives the model's clearance" (seed: u64) {
   var rng = random.new(seed)

@@ -2,6 +2,7 @@ import random { Rng }
 import vectors { vec2 }
 import ../tests/model
 import ../tests/shapes { between, random_point }
+import ../test/support/outlines { turned }
 
 fn random_ring(edit rng: Rng) -> List<Point> {
   if rng.below(2) == 0 {
@@ -76,10 +77,10 @@ test "a point between the tips of two teeth is outside, though it's level with b
   degrees = [0.0, 90.0, between(edit rng, 0.0, 360.0)][rng.below(3)]
 
   // Which points the runs end at depends on where the ring starts.
-  points = shapes.turned(shapes.comb(teeth, length, back), degrees)
+  points = turned(shapes.comb(teeth, length, back), degrees)
   start = rng.below(4)
   ring = Ring.new(points[start..] + points[..start])
-  for point in shapes.turned(teeth.map(((_, right)) => vec2(right + 0.5, length)), degrees) {
+  for point in turned(teeth.map(((_, right)) => vec2(right + 0.5, length)), degrees) {
     expect ring.winding(point) == 0
   }
 }

@@ -1,7 +1,8 @@
 import random
 import vectors { vec2 }
 import ../tests/model { Scene }
-import ../tests/shapes { between, circle, rectangle, region_of }
+import ../tests/shapes { between, region_of }
+import ../test/support/outlines { circle, rectangle, turned }
 
 fn spot_in(scene: Scene, box: Footprint, precision: F64) -> Spot? {
   roomiest_spot(try region_of(scene), box, precision)
@@ -79,8 +80,8 @@ test "a sliver that the spacing leaves is measured, beside an edge or between tw
   bottom = each(0.0, -30.0)
   if bottom < 0.0 { things.push(rectangle(-9.0, -50.0, 109.0, -spacing)) }
   scene = Scene {
-    outline: shapes.turned(rectangle(0.0, bottom, 100.0, 40.0), degrees),
-    taken: things.map(thing => shapes.turned(thing, degrees)),
+    outline: turned(rectangle(0.0, bottom, 100.0, 40.0), degrees),
+    taken: things.map(thing => turned(thing, degrees)),
     spacing,
   }
 

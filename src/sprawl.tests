@@ -1,5 +1,6 @@
 import vectors { vec2 }
-import ../tests/shapes { circle, moved, there_and_back }
+import ../tests/shapes { moved }
+import ../test/support/outlines { circle, there_and_back }
 
 test "nested contours are cut up, but as many that lie apart aren't, and nor are nested disks" {
   rings = List.filled_by(20, i => circle(vec2(0.0, 0.0), F64(100 + i), 90))

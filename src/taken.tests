@@ -2,7 +2,8 @@ import random
 import vectors { vec2 }
 import ../tests/exact
 import ../tests/model
-import ../tests/shapes { between, random_mark, random_obstacle, random_point, rectangle }
+import ../tests/shapes { between, random_mark, random_obstacle, random_point }
+import ../test/support/outlines { rectangle }
 
 test "a mark is clear exactly if the model finds it further than the distance from everything" (
   seed: u64,

@@ -2,6 +2,7 @@ import random
 import vectors { vec2 }
 import ../tests/model
 import ../tests/shapes { random_point }
+import ../test/support/outlines { circle, there_and_back }
 
 test "a ring's tiles cover what it fills, even along their cuts" (seed: u64) {
   var rng = random.new(seed)
@@ -29,14 +30,13 @@ test "a ring's tiles cover what it fills, even along their cuts" (seed: u64) {
 }
 
 test "a line that goes there and back has no tiles, wherever it starts" {
-  line = shapes.there_and_back(shapes.circle(vec2(0.0, 0.0), 100.0, 50))
+  line = there_and_back(circle(vec2(0.0, 0.0), 100.0, 50))
   start = each(0, 1, 49, 70)
   expect cut(line[start..] + line[..start], 0.1).is_empty()
 }
 
 test "a curved band's tiles lie close around it" {
-  (outer, inner) =
-    (shapes.circle(vec2(0.0, 0.0), 1002.0, 360), shapes.circle(vec2(0.0, 0.0), 1000.0, 360))
+  (outer, inner) = (circle(vec2(0.0, 0.0), 1002.0, 360), circle(vec2(0.0, 0.0), 1000.0, 360))
   for tile in cut(outer + inner.reversed(), 2.0) {
     expect tile.ring().enclose().box.inner_radius() < 5.0
   }

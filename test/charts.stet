@@ -1,7 +1,6 @@
 // What the scripts that time awkward maps have in common.
 
-import labelfit { Alternative, MapPlacement, MapShape, Point, Rect, Shape, point }
-import math { tau }
+import labelfit { Alternative, MapPlacement, MapShape, Point, Rect, Shape }
 
 pub const precision = 0.25
 pub const name = Alternative { width: 60.0, height: 14.0 }
@@ -48,13 +47,3 @@ pub fn has_clearance(placement: MapPlacement, best: F64) -> Bool {
 pub fn area(outline: [Point], box: Alternative = name) -> MapShape {
   MapShape { shape: Shape { outline, alternatives: [box] } }
 }
-
-pub fn rectangle(x0: F64, y0: F64, x1: F64, y1: F64) -> List<Point> {
-  Rect { min: point(x0, y0), max: point(x1, y1) }.corners()
-}
-
-pub fn circle(center: Point, radius: F64, count: Size) -> List<Point> {
-  List.filled_by(count, i => center + direction(F64(i) / F64(count)) * radius)
-}
-
-pub fn direction(turns: F64) -> Point { point((turns * tau).cos(), (turns * tau).sin()) }

@@ -3,7 +3,8 @@
 
 import labelfit { Alternative, MapShape, Point, point }
 import random { Rng }
-import ./charts { Chart, area, circle, direction, rectangle }
+import ./charts { Chart, area }
+import ./support/outlines { circle, direction, rectangle, there_and_back }
 
 type Form = rings | spiral | waves | corners | tracks
 
@@ -18,8 +19,6 @@ fn squares(side: Size) -> List<MapShape> {
 fn edges_of(line: [Point]) -> List<List<Point>> {
   List.filled_by(line.size - 1, i => copy line[i..=i + 1])
 }
-
-fn there_and_back(line: [Point]) -> List<Point> { line + line[1..line.size - 1].reversed() }
 
 // Returns the other side of a band that's 2 wide.
 fn far_side(line: [Point]) -> List<Point> {

@@ -2,13 +2,10 @@
 
 import labelfit { Alternative, MapShape, Point, Shape, point }
 import random { Rng }
-import ./charts { Chart, area, direction, has_clearance, name, rectangle }
+import ./charts { Chart, area, has_clearance, name }
+import ./support/outlines { rectangle, turned }
 
 const count = 400
-
-fn turned(ring: [Point], degrees: F64) -> List<Point> {
-  ring.map(vertex => vertex.rotate(direction(degrees / 360.0)))
-}
 
 fn straight_streets() -> Chart {
   Chart {

@@ -4,7 +4,8 @@
 import labelfit { Point, Rect, Shape, point }
 import random { Rng }
 import ./model { Scene }
-import ./shapes { between, rectangle, turned }
+import ./shapes { between }
+import ../test/support/outlines { rectangle, turned }
 
 const length = 1000.0
 

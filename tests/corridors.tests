@@ -6,7 +6,8 @@ import labelfit { Alternative, Shape, point }
 import random { Rng }
 import ../src/footprint { Footprint }
 import ./model { Scene }
-import ./shapes { between, comb, rectangle, turned }
+import ./shapes { between, comb }
+import ../test/support/outlines { rectangle, turned }
 
 // Returns the ranges of x that some corridors span. They're equally wide, or nearly so, or not at
 // all.

@@ -4,7 +4,7 @@ import labelfit {
   Alternative, Callout, Label, MapPlacement, MapProblem, MapShape, Point, Rect, Shape, TextSize,
   lay_out, point,
 }
-import ./shapes { circle, rectangle }
+import ../test/support/outlines { circle, rect, rectangle, turned }
 
 const precision = 0.01
 
@@ -15,10 +15,6 @@ fn area(outline: [Point], sizes: [(F64, F64)]) -> MapShape {
 
 fn strip() -> MapShape {
   area(rectangle(0.0, 0.0, 200.0, 40.0), [(40.0, 20.0), (20.0, 20.0)])
-}
-
-fn rect(x0: F64, y0: F64, x1: F64, y1: F64) -> Rect {
-  Rect { min: point(x0, y0), max: point(x1, y1) }
 }
 
 // Expects a label with this alternative and clearance, and returns its center.
@@ -46,9 +42,9 @@ test "the spacing applies to an obstacle, and not to the shape's edge" {
 
 test "dots just outside a street count against its label, however it's turned" {
   degrees = each(0.0, 29.0, 45.0)
-  var street = area(shapes.turned(rectangle(0.0, 0.0, 200.0, 20.0), degrees), [(60.0, 14.0)])
+  var street = area(turned(rectangle(0.0, 0.0, 200.0, 20.0), degrees), [(60.0, 14.0)])
   street.shape.alternatives[0].degrees = degrees
-  dots = List.filled_by(21, i => shapes.turned([point(10.0 * F64(i), 21.0)], degrees))
+  dots = List.filled_by(21, i => turned([point(10.0 * F64(i), 21.0)], degrees))
   expect lay_out([street], 0.25, none, dots, 2.0)[0] is :label(label)
     and 2.25 <= label.clearance <= 2.5 + 1e-12
 }

@@ -4,7 +4,8 @@ import labelfit { Alternative, MapPlacement, MapShape, Point, Rect, Shape, TextS
 import random { Rng }
 import ./exact
 import ./model { Scene, between_solids }
-import ./shapes { between, moved, random_point, rectangle }
+import ./shapes { between, moved, random_point }
+import ../test/support/outlines { rectangle }
 
 data Chart {
   entries: List<MapShape>,

@@ -4,7 +4,7 @@ import labelfit {
   Alternative, Callout, MapPlacement, MapProblem, MapShape, Point, Rect, Shape, TextSize, lay_out,
   point,
 }
-import ./shapes { rectangle }
+import ../test/support/outlines { rectangle }
 
 const precision = 0.01
 

@@ -4,7 +4,8 @@ import labelfit { Alternative, MapShape, Placement, Point, Rect, Shape, point }
 import random
 import ./exact { is_strictly_inside }
 import ./model { Scene }
-import ./shapes { between, moved, random_point, rectangle }
+import ./shapes { between, moved, random_point }
+import ../test/support/outlines { rectangle }
 
 fn place_in(scene: Scene, box: Alternative, precision: F64) -> Placement {
   shape = Shape { outline: scene.outline, holes: scene.holes, alternatives: [box] }

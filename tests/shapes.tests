@@ -1,12 +1,12 @@
 // Rings and scenes for the tests to use.
 
-import math { tau }
 import random { Rng }
 import vectors { Vec2, vec2 }
 import ../src/geometry { Rect }
 import ../src/region { Region }
 import ../src/taken { Taken }
 import ./model { Scene }
+import ../test/support/outlines { circle, direction, rectangle, there_and_back }
 
 pub type Point = Vec2<F64>
 
@@ -25,14 +25,6 @@ pub fn random_point(edit rng: Rng, reach: F64) -> Point {
   vec2(between(edit rng, -reach, reach), between(edit rng, -reach, reach))
 }
 
-pub fn rectangle(x0: F64, y0: F64, x1: F64, y1: F64) -> List<Point> {
-  [vec2(x0, y0), vec2(x1, y0), vec2(x1, y1), vec2(x0, y1)]
-}
-
-pub fn circle(center: Point, radius: F64, count: Size) -> List<Point> {
-  List.filled_by(count, i => center + direction(F64(i) / F64(count)) * radius)
-}
-
 // A comb whose teeth run from y = 0 to `length`, and span the given ranges of x, in order. They're
 // joined by a back that's `back` thick.
 pub fn comb(teeth: [(F64, F64)], length: F64, back: F64) -> List<Point> {
@@ -45,11 +37,6 @@ pub fn comb(teeth: [(F64, F64)], length: F64, back: F64) -> List<Point> {
 
 pub fn moved(ring: [Point], scale: F64, offset: Point) -> List<Point> {
   ring.map(vertex => (vertex + offset) * scale)
-}
-
-// Turns a ring about the origin.
-pub fn turned(ring: [Point], degrees: F64) -> List<Point> {
-  ring.map(point => point.rotate(direction(degrees / 360.0)))
 }
 
 // A scene within 40 of the origin. Its holes may overlap each other and the outline, and some are
@@ -131,8 +118,6 @@ pub fn random_winding_ring(edit rng: Rng) -> List<Point> {
   moved(ring, 1.0, center)
 }
 
-pub fn there_and_back(line: [Point]) -> List<Point> { line + line[1..line.size - 1].reversed() }
-
 // A turned box near a random scene, or else its diagonal or one of its corners.
 pub fn random_mark(edit rng: Rng) -> List<Point> {
   (center, size) = (random_point(edit rng, 50.0), random_point(edit rng, 25.0).abs())
@@ -159,5 +144,3 @@ pub fn blob(edit rng: Rng, center: Point, radius: F64, count: Size) -> List<Poin
 pub fn scribble(edit rng: Rng, count: Size) -> List<Point> {
   List.filled_by(count, _ => vec2(F64(rng.below(9) - 4), F64(rng.below(9) - 4)) * 10.0)
 }
-
-fn direction(turns: F64) -> Point { vec2((turns * tau).cos(), (turns * tau).sin()) }
