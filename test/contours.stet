@@ -1,9 +1,9 @@
 // Lays out maps whose obstacles are long lines that wind. Each has to be about as quick as the same
 // map with its lines cut into their edges.
 
-import labelfit { Alternative, MapShape, Point, point }
+import labelfit { MapShape, Point, point }
 import random { Rng }
-import ./charts { Chart, area }
+import ./support/charts { Chart, area }
 import ./support/outlines { circle, direction, rectangle, there_and_back }
 
 type Form = rings | spiral | waves | corners | tracks
@@ -12,7 +12,7 @@ type Form = rings | spiral | waves | corners | tracks
 fn squares(side: Size) -> List<MapShape> {
   List.filled_by(side * side, i => {
     (x, y) = (F64(i / side) * 50.0, F64(i % side) * 50.0)
-    area(rectangle(x + 5.0, y + 5.0, x + 45.0, y + 45.0), Alternative { width: 20.0, height: 6.0 })
+    area(rectangle(x + 5.0, y + 5.0, x + 45.0, y + 45.0), [(20.0, 6.0)])
   })
 }
 

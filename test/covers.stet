@@ -2,7 +2,7 @@
 
 import labelfit { Point, Rect, point }
 import random { Rng }
-import ./charts { Chart, area, has_clearance }
+import ./support/charts { Chart, area, has_clearance }
 import ./support/outlines { circle, direction, rectangle }
 
 const middle = point(500.0, 500.0)

@@ -3,10 +3,9 @@
 import labelfit { Alternative, Placement, Point, Rect, Shape, point }
 import math { tau }
 import random
+import ./support/timing
 
 const origin = Point { x: 0.0, y: 0.0 }
-
-data WrongAnswer { title: Text }
 
 fn polar(center: Point, count: Size, radius_at: fn(F64) -> F64) -> List<Point> {
   List.filled_by(count, i => {
@@ -73,11 +72,13 @@ fn river(count: Size, alternatives: [Alternative]) -> Shape {
   Shape { outline: course + far_bank, alternatives }
 }
 
-fn run(title: Str, shapes: [Shape], precision: F64, is_right: fn(Placement) -> Bool) {
-  start = Clock.monotonic()
-  placements = labelfit.place_all(shapes, precision)
-  Console.print("{title}: {(Clock.monotonic() - start).ms()} ms")
-  if placements.size != shapes.size or not placements.all(is_right) { fail WrongAnswer { title } }
+fn expect_all(title: Str, shapes: [Shape], precision: F64, is_right: fn(Placement) -> Bool) {
+  _ = timing.run(
+    title,
+    none,
+    () => labelfit.place_all(shapes, precision),
+    placed => { placed.size == shapes.size and placed.all(is_right) },
+  )
 }
 
 fn has_clearance(placement: Placement, expected: F64, tolerance: F64) -> Bool {
@@ -91,15 +92,15 @@ fn main() {
 
   counties =
     List.filled_by(10_000, i => Shape { outline: coast(50 + i % 100), alternatives: [name] })
-  run("10,000 shapes of 100 points", counties, 1.0, placement => placement is :label(_))
+  expect_all("10,000 shapes of 100 points", counties, 1.0, placement => placement is :label(_))
 
   island = Shape { outline: coast(1_000_000), alternatives: banners + [name] }
-  run("a coast of 1,000,000 points, after 6 misfits", [island], 0.01, placement => {
+  expect_all("a coast of 1,000,000 points, after 6 misfits", [island], 0.01, placement => {
     placement is :label(label) and label.alternative == 6
   })
 
   disk = Shape { outline: polar(origin, 1_000_000, _ => 1000.0), alternatives: [name] }
-  run("a circle of 1,000,000 points", [disk], 1e-6, placement => {
+  expect_all("a circle of 1,000,000 points", [disk], 1e-6, placement => {
     has_clearance(placement, 1000.0 - 20.0.hypot(5.0), 1e-5)
   })
 
@@ -110,37 +111,52 @@ fn main() {
     alternatives: [dot],
   }
 
-  run("a ring that's equally good all round", [band], 1e-3, placement => {
+  expect_all("a ring that's equally good all round", [band], 1e-3, placement => {
     has_clearance(placement, 50.0, 1e-3)
   })
 
   bank = List.filled_by(100_000, i => point(0.8, 0.6) * F64(i))
   far_bank = bank.reversed().map(vertex => vertex + point(-30.0, 40.0))
   canal = Shape { outline: bank + far_bank, alternatives: [name] }
-  run("a straight canal of 200,000 points", [canal], 1e-6, placement => {
+  expect_all("a straight canal of 200,000 points", [canal], 1e-6, placement => {
     has_clearance(placement, 9.0, 1e-6)
   })
 
   hairline = Alternative { width: 2500.0, height: 1e-6, degrees: 45.0 }
   narrow = Shape { outline: coast(100_000), alternatives: [hairline] }
-  run("a hairline that doesn't fit", [narrow], 1e-6, placement => placement is :callout(_))
+  expect_all("a hairline that doesn't fit", [narrow], 1e-6, placement => placement is :callout(_))
 
-  run("a callout in a river of 1,000,000 points", [river(1_000_000, [name])], 0.25, placement => {
-    placement is :callout(anchor) and anchor.x.is_near(424.0, 1.6)
-  })
+  expect_all(
+    "a callout in a river of 1,000,000 points",
+    [river(1_000_000, [name])],
+    0.25,
+    placement => {
+      placement is :callout(anchor) and anchor.x.is_near(424.0, 1.6)
+    },
+  )
 
   thread = Shape { ..band, holes: [polar(origin, 100_000, _ => 999.7)], alternatives: [] }
-  run("a callout in a thin ring of 200,000 points", [thread], 0.25, placement => {
+  expect_all("a callout in a thin ring of 200,000 points", [thread], 0.25, placement => {
     placement is :callout(anchor) and 999.7 < anchor.length() < 1000.0
   })
 
   plot = polar(origin, 5, _ => 100.0)
   covered = Shape { outline: plot, holes: List.filled(100, plot), alternatives: [dot] }
-  run("a shape under 100 copies of itself", [covered], 1e-9, placement => placement is :hidden)
+  expect_all(
+    "a shape under 100 copies of itself",
+    [covered],
+    1e-9,
+    placement => placement is :hidden,
+  )
 
   piers = marina(1000, [Alternative { ..name, degrees: 120.0 }])
-  run("1,000 piers", [piers], 0.25, placement => has_clearance(placement, 1.0, 0.25))
+  expect_all("1,000 piers", [piers], 0.25, placement => has_clearance(placement, 1.0, 0.25))
 
   // The clearing is 56 wide, and nowhere else has room.
-  run("90,000 holes", [marsh([name])], 0.01, placement => has_clearance(placement, 8.0, 0.01))
+  expect_all(
+    "90,000 holes",
+    [marsh([name])],
+    0.01,
+    placement => has_clearance(placement, 8.0, 0.01),
+  )
 }

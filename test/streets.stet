@@ -2,7 +2,7 @@
 
 import labelfit { Alternative, MapShape, Point, Shape, point }
 import random { Rng }
-import ./charts { Chart, area, has_clearance, name }
+import ./support/charts { Chart, area, has_clearance }
 import ./support/outlines { rectangle, turned }
 
 const count = 400
@@ -58,7 +58,7 @@ fn turned_map(chart: Chart, degrees: F64) -> Chart {
     shape: Shape {
       outline: turned(entry.shape.outline, degrees),
       holes: entry.shape.holes.map(hole => turned(hole, degrees)),
-      alternatives: [Alternative { ..name, degrees }],
+      alternatives: entry.shape.alternatives.map(box => Alternative { ..box, degrees }),
     },
   })
 
