@@ -283,3 +283,13 @@ In those two, a precision that's finer than 2e-13 of the spacing counts as that 
   more clearance than its nudge's length.
 - That texts and leaders as long as 1e100 cost their neighbors no precision.
 - How the time grows, and that winding obstacles, turned maps and covered shapes are quick.
+
+## Working on the package
+A change has to pass `stet prove --thorough`, and then `stet test --thorough --scripts`.
+
+| Where | What goes there |
+|-|-|
+| x.tests | The tests of the module x.stet beside it. `stet test` runs them. |
+| tests/ | Tests of the whole package, which `stet test` runs too. The random scenes are here, with the slow model and the exact arithmetic that judge answers. Those two call none of the package's code. |
+| test/ | Scripts that time large inputs on a real clock. They're programs, and only run with `--scripts`. |
+| test/support/ | Helpers that the scripts need, and that tests may share. |

@@ -1,17 +1,11 @@
 // Lays out small maps whose answers are known.
 
-import labelfit {
-  Alternative, Callout, Label, MapPlacement, MapProblem, MapShape, Point, Rect, Shape, TextSize,
-  lay_out, point,
-}
+import labelfit { MapPlacement, MapProblem, MapShape, Point, TextSize, lay_out, point }
+import ./cases { both_invalid, callout_from, islet }
+import ../test/support/charts { area }
 import ../test/support/outlines { circle, rect, rectangle, turned }
 
 const precision = 0.01
-
-fn area(outline: [Point], sizes: [(F64, F64)]) -> MapShape {
-  alternatives = sizes.map(((width, height)) => Alternative { width, height })
-  MapShape { shape: Shape { outline, alternatives } }
-}
 
 fn strip() -> MapShape {
   area(rectangle(0.0, 0.0, 200.0, 40.0), [(40.0, 20.0), (20.0, 20.0)])
@@ -135,47 +129,41 @@ test "a shape keeps its own label or point if what's taken is only just beyond t
 
 const offsets = [point(10.0, -10.0), point(-10.0, -10.0), point(0.0, 20.0)]
 
-fn rock(text: TextSize? = TextSize { width: 40.0, height: 10.0 }) -> MapShape {
-  MapShape { ..area(rectangle(0.0, 0.0, 10.0, 10.0), [(60.0, 14.0)]), text }
-}
-
-fn from_rock(offset: Size, end: Point, text: Rect) -> List<MapPlacement> {
-  [:callout(Callout { point: point(5.0, 5.0), offset, end, text })]
-}
+const rock = islet(10.0, 40.0, 10.0)
 
 fn offset_of(placement: MapPlacement) -> Size? {
   if placement is :callout(callout) { callout.offset } else { none }
 }
 
 test "a callout uses the first offset whose text is inside the viewport" {
-  expect lay_out([rock()], precision, offsets: offsets)
-    == from_rock(0, point(15.0, -5.0), rect(15.0, -15.0, 55.0, -5.0))
-  expect lay_out([rock()], precision, rect(-100.0, -100.0, 55.0, 100.0), offsets: offsets)
-    == from_rock(1, point(-5.0, -5.0), rect(-45.0, -15.0, -5.0, -5.0))
-  expect lay_out([rock()], precision, rect(-30.0, -30.0, 50.0, 50.0), offsets: offsets)
-    == from_rock(2, point(5.0, 25.0), rect(-15.0, 25.0, 25.0, 35.0))
+  expect lay_out([rock], precision, offsets: offsets)
+    == [callout_from(rock, point(15.0, -5.0), point(15.0, -15.0), offset: 0)]
+  expect lay_out([rock], precision, rect(-100.0, -100.0, 55.0, 100.0), offsets: offsets)
+    == [callout_from(rock, point(-5.0, -5.0), point(-45.0, -15.0), offset: 1)]
+  expect lay_out([rock], precision, rect(-30.0, -30.0, 50.0, 50.0), offsets: offsets)
+    == [callout_from(rock, point(5.0, 25.0), point(-15.0, 25.0), offset: 2)]
 }
 
 test "a text is centered on its point if the offset is 0, even in an endless viewport" {
   (zero, far) = (each(0.0, -0.0), F64.infinity())
-  expect lay_out([rock()], precision, rect(-far, -far, far, far), offsets: [point(zero, zero)])
-    == from_rock(0, point(5.0, 5.0), rect(-15.0, 0.0, 25.0, 10.0))
+  expect lay_out([rock], precision, rect(-far, -far, far, far), offsets: [point(zero, zero)])
+    == [callout_from(rock, point(5.0, 5.0), point(-15.0, 0.0), offset: 0)]
 }
 
 test "a leader doesn't cross an obstacle, but may pass within the spacing" {
   line: List<List<Point>> = [[point(12.0, -4.0), point(12.0, 0.0)]]
-  expect lay_out([rock()], precision, none, line, 1.0, offsets)
-    == from_rock(1, point(-5.0, -5.0), rect(-45.0, -15.0, -5.0, -5.0))
-  expect lay_out([rock()], precision, none, line, 1.0, offsets[..1]) == [:point(point(5.0, 5.0))]
-  expect offset_of(lay_out([rock()], precision, none, [[point(12.0, -1.9)]], 1.0, offsets)[0]) == 0
+  expect lay_out([rock], precision, none, line, 1.0, offsets)
+    == [callout_from(rock, point(-5.0, -5.0), point(-45.0, -15.0), offset: 1)]
+  expect lay_out([rock], precision, none, line, 1.0, offsets[..1]) == [:point(point(5.0, 5.0))]
+  expect offset_of(lay_out([rock], precision, none, [[point(12.0, -1.9)]], 1.0, offsets)[0]) == 0
 }
 
 test "a touch, or a miss that rounding could hide, rules an offset out" {
   (miss, expected) = each((0.0, 1), (2e-14, 1), (1e-10, 0))
   view = rect(-100.0, -100.0, 55.0 + miss, 100.0)
-  expect offset_of(lay_out([rock()], precision, view, offsets: offsets)[0]) == expected
+  expect offset_of(lay_out([rock], precision, view, offsets: offsets)[0]) == expected
   for dot in [point(57.0 + miss, -10.0), point(13.0, -3.0 + miss)] {
-    expect offset_of(lay_out([rock()], precision, none, [[dot]], 2.0, offsets)[0]) == expected
+    expect offset_of(lay_out([rock], precision, none, [[dot]], 2.0, offsets)[0]) == expected
   }
 }
 
@@ -184,13 +172,13 @@ test "a text keeps off each side of the viewport" {
   var room = [9.0; 4]
   room[each(0..4)] = miss
   view = rect(-15.0 - room[0], -room[1], 25.0 + room[2], 10.0 + room[3])
-  expect (lay_out([rock()], precision, view, offsets: [point(0.0, 0.0)])[0] is :callout(_))
+  expect (lay_out([rock], precision, view, offsets: [point(0.0, 0.0)])[0] is :callout(_))
     == is_usable
 }
 
 test "a text doesn't lie around an obstacle, or within one" {
   obstacle = each(rectangle(30.0, -11.0, 31.0, -10.0), rectangle(14.0, -16.0, 56.0, -4.0))
-  expect offset_of(lay_out([rock()], precision, none, [obstacle], 0.0, offsets)[0]) == 1
+  expect offset_of(lay_out([rock], precision, none, [obstacle], 0.0, offsets)[0]) == 1
 }
 
 fn meadow() -> MapShape {
@@ -198,23 +186,23 @@ fn meadow() -> MapShape {
 }
 
 test "a label and a callout's text make way for whichever came first" {
-  placed = lay_out([rock(), meadow()], precision, offsets: offsets)
+  placed = lay_out([rock, meadow()], precision, offsets: offsets)
   expect offset_of(placed[0]) == 0
   expect (center_of(placed[1], 1, 3.0).y + 10.0).abs().is_near(10.0, precision)
 
-  swapped = lay_out([meadow(), rock()], precision, offsets: offsets)
+  swapped = lay_out([meadow(), rock], precision, offsets: offsets)
   expect center_of(swapped[0], 0, 5.0) == point(35.0, -10.0) and offset_of(swapped[1]) == 1
 }
 
 test "a point alone takes nothing" {
   pebble = area(rectangle(0.0, 0.0, 10.0, 10.0), [(8.0, 8.0)])
-  (first, count) = each((rock(none), 3), (rock(), 0))
+  (first, count) = each((MapShape { ..rock, text: none }, 3), (rock, 0))
   placed = lay_out([first, pebble], precision, offsets: offsets[..count])
   expect placed[0] == :point(point(5.0, 5.0)) and center_of(placed[1], 0, 1.0) == point(5.0, 5.0)
 }
 
 test "the longest text or leader costs the shapes that it passes no precision" {
-  banner = rock(TextSize { width: 1e100, height: 10.0 })
+  banner = MapShape { ..rock, text: TextSize { width: 1e100, height: 10.0 } }
   expect lay_out([banner, meadow()], 1e-10, offsets: offsets)[1] is :label(under)
     and under.clearance.is_near(3.0, 1e-10)
 
@@ -236,8 +224,6 @@ test "a bad text size makes just its own shape invalid, which takes nothing" {
   expect center_of(placed[1], 0, 10.0) == point(100.0, 20.0)
   expect lay_out([first], precision, rect(-9.0, -9.0, -1.0, -1.0)) == [:invalid(:bad_text_size)]
 }
-
-fn both_invalid(problem: MapProblem) -> List<MapPlacement> { List.filled(2, :invalid(problem)) }
 
 test "a bad spacing, obstacle or offset makes every shape invalid, and says which it was" {
   pair = [strip(), strip()]

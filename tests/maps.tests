@@ -5,27 +5,14 @@ import random { Rng }
 import ./exact
 import ./model { Scene, between_solids }
 import ./shapes { between, moved, random_point }
+import ../test/support/charts { Chart }
 import ../test/support/outlines { rectangle }
 
-data Chart {
-  entries: List<MapShape>,
-  view: List<Point>?,
-  obstacles: List<List<Point>>,
-  spacing: F64,
-  offsets: List<Point>,
-  pixel_size: F64? = none,
-}
-
-fn Chart.viewport(self) -> Rect? {
-  @view.map(corners => Rect { min: corners[0], max: corners[2] })
-}
-
-fn Chart.lay_out(self, precision: F64) -> List<MapPlacement> {
-  labelfit.lay_out(@entries, precision, @viewport(), @obstacles, @spacing, @offsets, @pixel_size)
-}
+fn corners_of(box: Rect) -> List<Point> { rectangle(box.min.x, box.min.y, box.max.x, box.max.y) }
 
 fn Chart.scene(self, shape: Shape, taken: [List<Point>]) -> Scene {
-  Scene { outline: shape.outline, holes: shape.holes, view: @view, taken, spacing: @spacing }
+  view = @viewport.map(corners_of)
+  Scene { outline: shape.outline, holes: shape.holes, view, taken, spacing: @spacing }
 }
 
 // The map is about 100 across, around `origin`, and is then scaled.
@@ -35,10 +22,11 @@ fn random_chart(
   origin: Point = Point { x: 0.0, y: 0.0 },
 ) -> Chart {
   entries = List.filled_by(2 + rng.below(7), _ => random_entry(edit rng, scale, origin))
-  view = rectangle(-70.0, -60.0, between(edit rng, 0.0, 70.0), 45.0)
+  view = moved(rectangle(-70.0, -60.0, between(edit rng, 0.0, 70.0), 45.0), scale, origin)
   Chart {
-    entries,
-    view: if rng.below(2) == 0 { moved(view, scale, origin) } else { none },
+    shapes: entries,
+    precision: 0.1,
+    viewport: if rng.below(2) == 0 { Rect { min: view[0], max: view[2] } } else { none },
     obstacles: List.filled_by(
       rng.below(4),
       _ => moved(shapes.random_obstacle(edit rng), scale, origin),
@@ -78,8 +66,7 @@ fn random_pixel_size(edit rng: Rng) -> F64 { [0.3, 1.0, 4.0, 15.0][rng.below(4)]
 fn name_of(placement: MapPlacement) -> List<Point> {
   match placement {
     :label(label) => label.corners
-    :callout(callout) =>
-      rectangle(callout.text.min.x, callout.text.min.y, callout.text.max.x, callout.text.max.y)
+    :callout(callout) => corners_of(callout.text)
     else => []
   }
 }
@@ -165,17 +152,17 @@ test "each result on a map keeps every rule, as the model sees them" (seed: u64)
   var rng = random.new(seed)
   var chart = random_chart(edit rng)
   if each(false, true) { chart.obstacles = shapes.random_sprawl(edit rng) }
-  precision = [0.5, 1e-4][rng.below(2)]
-  placements = chart.lay_out(precision)
-  expect placements.size == chart.entries.size
+  chart.precision = [0.5, 1e-4][rng.below(2)]
+  placements = chart.lay_out()
+  expect placements.size == chart.shapes.size
 
   var taken = copy chart.obstacles
   for i, placement in placements {
-    shape = chart.entries[i].shape
+    shape = chart.shapes[i].shape
     scene = chart.scene(shape, taken)
-    judge(placement, chart.entries[i], scene, chart.offsets, precision)
+    judge(placement, chart.shapes[i], scene, chart.offsets, chart.precision)
 
-    alone = labelfit.place(shape, precision, chart.viewport())
+    alone = labelfit.place(shape, chart.precision, chart.viewport)
     expect (placement is :hidden) == (alone is :hidden)
     if is_undisturbed(scene) {
       match placement {
@@ -228,10 +215,10 @@ test "a name takes the shortest nudge that the model allows, and nothing else ch
 
   // Each shape has a map of its own, where the earlier names are obstacles. So leaving out the
   // pixel size shows where its name was before the nudge.
-  for entry in copy chart.entries {
-    chart.entries = [entry]
-    chosen = chart.lay_out(0.1)[0]
-    crisp = Chart { ..chart, pixel_size }.lay_out(0.1)[0]
+  for entry in copy chart.shapes {
+    chart.shapes = [entry]
+    chosen = chart.lay_out()[0]
+    crisp = Chart { ..chart, pixel_size }.lay_out()[0]
     scene = chart.scene(entry.shape, chart.obstacles)
     match (chosen, crisp) {
       (:label(before), :label(after))
@@ -266,9 +253,9 @@ test "a nudged label has the clearance that it reports, among the names as they 
   pixel_size = random_pixel_size(edit rng)
   chart = Chart { ..random_chart(edit rng), pixel_size }
   var taken = copy chart.obstacles
-  for i, placement in chart.lay_out(0.1) {
+  for i, placement in chart.lay_out() {
     if placement is :label(label) {
-      scene = chart.scene(chart.entries[i].shape, taken)
+      scene = chart.scene(chart.shapes[i].shape, taken)
       expect label.clearance > 0.0
         and scene.clearance(label.corners).is_near(label.clearance, 1e-11)
     }
@@ -280,10 +267,10 @@ test "a nudged label has the clearance that it reports, among the names as they 
 test "adding shapes to the end changes no earlier result" (seed: u64) {
   var rng = random.new(seed)
   plain = random_chart(edit rng)
-  count = rng.below(plain.entries.size)
+  count = rng.below(plain.shapes.size)
   for chart in [plain, Chart { ..plain, pixel_size: random_pixel_size(edit rng) }] {
-    shorter = Chart { ..chart, entries: chart.entries[..count] }
-    expect shorter.lay_out(0.1) == chart.lay_out(0.1)[..count]
+    shorter = Chart { ..chart, shapes: chart.shapes[..count] }
+    expect shorter.lay_out() == chart.lay_out()[..count]
   }
 }
 
@@ -305,17 +292,17 @@ test "at any scale, names keep the spacing from each other and obstacles, and le
     chart.obstacles = shapes.random_sprawl(edit rng).map(ring => moved(ring, scale, origin))
   }
 
-  precision = (reach + 100.0) * scale * 8e-13
-  expect_all_clear(chart, precision)
-  expect_all_clear(Chart { ..chart, pixel_size: random_pixel_size(edit rng) * scale }, precision)
+  chart.precision = (reach + 100.0) * scale * 8e-13
+  expect_all_clear(chart)
+  expect_all_clear(Chart { ..chart, pixel_size: random_pixel_size(edit rng) * scale })
 }
 
-fn expect_all_clear(chart: Chart, precision: F64) {
-  placements = chart.lay_out(precision)
+fn expect_all_clear(chart: Chart) {
+  placements = chart.lay_out()
   for i, placement in placements {
     expect placement is not :invalid(_)
     if placement is :label(label) {
-      expect exact.is_strictly_inside(chart.scene(chart.entries[i].shape, []), label.corners)
+      expect exact.is_strictly_inside(chart.scene(chart.shapes[i].shape, []), label.corners)
     }
 
     (name, leader) = (name_of(placement), leader_of(placement))
