@@ -3,7 +3,7 @@
 import labelfit { MapPlacement, MapProblem, MapShape, Point, TextSize, lay_out, point }
 import ./cases { both_invalid, callout_from, islet }
 import ../test/support/charts { area }
-import ../test/support/outlines { circle, rect, rectangle, turned }
+import ../test/support/outlines { circle, rect, rectangle, there_and_back, turned }
 
 const precision = 0.01
 
@@ -57,6 +57,47 @@ test "a far-off contour covers what it goes around, unless it goes there and bac
 
   line = contour + [contour[0]] + contour[1..].reversed()
   _ = center_of(lay_out([square], precision, none, [line], 2.0)[0], 0, 10.0)
+}
+
+test "a label fits between two obstacles that each go around three times" {
+  street = area(rectangle(0.0, 0.0, 200.0, 20.0), [(10.0, 4.0)])
+  blocks = [rectangle(-3000.0, -1000.0, 60.0, 2000.0), rectangle(80.0, -1000.0, 3000.0, 2000.0)]
+  placed = lay_out([street], precision, obstacles: blocks.map(ring => ring + ring + ring))
+  expect center_of(placed[0], 0, 5.0).x.is_near(70.0, precision)
+}
+
+test "a bow tie covers its wings, and not the gaps between them" {
+  bow_tie = [point(-100.0, -100.0), point(100.0, 100.0), point(100.0, -100.0), point(-100.0, 100.0)]
+  in_gap = area(rectangle(-10.0, 50.0, 10.0, 70.0), [(10.0, 4.0)])
+  in_wing = area(rectangle(50.0, -10.0, 70.0, 10.0), [(10.0, 4.0)])
+  placed = lay_out([in_gap, in_wing], precision, none, [bow_tie], 2.0)
+  expect (center_of(placed[0], 0, 5.0) - point(0.0, 60.0)).length() <= precision
+  expect placed[1] == :covered
+}
+
+test "a label goes beside the one of many nested contours that crosses its shape" {
+  contours = List.filled_by(20, i => {
+    reach = 50.0 * F64(i + 1)
+    square = rectangle(-reach, -reach, reach, reach)
+    there_and_back(square + [square[0]])
+  })
+
+  slope = area(rectangle(110.0, -20.0, 190.0, 20.0), [(60.0, 14.0), (20.0, 6.0)])
+  x = center_of(lay_out([slope], precision, none, contours, 2.0)[0], 1, 9.0).x
+  expect x.is_near(129.0, precision) or x.is_near(171.0, precision)
+}
+
+// Returns the ring as it is or running the other way, with or without its first point repeated.
+fn each_spelling(ring: [Point]) -> List<Point> {
+  points = each(copy ring, ring.reversed())
+  each(points, points + [points[0]])
+}
+
+test "an outline and a hole may each run either way, and repeat their first point" {
+  var park = area(each_spelling(rectangle(0.0, 0.0, 100.0, 40.0)), [(40.0, 20.0)])
+  park.shape.holes = [each_spelling(rectangle(60.0, 10.0, 90.0, 30.0))]
+  center = center_of(lay_out([park], precision)[0], 0, 10.0)
+  expect (center - point(30.0, 20.0)).length() <= precision
 }
 
 test "a shape under a label is covered, and one around a label gets a point" {
@@ -158,6 +199,13 @@ test "a leader doesn't cross an obstacle, but may pass within the spacing" {
   expect offset_of(lay_out([rock], precision, none, [[point(12.0, -1.9)]], 1.0, offsets)[0]) == 0
 }
 
+test "neither a leader nor a text crosses a bent road" {
+  road = there_and_back([point(-50.0, -2.0), point(20.0, -2.0), point(20.0, 50.0)])
+  ways = [point(10.0, -10.0), point(10.0, 10.0), point(-10.0, 10.0)]
+  expect lay_out([rock], precision, none, [road], 1.0, ways)
+    == [callout_from(rock, point(-5.0, 15.0), point(-45.0, 15.0), offset: 2)]
+}
+
 test "a touch, or a miss that rounding could hide, rules an offset out" {
   (miss, expected) = each((0.0, 1), (2e-14, 1), (1e-10, 0))
   view = rect(-100.0, -100.0, 55.0 + miss, 100.0)
@@ -192,6 +240,15 @@ test "a label and a callout's text make way for whichever came first" {
 
   swapped = lay_out([meadow(), rock], precision, offsets: offsets)
   expect center_of(swapped[0], 0, 5.0) == point(35.0, -10.0) and offset_of(swapped[1]) == 1
+}
+
+test "a later label keeps the spacing from a leader" {
+  speck = islet(10.0, 0.0, 0.0)
+  crossed = area(rectangle(6.0, 0.0, 24.0, 10.0), [(6.0, 2.0)])
+  placed = lay_out([speck, crossed], precision, spacing: 1.0, offsets: [point(20.0, 0.0)])
+  expect placed[0] == callout_from(speck, point(25.0, 5.0), point(25.0, 5.0))
+  y = center_of(placed[1], 0, 1.0).y
+  expect y.is_near(2.0, precision) or y.is_near(8.0, precision)
 }
 
 test "a point alone takes nothing" {
@@ -240,6 +297,20 @@ test "a bad spacing, obstacle or offset makes every shape invalid, and says whic
   }
 
   expect "{MapProblem.bad_obstacle(1)}".starts_with("obstacle 1 needs")
+}
+
+test "a map's first problem is named, ahead of a shape's own" {
+  nan = F64.nan()
+  pair = [area(rectangle(0.0, 0.0, 100.0, 40.0)), area(rectangle(0.0, 0.0, nan, 40.0))]
+  dots: List<List<Point>> = [[point(5.0, 5.0)], [], [point(nan, 0.0)], [point(0.0, nan)]]
+  ways = [point(10.0, 0.0), point(nan, 0.0), point(0.0, nan)]
+  expect lay_out(pair, precision, none, dots, -1.0, ways) == both_invalid(:bad_obstacle(2))
+  expect lay_out(pair, precision, none, dots[..2], -1.0, ways) == both_invalid(:bad_offset(1))
+  expect lay_out(pair, precision, none, dots[..2], -1.0, ways[..1]) == both_invalid(:bad_spacing)
+}
+
+test "a map with no shapes gets no results, even if its spacing is bad" {
+  expect lay_out([], precision, spacing: each(0.0, -1.0)).is_empty()
 }
 
 test "a shape has the problems that it has alone, and obstacles count toward its precision" {
