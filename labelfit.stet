@@ -18,8 +18,9 @@ import ./src/footprint { Footprint }
 import ./src/geometry
 import ./src/interior
 import ./src/pixels
-import ./src/region { Region, margin_fraction, rounding_margin, visible_bounds }
-import ./src/search { Spot, finest_precision, fits, is_unbeaten, roomiest_spot }
+import ./src/region { Region, visible_bounds }
+import ./src/rounding { finest_precision, margin_fraction }
+import ./src/search { Spot, fits, is_unbeaten, roomiest_spot }
 import ./src/taken { Taken }
 
 // Distances are squared along the way, and this keeps them from overflowing.
@@ -126,7 +127,7 @@ fn checked(placement: Placement, shape: Shape, viewport: Rect?) -> Placement {
 }
 
 fn choose(shape: Shape, precision: F64, viewport: Rect?) -> Placement {
-  proved require precision >= finest_precision(rounding_margin(shape.outline, shape.holes))
+  proved require precision >= finest_precision(shape.margin())
 
   claim result is not :invalid(_) and follows_preference(result, shape, precision, viewport)
   claim wastes_no_room(result, shape, precision, viewport)
@@ -176,6 +177,8 @@ fn is_safe(placement: Placement, shape: Shape, viewport: Rect?) -> Bool {
   audit.is_clear(box, center, shape.outline, shape.holes, viewport)
 }
 
+fn Shape.margin(self) -> F64 { rounding.shape_margin(@outline, @holes) }
+
 fn Alternative.footprint(self) -> Footprint { Footprint.new(@width, @height, @degrees) }
 
 // Each test is written so that a NaN fails it.
@@ -195,7 +198,7 @@ fn find_problem(shape: Shape, precision: F64, viewport: Rect?) -> Problem? {
     return :bad_viewport
   }
 
-  finest = finest_precision(rounding_margin(shape.outline, shape.holes))
+  finest = finest_precision(shape.margin())
   if precision >= finest { none } else { :bad_precision(finest) }
 }
 
@@ -290,7 +293,7 @@ spec fn is_acceptable(shape: Shape, precision: F64, viewport: Rect?) -> Bool {
       0.0 <= box.width <= 1e100 and 0.0 <= box.height <= 1e100 and box.degrees.is_finite()
     })
     and (if viewport is some(view) { view.min.x <= view.max.x and view.min.y <= view.max.y })
-    and precision >= rounding_margin(shape.outline, shape.holes) * 8.0
+    and precision >= shape.margin() * 8.0
 }
 
 spec fn is_within_limits(ring: [Point]) -> Bool {

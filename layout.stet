@@ -222,7 +222,7 @@ fn first_callout(
   }
 
   size = try entry.text
-  margin = rounding_margin(entry.shape.outline, entry.shape.holes)
+  margin = entry.shape.margin()
   for index, offset in offsets {
     callout = callout_at(anchor, index, offset, size)
     if callout.is_usable(viewport, taken, margin) { return callout }
@@ -300,7 +300,7 @@ fn MapShape.find_problem(
     return :bad_text_size
   }
 
-  own_margin = rounding_margin(@shape.outline, @shape.holes)
+  own_margin = @shape.margin()
   finest = max(finest_precision(own_margin), finest_precision(obstacle_margin))
   if precision >= finest { none } else { :placing(:bad_precision(finest)) }
 }

@@ -113,7 +113,7 @@ spec fn is_first_usable(
   size = entry.text else return false
   used = offsets.get(callout.offset) else return false
   identical(callout, callout_at(callout.point, callout.offset, used, size))
-    and callout.is_usable(viewport, taken, rounding_margin(entry.shape.outline, entry.shape.holes))
+    and callout.is_usable(viewport, taken, entry.shape.margin())
     and none_usable(callout.point, entry, viewport, offsets[..callout.offset], taken)
 }
 
@@ -125,7 +125,7 @@ spec fn none_usable(
   taken: Taken,
 ) -> Bool {
   size = entry.text else return true
-  margin = rounding_margin(entry.shape.outline, entry.shape.holes)
+  margin = entry.shape.margin()
   every index, offset in offsets {
     not callout_at(anchor, index, offset, size).is_usable(viewport, taken, margin)
   }
@@ -164,7 +164,7 @@ spec fn is_measured(label: Label, shape: Shape, viewport: Rect?, taken: Taken) -
   region = whole.among(taken.neighbors(whole))
   identical(label.corners, used.footprint().corners(label.center))
     and identical(label.clearance, region.nearest(used.footprint(), label.center).gap)
-    and label.clearance > rounding_margin(shape.outline, shape.holes)
+    and label.clearance > shape.margin()
 }
 
 // The limits that README.md gives, written apart from the code that tests them.

@@ -81,7 +81,7 @@ fn Callout.nudged(self, pixel_size: F64, shape: Shape, viewport: Rect?, taken: T
       and covers_nothing(:callout(callout), taken)
   }
 
-  margin = rounding_margin(shape.outline, shape.holes)
+  margin = shape.margin()
   for nudge in pixels.nudges(@text.min, pixel_size, margin) {
     text = Rect { min: @text.min + nudge, max: @text.max + nudge }
     moved = Callout { ..self, end: @end + nudge, text }

@@ -12,6 +12,7 @@ import ./parity
 import ./pieces { Crossing, Line, Piece }
 import ./region { Region }
 import ./ring { Ring }
+import ./rounding
 
 // Cutting along a curve would leave one piece with ever more corners, so that one is halved.
 const most_corners = 8
@@ -41,12 +42,7 @@ type Verdict = blocked | cut(Line) | open(Segment)
 // roughly how much of the piece a ring of its size and direction could block.
 data Blocker { ring: read Ring, depth: F64, share: F64, is_outline: Bool = false }
 
-// A point that's this near a cut counts as on it.
-fn Survey.tolerance(self) -> F64 { @region.margin / 16.0 }
-
-// A point that's further than this from an edge is surely on the side that it seems to be, even if
-// the edge is paired off with one that's a little apart from it.
-fn Survey.safe_distance(self) -> F64 { @region.margin / 4.0 }
+fn Survey.safe_distance(self) -> F64 { rounding.safe_distance(@region.margin) }
 
 fn Survey.find_opening(self, rect: Rect, most_steps: Int) -> Segment? {
   var pending: List<Piece> = [Piece { corners: rect.corners() }]
@@ -124,7 +120,7 @@ fn Survey.judge_unblocked(self, piece: Piece) -> Verdict {
 
 // Returns the segment's line, if that passes through the piece.
 fn Survey.cut_along(self, segment: Segment, piece: Piece) -> Line? {
-  line = try Line.of(segment, @tolerance())
+  line = try Line.of(segment, rounding.cut_tolerance(@region.margin))
   if piece.straddles(line) { line } else { none }
 }
 

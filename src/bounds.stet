@@ -10,6 +10,7 @@ import ./geometry { Point, Rect, Segment }
 import ./pieces { Piece }
 import ./region { Region }
 import ./ring { Wall }
+import ./rounding
 
 // A cell that more bundles of edges cross than this is cheaper to split than to cut into pieces,
 // unless they lie side by side.
@@ -131,7 +132,7 @@ fn bound_by_pieces(
   edges = try edges_to_cut_along(region, rect, most_cuts)
   walls = edges.map(edge => Wall { chord: edge, spread: 0.0 })
   var estimate = Estimate { bound: -F64.infinity() }, best_score = 0.0
-  for piece in pieces.cut(rect, edges, region.margin / 16.0) {
+  for piece in pieces.cut(rect, edges, rounding.cut_tolerance(region.margin)) {
     if not region.contains(piece.middle()) { continue }
     middle = Sample.new(region, box, piece.middle())
     estimate.bound = max(estimate.bound, bound_of_piece(region, box, piece, middle, walls, target))

@@ -4,6 +4,7 @@ import ./blocking
 import ./footprint { Footprint }
 import ./geometry { Point, Segment }
 import ./region { Region }
+import ./rounding { finest_precision }
 import ./search { Spot, fits, is_unbeaten }
 
 // A callout's point only has to look central, so its search resolves this fraction of the region's
@@ -22,7 +23,7 @@ pub fn interior_point(region: Region) -> Point? {
   // The last search is the slowest, but it's the only one that can't miss a small pocket.
   spot = search.roomiest_spot(region, Footprint.point(), precision_for(region, resolution))
     else spot_beside_an_edge(region)
-    else search.roomiest_spot(region, Footprint.point(), search.finest_precision(region.margin))
+    else search.roomiest_spot(region, Footprint.point(), finest_precision(region.margin))
     else return none
 
   refined(region, spot)
@@ -74,7 +75,7 @@ fn refined(region: Region, first: Spot) -> Point {
 // Returns a fraction of the bounds' longer side, or the finest precision if that's more.
 fn precision_for(region: Region, fraction: F64) -> F64 {
   longer_side = region.bounds().extent().max_abs_component()
-  max(longer_side * fraction, search.finest_precision(region.margin))
+  max(longer_side * fraction, finest_precision(region.margin))
 }
 
 // A sliver can slip between the search's samples, but it has to border on an edge. What lies beside

@@ -2,12 +2,13 @@
 
 import vectors { vec2 }
 import ./geometry { Point }
+import ./rounding
 
 // Returns the moves from `start` to the grid's points around it, with the shortest first. Between
 // equals, the lower x comes first, and then the lower y. The margin is a shape's rounding margin.
 pub fn nudges(start: Point, pixel_size: F64, margin: F64) -> List<Point> {
   // A turned box's corners are a few roundings off, and that mustn't decide a tie.
-  slack = margin / 16.0
+  slack = rounding.nudge_tie(margin)
   var ranked = List<Point>()
   for x in steps(start.x, pixel_size, slack) {
     for y in steps(start.y, pixel_size, slack) {

@@ -7,9 +7,7 @@ import ./geometry { Point, Rect, Segment }
 import ./holes { Hole, Holes }
 import ./neighbors { Neighbors }
 import ./ring { Nearby, Nearest, Ring }
-
-// A rounding margin is this fraction of the largest coordinate.
-pub const margin_fraction = 1e-13
+import ./rounding { shape_margin }
 
 pub type Region {
   pub readonly outline: Ring,
@@ -25,7 +23,7 @@ pub type Region {
 
 // Returns none if it's plain from the outline's bounds that nothing is visible.
 pub fn Region.new(outline: [Point], holes: [List<Point>], viewport: Rect?) -> Region? {
-  claim if result is some(region) { identical(region.margin, rounding_margin(outline, holes)) }
+  claim if result is some(region) { identical(region.margin, shape_margin(outline, holes)) }
   claim if outline.size >= 3 {
     around = Rect.around(outline)
     visible = if viewport is some(view) { around.intersection(view) } else { around }
@@ -45,7 +43,7 @@ pub fn Region.new(outline: [Point], holes: [List<Point>], viewport: Rect?) -> Re
     outline: Ring.new(outline),
     holes: Holes.new(in_view),
     frame: Ring.new(bounds.corners()),
-    margin: rounding_margin(outline, holes),
+    margin: shape_margin(outline, holes),
   }
 }
 
@@ -61,23 +59,6 @@ pub fn visible_bounds(outline: [Point], viewport: Rect?) -> Rect? {
 pub fn Region.among(take self, take neighbors: Neighbors) -> Region {
   margin = max(@margin, neighbors.margin)
   Region { ..self, neighbors, margin }
-}
-
-// A gap takes a few dozen operations on numbers no larger than the coordinates, and this allows
-// for several hundred roundings. The floor keeps it far above the lengths that underflow.
-pub fn rounding_margin(outline: [Point], holes: [List<Point>]) -> F64 {
-  claim not (result < 0.0)
-
-  var largest = 1e-100
-  for point in outline { largest = max(largest, point.max_abs_component()) }
-
-  for hole in holes {
-    invariant not (largest < 0.0)
-
-    for point in hole { largest = max(largest, point.max_abs_component()) }
-  }
-
-  largest * margin_fraction
 }
 
 pub fn Region.bounds(self) -> Rect { @frame.bounds }

@@ -8,6 +8,7 @@ import ./bounds { Sample, estimate_cell }
 import ./footprint { Footprint }
 import ./geometry { Point, Rect }
 import ./region { Region }
+import ./rounding { finest_precision }
 
 // A cell is settled once it's as small as the margin, which takes under 90 splits. So no cell gets
 // this deep, and the limit is here so that the search ends whatever its floats do.
@@ -33,9 +34,6 @@ type Search {
   } else {
     identical(@clearance, 0.0)
   }
-
-// Rounding uses up a few margins of any precision, and the search needs some left for itself.
-pub fn finest_precision(margin: F64) -> F64 { margin * 8.0 }
 
 // Returns a spot whose clearance is within `precision` of the best. It only returns none if no spot
 // has more clearance than `precision`.
@@ -113,7 +111,7 @@ fn Search.cell(edit self, corners: [Sample; 4], splits_left: Splits) -> Cell {
 
   // Along a corridor, many cells' bounds differ only by rounding. The smallest of them has to go
   // first, or all would be split in turn before any sample came near enough to settle them.
-  priority = estimate.bound - F64(splits_left) * @region.margin / 16.0
+  priority = estimate.bound - F64(splits_left) * rounding.cell_tie(@region.margin)
   Cell { corners, bound: estimate.bound, priority, splits_left }
 }
 

@@ -7,14 +7,11 @@ import ./footprint { Footprint }
 import ./geometry { Point, Rect }
 import ./holes { Hole, Holes }
 import ./neighbors { Neighbors }
-import ./region { Region, margin_fraction, rounding_margin }
+import ./region { Region }
 import ./ring { Ring }
+import ./rounding { gap_error }
 import ./sprawl
 import ./tiles { Tiles }
-
-// The rounding margin for each unit of spacing. It's a quarter of a coordinate's, so it's only too
-// coarse for a valid precision if the spacing reaches across every shape, and covers them anyway.
-const spacing_margin = margin_fraction / 4.0
 
 pub type Taken {
   // An obstacle that sprawls is here as stretches, and what it fills is in `tiles`.
@@ -35,7 +32,7 @@ pub fn Taken.new(obstacles: [List<Point>], spacing: F64) -> Taken {
     tiles: fills,
     marks: [],
     spacing,
-    margin: rounding_margin([], obstacles),
+    margin: rounding.margin_of_rings(obstacles),
   }
 }
 
@@ -64,7 +61,7 @@ fn comes_within(thing: Ring, mark: [Point], distance: F64) -> Bool {
   points = clip.part_near(mark, thing.bounds, distance)
   if points.is_empty() { return false }
   nearby = Ring.new(points)
-  not thing.is_apart_from(nearby, distance + rounding_error(thing.bounds, nearby.bounds))
+  not thing.is_apart_from(nearby, distance + gap_error(thing.bounds, nearby.bounds))
 }
 
 // Whether anything taken is within the spacing of the bounds, by more than rounding could explain.
@@ -72,7 +69,7 @@ pub fn Taken.crowds(self, bounds: Rect) -> Bool {
   if @tiles.cover(bounds.center()) { return true }
   @any_near(Reach.around(bounds.corners(), @spacing), thing => {
     gap = thing.ring().nearest(Footprint.covering(bounds), bounds.center()).gap
-    gap < @spacing - rounding_error(thing.ring().bounds, bounds)
+    gap < @spacing - gap_error(thing.ring().bounds, bounds)
       or thing.ring().winding(bounds.center()) != 0
   })
 }
@@ -97,7 +94,7 @@ pub fn Taken.neighbors(self, region: Region) -> Neighbors {
   })
 
   // A mark has been cut down, so its coordinates only exceed the shape's by the spacing.
-  margin = max(@margin, @spacing * spacing_margin)
+  margin = max(@margin, rounding.spacing_margin(@spacing))
   Neighbors {
     things: Holes.new(things),
     tiles: Tiles { parts: Holes.new(parts) },
@@ -113,12 +110,6 @@ fn smothers(thing: Hole, bounds: Rect, spacing: F64) -> Bool {
   gap = thing.ring().nearest(Footprint.point(), bounds.center()).gap
   depth = if thing.ring().winding(bounds.center()) != 0 { gap } else { -gap }
   depth > depth_needed
-}
-
-// Returns the most that a gap between things with these bounds could be off by. It's well under the
-// margin that a search leaves, so that a spot which the search accepts is never refused here.
-fn rounding_error(one: Rect, other: Rect) -> F64 {
-  rounding_margin([one.min, one.max, other.min, other.max], []) / 8.0
 }
 
 // Whether anything taken passes a test. Only what may be in reach is tried, so a mark may be cut

@@ -7,8 +7,8 @@ import ./clip
 import ./envelope { Envelope }
 import ./geometry { Point, Rect }
 import ./holes { Hole, Holes }
-import ./region { rounding_margin }
 import ./ring { Nearest, Ring }
+import ./rounding
 
 // This leaves both sides of a tile about a thousandth of its ring's longer one.
 const most_halvings = 20
@@ -28,15 +28,15 @@ pub fn Tiles.cover(self, point: Point) -> Bool {
 // A point on a cut could seem to be covered where nothing is filled. The cuts lie along a tile's
 // bounds, and tiles overlap, so such a point is left to the next tile.
 fn is_well_inside(bounds: Rect, point: Point) -> Bool {
-  slack = rounding_margin([bounds.min, bounds.max], []) / 16.0
-  bounds.min.x + slack < point.x < bounds.max.x - slack
-    and bounds.min.y + slack < point.y < bounds.max.y - slack
+  inset = rounding.tile_inset(bounds)
+  bounds.min.x + inset < point.x < bounds.max.x - inset
+    and bounds.min.y + inset < point.y < bounds.max.y - inset
 }
 
 // Cuts up what a ring fills, until each tile is snug in its envelope or no thicker than `grain`. A
 // line that goes there and back has no tiles.
 pub fn cut(ring: [Point], grain: F64) -> List<Hole> {
-  overlap = rounding_margin(ring, [])
+  overlap = rounding.tile_overlap(ring)
   var done = List<List<Point>>(), loose = List.filled(1, simplified(ring))
   for _ in 0..most_halvings {
     // Each cut adds points, and could add without end to a ring whose edges cross everywhere.
