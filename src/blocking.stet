@@ -13,6 +13,7 @@ import ./pieces { Crossing, Line, Piece }
 import ./region { Region }
 import ./ring { Ring }
 import ./rounding
+import ./walk { gather }
 
 // Cutting along a curve would leave one piece with ever more corners, so that one is halved.
 const most_corners = 8
@@ -161,11 +162,10 @@ fn Survey.crossings(
   most: Int = Int.max_value(),
 ) -> List<Crossing> {
   var found = List<Crossing>()
-  _ = ring.any_edge_near(area, @region.margin, edge => {
-    line = @cut_along(edge, piece) else return false
-    part = piece.part_of(edge, line) else return false
-    found.push(Crossing { part, line })
-    found.size >= most
+  ring.walk_edges(area, @region.margin, edge => {
+    line = @cut_along(edge, piece) else return :go_on
+    part = piece.part_of(edge, line) else return :go_on
+    gather(edit found, Crossing { part, line }, most)
   })
 
   found

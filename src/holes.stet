@@ -3,9 +3,10 @@
 
 import ./envelope { Envelope }
 import ./footprint { Footprint }
-import ./geometry { Point }
-import ./ring { Nearby, Nearest, Ring }
+import ./geometry { Point, Segment }
+import ./ring { Nearest, Ring }
 import ./span { Span }
+import ./walk { Next, stop_if }
 
 // One large obstacle may be beside many shapes, so it's shared. Sharing a shape's own holes too
 // would slow a search among many of them by nearly a tenth.
@@ -84,41 +85,63 @@ fn Holes.envelope(self, span: Span) -> Envelope {
   if span.is_single() { @holes[span.start].envelope } else { @span_envelopes[span.middle()] }
 }
 
-// Whether any hole goes around the point.
-pub fn Holes.cover(self, point: Point) -> Bool {
-  @whole() is some(all) and @span_covers(all, point)
+// Visits the holes, but skips a hole or a group unless its envelope `may_matter`.
+pub fn Holes.walk(
+  self,
+  may_matter: fn(Envelope) -> Bool,
+  visit: fn(Hole) -> Next,
+) -> ignorable Next {
+  @walk_span(@whole() else return :go_on, may_matter, (hole, _) => visit(hole))
 }
 
-fn Holes.span_covers(self, span: Span, point: Point) -> Bool {
+// A visitor can't keep a borrow of what it's given, so this gives it the position too.
+fn Holes.walk_span(
+  self,
+  span: Span,
+  may_matter: fn(Envelope) -> Bool,
+  visit: fn(Hole, Size) -> Next,
+) -> ignorable Next {
   require span.end <= @holes.size
 
   decreases span.height()
 
-  if not @envelope(span).contains(point) { return false }
-  if span.is_single() { return @holes[span.start].ring().winding(point) != 0 }
+  if not may_matter(@envelope(span)) { return :go_on }
+  if span.is_single() { return visit(@holes[span.start], span.start) }
   (early, late) = span.halves()
-  @span_covers(early, point) or @span_covers(late, point)
+  if @walk_span(early, may_matter, visit) is :stop { return :stop }
+  @walk_span(late, may_matter, visit)
+}
+
+// Visits the edges that are within `distance` of `area`.
+pub fn Holes.walk_edges(
+  self,
+  area: Envelope,
+  distance: F64,
+  visit: fn(Segment) -> Next,
+) -> ignorable Next {
+  @walk(
+    part => part.may_be_within(distance, area),
+    hole => hole.ring().walk_edges(area, distance, visit),
+  )
+}
+
+// Whether any hole goes around the point.
+pub fn Holes.cover(self, point: Point) -> Bool {
+  @walk(part => part.contains(point), hole => stop_if(hole.ring().winding(point) != 0)) is :stop
 }
 
 // Returns the holes that go around the point, apart from any that are shorter than `shortest`.
 pub fn Holes.over(self, point: Point, shortest: F64) -> List<read Hole> {
-  @span_over(@whole() else return [], point, shortest)
-}
+  var found = List<read Hole>()
+  @walk_span(
+    @whole() else return [],
+    part => part.contains(point) and part.box.half.length() * 2.0 >= shortest,
+    (_, at) => {
+      if @holes.get(at) is some(hole) and hole.ring().winding(point) != 0 { found.push(hole) }
+      :go_on
+    },
+  )
 
-fn Holes.span_over(self, span: Span, point: Point, shortest: F64) -> List<read Hole> {
-  require span.end <= @holes.size
-
-  decreases span.height()
-
-  around = @envelope(span)
-  if not around.contains(point) or around.box.half.length() * 2.0 < shortest { return [] }
-  if span.is_single() {
-    return if @holes[span.start].ring().winding(point) != 0 { [@holes[span.start]] } else { [] }
-  }
-
-  (early, late) = span.halves()
-  var found = @span_over(early, point, shortest)
-  found.append(@span_over(late, point, shortest))
   found
 }
 
@@ -146,42 +169,4 @@ fn Holes.search_span(self, span: Span, box: Footprint, center: Point, edit neare
 
   if near_gap < nearest.gap { @search_span(near, box, center, edit nearest) }
   if far_gap < nearest.gap { @search_span(far, box, center, edit nearest) }
-}
-
-pub fn Holes.collect_edges(self, edit nearby: Nearby) {
-  if @whole() is some(all) { @collect_span(all, edit nearby) }
-}
-
-fn Holes.collect_span(self, span: Span, edit nearby: Nearby) {
-  require span.end <= @holes.size
-
-  decreases span.height()
-
-  if nearby.is_full() { return }
-  if @envelope(span).least_gap(nearby.box, nearby.center) > nearby.distance { return }
-  if span.is_single() { return @holes[span.start].ring().collect_edges(edit nearby) }
-  (early, late) = span.halves()
-  @collect_span(early, edit nearby)
-  @collect_span(late, edit nearby)
-}
-
-// Whether any hole passes a test. A hole or a group is skipped unless its envelope `may_matter`.
-pub fn Holes.any_where(self, may_matter: fn(Envelope) -> Bool, passes: fn(Hole) -> Bool) -> Bool {
-  @whole() is some(all) and @any_in_span(all, may_matter, passes)
-}
-
-fn Holes.any_in_span(
-  self,
-  span: Span,
-  may_matter: fn(Envelope) -> Bool,
-  passes: fn(Hole) -> Bool,
-) -> Bool {
-  require span.end <= @holes.size
-
-  decreases span.height()
-
-  if not may_matter(@envelope(span)) { return false }
-  if span.is_single() { return passes(@holes[span.start]) }
-  (early, late) = span.halves()
-  @any_in_span(early, may_matter, passes) or @any_in_span(late, may_matter, passes)
 }

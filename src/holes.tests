@@ -2,6 +2,7 @@ import random
 import vectors { vec2 }
 import ../tests/model
 import ../tests/shapes { between, random_point }
+import ./walk { gather }
 
 test "the groups give the same answers as a look at every hole" (seed: u64) {
   var rng = random.new(seed), rings = List<List<Point>>()
@@ -30,8 +31,9 @@ test "the groups give the same answers as a look at every hole" (seed: u64) {
     holes.find_nearer(box, center, edit nearest)
     expect max(nearest.gap, 0.0).is_near(expected, 1e-12)
 
-    var nearby = Nearby { box, center, distance: 3.0, most: rng.below(40) }
-    holes.collect_edges(edit nearby)
-    expect nearby.edges.size == min(close_edges, nearby.most)
+    most = rng.below(40)
+    var edges = List<Segment>()
+    holes.walk_edges(Envelope { center, box }, 3.0, edge => gather(edit edges, edge, most))
+    expect edges.size == min(close_edges, most)
   }
 }

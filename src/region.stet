@@ -6,8 +6,9 @@ import ./footprint { Footprint }
 import ./geometry { Point, Rect, Segment }
 import ./holes { Hole, Holes }
 import ./neighbors { Neighbors }
-import ./ring { Nearby, Nearest, Ring }
+import ./ring { Nearest, Ring }
 import ./rounding { shape_margin }
+import ./walk { Next, gather }
 
 pub type Region {
   pub readonly outline: Ring,
@@ -87,10 +88,7 @@ pub fn Region.holes_over(self, point: Point, shortest: F64) -> List<read Hole> {
 
 // Whether some of the visible shape may be within `distance` of an area, whatever is taken.
 pub fn Region.may_be_within(self, distance: F64, area: Envelope) -> Bool {
-  if @is_in_shape(area.center) { return true }
-  var nearby = Nearby { box: area.box, center: area.center, distance: distance + @margin, most: 1 }
-  @collect_shape_edges(edit nearby)
-  nearby.is_full()
+  @is_in_shape(area.center) or @walk_shape_edges(area, distance + @margin, _ => :stop) is :stop
 }
 
 // Returns the wall that's nearest to the box, whichever side of it the box is on.
@@ -126,14 +124,23 @@ pub fn Region.edges_near(
   center: Point,
   most: Int = Int.max_value(),
 ) -> List<Segment> {
-  var nearby = Nearby { box, center, distance: @margin, most }
-  @collect_shape_edges(edit nearby)
-  if @neighbors is some(near) { near.things.collect_edges(edit nearby) }
-  nearby.edges
+  area = Envelope { center, box }
+  var edges = List<Segment>()
+  next = @walk_shape_edges(area, @margin, edge => gather(edit edges, edge, most))
+  if next is :go_on and @neighbors is some(near) {
+    near.things.walk_edges(area, @margin, edge => gather(edit edges, edge, most))
+  }
+
+  edges
 }
 
-fn Region.collect_shape_edges(self, edit nearby: Nearby) {
-  @outline.collect_edges(edit nearby)
-  @frame.collect_edges(edit nearby)
-  @holes.collect_edges(edit nearby)
+fn Region.walk_shape_edges(
+  self,
+  area: Envelope,
+  distance: F64,
+  visit: fn(Segment) -> Next,
+) -> Next {
+  if @outline.walk_edges(area, distance, visit) is :stop { return :stop }
+  if @frame.walk_edges(area, distance, visit) is :stop { return :stop }
+  @holes.walk_edges(area, distance, visit)
 }

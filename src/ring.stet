@@ -9,6 +9,7 @@ import ./envelope { Envelope }
 import ./footprint { Footprint }
 import ./geometry { Point, Rect, Segment, negligible_length }
 import ./span { Span }
+import ./walk { Next }
 
 // A shorter run is quicker to search than to enclose.
 const fewest_enclosed = 16
@@ -23,17 +24,6 @@ pub fn Wall.limit(self, box: Footprint, center: Point) -> F64 { box.gap(center, 
 
 // The wall with the lowest limit that a query has found.
 pub data Nearest { wall: Wall, gap: F64 }
-
-// A query for the edges that are within `distance` of a box, which stops once it has `most`.
-pub data Nearby {
-  box: Footprint,
-  center: Point,
-  distance: F64,
-  most: Int,
-  edges: List<Segment> = [],
-}
-
-pub fn Nearby.is_full(self) -> Bool { @edges.size >= @most }
 
 pub type Ring {
   // The first point is repeated at the end, unless this is a stretch.
@@ -210,39 +200,32 @@ pub fn Ring.is_apart_from(self, other: Ring, distance: F64) -> Bool {
   @winding(other.points[0]) == 0 and other.winding(@points[0]) == 0
 }
 
-pub fn Ring.collect_edges(self, edit nearby: Nearby) {
-  if nearby.is_full() { return }
-  _ = @any_edge_near(Envelope { center: nearby.center, box: nearby.box }, nearby.distance, edge => {
-    nearby.edges.push(edge)
-    nearby.is_full()
-  })
-}
-
-// Whether any edge that's within `distance` of `area` passes a test. They're tried in order.
-pub fn Ring.any_edge_near(
+// Visits the edges that are within `distance` of `area`, in order.
+pub fn Ring.walk_edges(
   self,
   area: Envelope,
   distance: F64,
-  passes: fn(Segment) -> Bool,
-) -> Bool {
-  @any_in_run(@whole(), area, distance, passes)
+  visit: fn(Segment) -> Next,
+) -> ignorable Next {
+  @walk_run(@whole(), area, distance, visit)
 }
 
-fn Ring.any_in_run(
+fn Ring.walk_run(
   self,
   run: Span,
   area: Envelope,
   distance: F64,
-  passes: fn(Segment) -> Bool,
-) -> Bool {
+  visit: fn(Segment) -> Next,
+) -> Next {
   require run.end <= @spreads.size
 
   decreases run.height()
 
-  if @gaps(run, area.box, area.center).least > distance { return false }
-  if run.is_single() { return passes(@chord(run)) }
+  if @gaps(run, area.box, area.center).least > distance { return :go_on }
+  if run.is_single() { return visit(@chord(run)) }
   (early, late) = run.halves()
-  @any_in_run(early, area, distance, passes) or @any_in_run(late, area, distance, passes)
+  if @walk_run(early, area, distance, visit) is :stop { return :stop }
+  @walk_run(late, area, distance, visit)
 }
 
 // Returns how many times the ring goes counterclockwise around a point. A point on the ring, or

@@ -46,13 +46,13 @@ pub fn index(obstacles: [List<Point>]) -> (Holes, Tiles) {
 // The thing is one of `all`, and counts itself.
 fn goes_around_many(thing: Hole, all: Holes) -> Bool {
   var allowed: Size = most_nested
-  all.any_where(
+  all.walk(
     part => part.may_be_within(0.0, thing.envelope),
     other => {
-      if not thing.envelope.contains(other.envelope.center) { return false }
-      if allowed == 0 { return true }
+      if not thing.envelope.contains(other.envelope.center) { return :go_on }
+      if allowed == 0 { return :stop }
       allowed -= 1
-      false
+      :go_on
     },
-  )
+  ) is :stop
 }

@@ -12,6 +12,7 @@ import ./ring { Ring }
 import ./rounding { gap_error }
 import ./sprawl
 import ./tiles { Tiles }
+import ./walk { Next, gather, stop_if }
 
 pub type Taken {
   // An obstacle that sprawls is here as stretches, and what it fills is in `tiles`.
@@ -54,7 +55,8 @@ pub fn Taken.is_clear(self, mark: [Point], distance: F64) -> Bool {
   require mark.size > 0
 
   if @tiles.cover(mark[0]) { return false }
-  not @any_near(Reach.around(mark, distance), thing => comes_within(thing.ring(), mark, distance))
+  reach = Reach.around(mark, distance)
+  @walk_near(reach, thing => stop_if(comes_within(thing.ring(), mark, distance))) is :go_on
 }
 
 fn comes_within(thing: Ring, mark: [Point], distance: F64) -> Bool {
@@ -67,11 +69,13 @@ fn comes_within(thing: Ring, mark: [Point], distance: F64) -> Bool {
 // Whether anything taken is within the spacing of the bounds, by more than rounding could explain.
 pub fn Taken.crowds(self, bounds: Rect) -> Bool {
   if @tiles.cover(bounds.center()) { return true }
-  @any_near(Reach.around(bounds.corners(), @spacing), thing => {
-    gap = thing.ring().nearest(Footprint.covering(bounds), bounds.center()).gap
-    gap < @spacing - gap_error(thing.ring().bounds, bounds)
-      or thing.ring().winding(bounds.center()) != 0
-  })
+  reach = Reach.around(bounds.corners(), @spacing)
+  @walk_near(reach, thing => stop_if(is_crowding(thing.ring(), bounds, @spacing))) is :stop
+}
+
+fn is_crowding(thing: Ring, bounds: Rect, spacing: F64) -> Bool {
+  gap = thing.nearest(Footprint.covering(bounds), bounds.center()).gap
+  gap < spacing - gap_error(thing.bounds, bounds) or thing.winding(bounds.center()) != 0
 }
 
 // Returns the things that could limit the clearance of a box in the region. Those are within the
@@ -82,16 +86,13 @@ pub fn Taken.neighbors(self, region: Region) -> Neighbors {
 
   // Very many things may reach the shape, but one that leaves no room is as good as all.
   var things = List<Hole>()
-  _ = @any_near(reach, thing => {
+  @walk_near(reach, thing => {
     things.push(thing)
-    smothers(thing, bounds, @spacing)
+    stop_if(smothers(thing, bounds, @spacing))
   })
 
   var parts = List<Hole>()
-  _ = Reach { ..reach, distance: 0.0 }.any_of(@tiles.parts, tile => {
-    parts.push(tile)
-    false
-  })
+  Reach { ..reach, distance: 0.0 }.walk(@tiles.parts, tile => gather(edit parts, tile))
 
   // A mark has been cut down, so its coordinates only exceed the shape's by the spacing.
   margin = max(@margin, rounding.spacing_margin(@spacing))
@@ -112,17 +113,18 @@ fn smothers(thing: Hole, bounds: Rect, spacing: F64) -> Bool {
   depth > depth_needed
 }
 
-// Whether anything taken passes a test. Only what may be in reach is tried, so a mark may be cut
-// down.
-fn Taken.any_near(self, reach: Reach, passes: fn(Hole) -> Bool) -> Bool {
-  has_obstacle = reach.any_of(@obstacles, thing => {
-    not goes_around(thing, reach.area, reach.distance + @margin) and passes(thing)
+// Visits what's taken and may be in reach. A mark may be cut down to the part that is.
+fn Taken.walk_near(self, reach: Reach, visit: fn(Hole) -> Next) -> ignorable Next {
+  next = reach.walk(@obstacles, thing => {
+    if goes_around(thing, reach.area, reach.distance + @margin) { :go_on } else { visit(thing) }
   })
 
-  has_obstacle or @marks.any(group => reach.any_of(group, mark => {
-    points = clip.part_near(mark.ring().corners(), reach.window, reach.distance)
-    points.size > 0 and passes(Hole.new(Ring.new(points)))
-  }))
+  if next is :stop { return :stop }
+  for group in @marks {
+    if reach.walk_marks(group, visit) is :stop { return :stop }
+  }
+
+  :go_on
 }
 
 // What's within `distance` of some points, which `area` and `window` are both around. If there's a
@@ -135,9 +137,16 @@ fn Reach.around(points: [Point], distance: F64) -> Reach {
   Reach { area: Envelope.of_path(points), window: Rect.around(points), distance }
 }
 
-// Whether any of the things that may be in reach passes a test.
-fn Reach.any_of(self, things: Holes, passes: fn(Hole) -> Bool) -> Bool {
-  things.any_where(part => @may_meet(part), passes)
+// Visits the things that may be in reach.
+fn Reach.walk(self, things: Holes, visit: fn(Hole) -> Next) -> ignorable Next {
+  things.walk(part => @may_meet(part), visit)
+}
+
+fn Reach.walk_marks(self, marks: Holes, visit: fn(Hole) -> Next) -> Next {
+  @walk(marks, mark => {
+    points = clip.part_near(mark.ring().corners(), @window, @distance)
+    if points.is_empty() { :go_on } else { visit(Hole.new(Ring.new(points))) }
+  })
 }
 
 fn Reach.may_meet(self, part: Envelope) -> Bool {
@@ -152,6 +161,6 @@ fn Reach.may_meet(self, part: Envelope) -> Bool {
 // Whether a thing that's thicker than the area keeps further than `distance` from it.
 fn goes_around(thing: Hole, area: Envelope, distance: F64) -> Bool {
   thing.envelope.box.inner_radius() > area.box.half.max_abs_component()
-    and not thing.ring().any_edge_near(area, distance, _ => true)
+    and thing.ring().walk_edges(area, distance, _ => :stop) is :go_on
     and thing.ring().winding(area.center) == 0
 }

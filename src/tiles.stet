@@ -9,6 +9,7 @@ import ./geometry { Point, Rect }
 import ./holes { Hole, Holes }
 import ./ring { Nearest, Ring }
 import ./rounding
+import ./walk { stop_if }
 
 // This leaves both sides of a tile about a thousandth of its ring's longer one.
 const most_halvings = 20
@@ -17,12 +18,10 @@ pub data Tiles { parts: Holes }
 
 // Whether the point is in what the rings fill.
 pub fn Tiles.cover(self, point: Point) -> Bool {
-  @parts.any_where(
+  @parts.walk(
     envelope => envelope.contains(point),
-    tile => {
-      is_well_inside(tile.ring().bounds, point) and tile.ring().winding(point) != 0
-    },
-  )
+    tile => stop_if(is_well_inside(tile.ring().bounds, point) and tile.ring().winding(point) != 0),
+  ) is :stop
 }
 
 // A point on a cut could seem to be covered where nothing is filled. The cuts lie along a tile's
