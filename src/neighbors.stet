@@ -1,14 +1,14 @@
 // The taken things that are near one shape. Its label has to keep the spacing from them, so each of
 // their walls counts as that much nearer than it is.
 
+import ./figures { Figures }
 import ./footprint { Footprint }
 import ./geometry { Point }
-import ./holes { Holes }
 import ./ring { Nearest, Wall }
 import ./tiles { Tiles }
 
 // The margin is larger than any rounding error that these add to a region's gaps.
-pub data Neighbors { things: Holes, tiles: Tiles, spacing: F64, margin: F64 }
+pub data Neighbors { things: Figures, tiles: Tiles, spacing: F64, margin: F64 }
 
 pub fn Neighbors.cover(self, point: Point) -> Bool { @things.cover(point) or @tiles.cover(point) }
 

@@ -2,9 +2,9 @@
 // On a map, it's also outside whatever is taken.
 
 import ./envelope { Envelope }
+import ./figures { Figure, Figures }
 import ./footprint { Footprint }
 import ./geometry { Point, Rect, Segment }
-import ./holes { Hole, Holes }
 import ./neighbors { Neighbors }
 import ./ring { Nearest, Ring }
 import ./rounding { shape_margin }
@@ -12,7 +12,7 @@ import ./walk { Next, gather }
 
 pub type Region {
   pub readonly outline: Ring,
-  holes: Holes,
+  holes: Figures,
   // The viewport, cut down to the outline's bounds so that a huge one costs no accuracy. The cut
   // changes no clearance, since the outline is always at least as near as its bounds.
   frame: Ring,
@@ -34,7 +34,7 @@ pub fn Region.new(outline: [Point], holes: [List<Point>], viewport: Rect?) -> Re
   bounds = try visible_bounds(outline, viewport)
   in_view = holes.filter_map(hole => {
     if hole.size > 0 and Rect.around(hole).meets(bounds) {
-      some(Hole.new(Ring.new(hole)))
+      some(Figure.new(Ring.new(hole)))
     } else {
       none
     }
@@ -42,7 +42,7 @@ pub fn Region.new(outline: [Point], holes: [List<Point>], viewport: Rect?) -> Re
 
   Region {
     outline: Ring.new(outline),
-    holes: Holes.new(in_view),
+    holes: Figures.new(in_view),
     frame: Ring.new(bounds.corners()),
     margin: shape_margin(outline, holes),
   }
@@ -76,7 +76,7 @@ fn Region.is_in_shape(self, point: Point) -> Bool {
 
 // Returns the holes, taken things and tiles that go around the point, apart from any that are
 // shorter than `shortest`. For a point on a tile's edge, that tile may be a mistake.
-pub fn Region.holes_over(self, point: Point, shortest: F64) -> List<read Hole> {
+pub fn Region.holes_over(self, point: Point, shortest: F64) -> List<read Figure> {
   var found = @holes.over(point, shortest)
   if @neighbors is some(near) {
     found.append(near.things.over(point, shortest))

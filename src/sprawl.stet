@@ -4,8 +4,8 @@
 // that it goes around. Such a ring is indexed as nearly straight stretches of its edges instead,
 // and what it fills as tiles.
 
+import ./figures { Figure, Figures }
 import ./geometry { Point }
-import ./holes { Hole, Holes }
 import ./ring { Ring }
 import ./tiles { Tiles }
 
@@ -16,11 +16,11 @@ const fineness = 1.0 / 1024.0
 const most_nested = 6
 
 // Returns the whole obstacles and the stretches, and then the tiles.
-pub fn index(obstacles: [List<Point>]) -> (Holes, Tiles) {
-  var things = List<Hole>(), hollow = List<Hole>(), sprawling = List<Hole>()
+pub fn index(obstacles: [List<Point>]) -> (Figures, Tiles) {
+  var things = List<Figure>(), hollow = List<Figure>(), sprawling = List<Figure>()
   for ring in obstacles {
     if ring.is_empty() { continue }
-    thing = Hole.sharing(Ring.new(ring))
+    thing = Figure.sharing(Ring.new(ring))
     match thing.envelope.fit(ring) {
       :snug => things.push(thing)
       :hollow => hollow.push(thing)
@@ -28,23 +28,23 @@ pub fn index(obstacles: [List<Point>]) -> (Holes, Tiles) {
     }
   }
 
-  all_hollow = Holes.new(hollow)
+  all_hollow = Figures.new(hollow)
   for thing in all_hollow.items() {
     if goes_around_many(thing, all_hollow) { sprawling.push(thing) } else { things.push(thing) }
   }
 
-  var parts = List<Hole>()
+  var parts = List<Figure>()
   for thing in sprawling {
     grain = thing.ring().bounds.extent().max_abs_component() * fineness
-    for stretch in take thing.ring().stretches(grain) { things.push(Hole.sharing(stretch)) }
+    for stretch in take thing.ring().stretches(grain) { things.push(Figure.sharing(stretch)) }
     parts.append(tiles.cut(thing.ring().corners(), grain))
   }
 
-  (Holes.new(things), Tiles { parts: Holes.new(parts) })
+  (Figures.new(things), Tiles { parts: Figures.new(parts) })
 }
 
 // The thing is one of `all`, and counts itself.
-fn goes_around_many(thing: Hole, all: Holes) -> Bool {
+fn goes_around_many(thing: Figure, all: Figures) -> Bool {
   var allowed: Size = most_nested
   all.walk(
     part => part.may_be_within(0.0, thing.envelope),

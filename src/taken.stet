@@ -3,9 +3,9 @@
 
 import ./clip
 import ./envelope { Envelope }
+import ./figures { Figure, Figures }
 import ./footprint { Footprint }
 import ./geometry { Point, Rect }
-import ./holes { Hole, Holes }
 import ./neighbors { Neighbors }
 import ./region { Region }
 import ./ring { Ring }
@@ -16,11 +16,11 @@ import ./walk { Next, gather, stop_if }
 
 pub type Taken {
   // An obstacle that sprawls is here as stretches, and what it fills is in `tiles`.
-  obstacles: Holes,
+  obstacles: Figures,
   tiles: Tiles,
   // A group can't be added to, so the marks are in several, whose sizes are falling powers of two.
   // Then each mark is only regrouped about log n times.
-  marks: List<Holes>,
+  marks: List<Figures>,
   pub readonly spacing: F64,
   // The rounding margin of the obstacles.
   pub readonly margin: F64,
@@ -41,12 +41,12 @@ pub fn Taken.new(obstacles: [List<Point>], spacing: F64) -> Taken {
 pub fn Taken.add(edit self, mark: [Point]) {
   require mark.size > 0
 
-  var things: List<Hole> = [Hole.sharing(Ring.new(mark))]
+  var things: List<Figure> = [Figure.sharing(Ring.new(mark))]
   while @marks.last()?.count() == things.size and @marks.pop() is some(group) {
     things.extend(group.items())
   }
 
-  @marks.push(Holes.new(things))
+  @marks.push(Figures.new(things))
 }
 
 // Whether a convex ring is further than `distance` from everything taken, by more than rounding
@@ -85,27 +85,27 @@ pub fn Taken.neighbors(self, region: Region) -> Neighbors {
   reach = Reach { ..Reach.around(bounds.corners(), @spacing), region }
 
   // Very many things may reach the shape, but one that leaves no room is as good as all.
-  var things = List<Hole>()
+  var things = List<Figure>()
   @walk_near(reach, thing => {
     things.push(thing)
     stop_if(smothers(thing, bounds, @spacing))
   })
 
-  var parts = List<Hole>()
+  var parts = List<Figure>()
   Reach { ..reach, distance: 0.0 }.walk(@tiles.parts, tile => gather(edit parts, tile))
 
   // A mark has been cut down, so its coordinates only exceed the shape's by the spacing.
   margin = max(@margin, rounding.spacing_margin(@spacing))
   Neighbors {
-    things: Holes.new(things),
-    tiles: Tiles { parts: Holes.new(parts) },
+    things: Figures.new(things),
+    tiles: Tiles { parts: Figures.new(parts) },
     spacing: @spacing,
     margin,
   }
 }
 
 // Whether the thing is within the spacing of every point in the circle around the bounds.
-fn smothers(thing: Hole, bounds: Rect, spacing: F64) -> Bool {
+fn smothers(thing: Figure, bounds: Rect, spacing: F64) -> Bool {
   depth_needed = bounds.radius() - spacing
   if thing.envelope.box.inner_radius() <= depth_needed { return false }
   gap = thing.ring().nearest(Footprint.point(), bounds.center()).gap
@@ -114,7 +114,7 @@ fn smothers(thing: Hole, bounds: Rect, spacing: F64) -> Bool {
 }
 
 // Visits what's taken and may be in reach. A mark may be cut down to the part that is.
-fn Taken.walk_near(self, reach: Reach, visit: fn(Hole) -> Next) -> ignorable Next {
+fn Taken.walk_near(self, reach: Reach, visit: fn(Figure) -> Next) -> ignorable Next {
   next = reach.walk(@obstacles, thing => {
     if goes_around(thing, reach.area, reach.distance + @margin) { :go_on } else { visit(thing) }
   })
@@ -138,14 +138,14 @@ fn Reach.around(points: [Point], distance: F64) -> Reach {
 }
 
 // Visits the things that may be in reach.
-fn Reach.walk(self, things: Holes, visit: fn(Hole) -> Next) -> ignorable Next {
+fn Reach.walk(self, things: Figures, visit: fn(Figure) -> Next) -> ignorable Next {
   things.walk(part => @may_meet(part), visit)
 }
 
-fn Reach.walk_marks(self, marks: Holes, visit: fn(Hole) -> Next) -> Next {
+fn Reach.walk_marks(self, marks: Figures, visit: fn(Figure) -> Next) -> Next {
   @walk(marks, mark => {
     points = clip.part_near(mark.ring().corners(), @window, @distance)
-    if points.is_empty() { :go_on } else { visit(Hole.new(Ring.new(points))) }
+    if points.is_empty() { :go_on } else { visit(Figure.new(Ring.new(points))) }
   })
 }
 
@@ -159,7 +159,7 @@ fn Reach.may_meet(self, part: Envelope) -> Bool {
 }
 
 // Whether a thing that's thicker than the area keeps further than `distance` from it.
-fn goes_around(thing: Hole, area: Envelope, distance: F64) -> Bool {
+fn goes_around(thing: Figure, area: Envelope, distance: F64) -> Bool {
   thing.envelope.box.inner_radius() > area.box.half.max_abs_component()
     and thing.ring().walk_edges(area, distance, _ => :stop) is :go_on
     and thing.ring().winding(area.center) == 0

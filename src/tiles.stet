@@ -5,8 +5,8 @@
 
 import ./clip
 import ./envelope { Envelope }
+import ./figures { Figure, Figures }
 import ./geometry { Point, Rect }
-import ./holes { Hole, Holes }
 import ./ring { Nearest, Ring }
 import ./rounding
 import ./walk { stop_if }
@@ -14,7 +14,7 @@ import ./walk { stop_if }
 // This leaves both sides of a tile about a thousandth of its ring's longer one.
 const most_halvings = 20
 
-pub data Tiles { parts: Holes }
+pub data Tiles { parts: Figures }
 
 // Whether the point is in what the rings fill.
 pub fn Tiles.cover(self, point: Point) -> Bool {
@@ -34,7 +34,7 @@ fn is_well_inside(bounds: Rect, point: Point) -> Bool {
 
 // Cuts up what a ring fills, until each tile is snug in its envelope or no thicker than `grain`. A
 // line that goes there and back has no tiles.
-pub fn cut(ring: [Point], grain: F64) -> List<Hole> {
+pub fn cut(ring: [Point], grain: F64) -> List<Figure> {
   overlap = rounding.tile_overlap(ring)
   var done = List<List<Point>>(), loose = List.filled(1, simplified(ring))
   for _ in 0..most_halvings {
@@ -60,7 +60,7 @@ pub fn cut(ring: [Point], grain: F64) -> List<Hole> {
   (done + loose).filter_map(tile => if tile.size < 3 {
     none
   } else {
-    some(Hole.sharing(Ring.new(tile)))
+    some(Figure.sharing(Ring.new(tile)))
   })
 }
 

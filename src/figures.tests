@@ -4,18 +4,18 @@ import ../tests/model
 import ../tests/shapes { between, random_point }
 import ./walk { gather }
 
-test "the groups give the same answers as a look at every hole" (seed: u64) {
+test "the groups give the same answers as a look at every figure" (seed: u64) {
   var rng = random.new(seed), rings = List<List<Point>>()
   for _ in 0..rng.below(40) {
     (center, radius) = (random_point(edit rng, 40.0), between(edit rng, 0.5, 8.0))
     rings.push(shapes.blob(edit rng, center, radius, 1 + rng.below(6)))
   }
 
-  holes = Holes.new(rings.map(points => Hole.new(Ring.new(points))))
+  figures = Figures.new(rings.map(points => Figure.new(Ring.new(points))))
   far_away = Ring.new([vec2(1000.0, 0.0)])
   for _ in 0..10 {
     center = random_point(edit rng, 45.0)
-    expect holes.cover(center) == rings.any(points => model.winding(points, center) != 0)
+    expect figures.cover(center) == rings.any(points => model.winding(points, center) != 0)
 
     box = Footprint.new(between(edit rng, 0.0, 20.0), 2.0, between(edit rng, 0.0, 180.0))
     corners = box.corners(center)
@@ -28,12 +28,12 @@ test "the groups give the same answers as a look at every hole" (seed: u64) {
       }
     }
 
-    holes.find_nearer(box, center, edit nearest)
+    figures.find_nearer(box, center, edit nearest)
     expect max(nearest.gap, 0.0).is_near(expected, 1e-12)
 
     most = rng.below(40)
     var edges = List<Segment>()
-    holes.walk_edges(Envelope { center, box }, 3.0, edge => gather(edit edges, edge, most))
+    figures.walk_edges(Envelope { center, box }, 3.0, edge => gather(edit edges, edge, most))
     expect edges.size == min(close_edges, most)
   }
 }
