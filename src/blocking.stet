@@ -97,7 +97,7 @@ fn Survey.is_outline_retraced(
 ) -> Bool {
   (outline, middle) = (@region.outline, piece.middle())
   outline.winding(middle).floor_mod(2) == hole.winding(middle).floor_mod(2)
-    and outline.nearest(Footprint.point(), middle).gap > @safe_distance()
+    and outline.edges.nearest(Footprint.point(), middle).gap > @safe_distance()
     and parity.unpaired(crossings + @crossings(outline, piece, area)).is_empty()
 }
 
@@ -129,10 +129,10 @@ fn Survey.cut_along(self, segment: Segment, piece: Piece) -> Line? {
 // sets of long, thin holes would be cut at all their crossings.
 fn Survey.best_blocker(self, middle: Point, area: Footprint) -> Blocker? {
   var best: Blocker? = none
-  for hole in @region.holes_over(middle, @shortest) {
-    half = hole.envelope.box.half
-    shares = half.over(half.max(hole.envelope.box.reach_of(area)))
-    other = @blocker(hole.ring(), middle, shares.x * shares.y) else continue
+  for cover in @region.rings_over(middle, @shortest) {
+    half = cover.box.half
+    shares = half.over(half.max(cover.box.reach_of(area)))
+    other = @blocker(cover.ring, middle, shares.x * shares.y) else continue
     if best is some(so_far) and (so_far.share, so_far.depth) >= (other.share, other.depth) {
       continue
     }
@@ -149,7 +149,7 @@ fn Survey.best_blocker(self, middle: Point, area: Footprint) -> Blocker? {
 fn Survey.blocker(self, ring: Ring, middle: Point, share: F64) -> Blocker? {
   from ring
 
-  depth = ring.nearest(Footprint.point(), middle).gap
+  depth = ring.edges.nearest(Footprint.point(), middle).gap
   if depth > @safe_distance() { Blocker { ring, depth, share } } else { none }
 }
 
@@ -162,7 +162,7 @@ fn Survey.crossings(
   most: Int = Int.max_value(),
 ) -> List<Crossing> {
   var found = List<Crossing>()
-  ring.walk_edges(area, @region.margin, edge => {
+  ring.edges.walk(area, @region.margin, edge => {
     line = @cut_along(edge, piece) else return :go_on
     part = piece.part_of(edge, line) else return :go_on
     gather(edit found, Crossing { part, line }, most)

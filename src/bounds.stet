@@ -8,8 +8,8 @@ import ./bundles
 import ./footprint { Footprint }
 import ./geometry { Point, Rect, Segment }
 import ./pieces { Piece }
+import ./polyline { Wall }
 import ./region { Region }
-import ./ring { Wall }
 import ./rounding
 
 // A cell that more bundles of edges cross than this is cheaper to split than to cut into pieces,

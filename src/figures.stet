@@ -1,34 +1,16 @@
-// Figures, grouped by position so that a query skips those that are far away. A figure is anything
-// that a name has to keep off, such as a shape's hole or something that's taken on a map.
+// Figures, grouped by position so that a query skips those that are far away.
 
 import ./envelope { Envelope }
+import ./figure { Figure }
 import ./footprint { Footprint }
 import ./geometry { Point, Segment }
-import ./ring { Nearest, Ring }
+import ./polyline { Nearest }
+import ./ring { Ring }
 import ./span { Span }
 import ./walk { Next, stop_if }
 
-// One large obstacle may be beside many shapes, so it's shared. Sharing a shape's own holes too
-// would slow a search among many of them by nearly a tenth.
-type Held = alone(Ring) | in_common(Frozen<Ring>)
-
-pub type Figure { held: Held, pub readonly envelope: Envelope }
-
-pub fn Figure.new(take ring: Ring) -> Figure {
-  Figure { envelope: ring.enclose(), held: :alone(ring) }
-}
-
-// Returns a figure that's cheap to copy.
-pub fn Figure.sharing(take ring: Ring) -> Figure {
-  Figure { envelope: ring.enclose(), held: :in_common(Frozen.of(ring)) }
-}
-
-pub fn Figure.ring(self) -> read Ring {
-  match @held {
-    :alone(ring) => ring
-    :in_common(ring) => ring.value
-  }
-}
+// A ring that goes around some point, and the box of its envelope.
+pub data Cover { ring: read Ring, box: Footprint }
 
 pub type Figures {
   // These are ordered so that the figures of each span lie close together.
@@ -123,24 +105,24 @@ pub fn Figures.walk_edges(
 ) -> ignorable Next {
   @walk(
     part => part.may_be_within(distance, area),
-    figure => figure.ring().walk_edges(area, distance, visit),
+    figure => figure.edges().walk(area, distance, visit),
   )
 }
 
 // Whether any figure goes around the point.
 pub fn Figures.cover(self, point: Point) -> Bool {
-  @walk(part => part.contains(point), figure => stop_if(figure.ring().winding(point) != 0)) is :stop
+  @walk(part => part.contains(point), figure => stop_if(figure.fills(point))) is :stop
 }
 
-// Returns the figures that go around the point, apart from any that are shorter than `shortest`.
-pub fn Figures.over(self, point: Point, shortest: F64) -> List<read Figure> {
-  var found = List<read Figure>()
+// Returns the rings that go around the point, apart from any that are shorter than `shortest`.
+pub fn Figures.over(self, point: Point, shortest: F64) -> List<Cover> {
+  var found = List<Cover>()
   @walk_span(
     @whole() else return [],
     part => part.contains(point) and part.box.half.length() * 2.0 >= shortest,
-    (_, at) => {
-      if @figures.get(at) is some(figure) and figure.ring().winding(point) != 0 {
-        found.push(figure)
+    (figure, at) => {
+      if @figures.get(at)?.ring() is some(ring) and ring.winding(point) != 0 {
+        found.push(Cover { ring, box: figure.envelope.box })
       }
 
       :go_on
@@ -161,7 +143,7 @@ fn Figures.search_span(self, span: Span, box: Footprint, center: Point, edit nea
   decreases span.height()
 
   if span.is_single() {
-    return @figures[span.start].ring().find_nearer(box, center, edit nearest)
+    return @figures[span.start].edges().find_nearer(box, center, edit nearest)
   }
 
   var (near, far) = span.halves()

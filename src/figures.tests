@@ -19,7 +19,7 @@ test "the groups give the same answers as a look at every figure" (seed: u64) {
 
     box = Footprint.new(between(edit rng, 0.0, 20.0), 2.0, between(edit rng, 0.0, 180.0))
     corners = box.corners(center)
-    var nearest = far_away.nearest(box, center), expected = nearest.gap, close_edges = 0
+    var nearest = far_away.edges.nearest(box, center), expected = nearest.gap, close_edges = 0
     for points in rings {
       for i, start in points {
         distance = model.box_to_segment(corners, start, points[(i + 1) % points.size])

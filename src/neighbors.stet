@@ -4,7 +4,7 @@
 import ./figures { Figures }
 import ./footprint { Footprint }
 import ./geometry { Point }
-import ./ring { Nearest, Wall }
+import ./polyline { Nearest, Wall }
 import ./tiles { Tiles }
 
 // The margin is larger than any rounding error that these add to a region's gaps.

@@ -2,11 +2,13 @@
 // On a map, it's also outside whatever is taken.
 
 import ./envelope { Envelope }
-import ./figures { Figure, Figures }
+import ./figure { Figure }
+import ./figures { Cover, Figures }
 import ./footprint { Footprint }
 import ./geometry { Point, Rect, Segment }
 import ./neighbors { Neighbors }
-import ./ring { Nearest, Ring }
+import ./polyline { Nearest }
+import ./ring { Ring }
 import ./rounding { shape_margin }
 import ./walk { Next, gather }
 
@@ -76,7 +78,7 @@ fn Region.is_in_shape(self, point: Point) -> Bool {
 
 // Returns the holes, taken things and tiles that go around the point, apart from any that are
 // shorter than `shortest`. For a point on a tile's edge, that tile may be a mistake.
-pub fn Region.holes_over(self, point: Point, shortest: F64) -> List<read Figure> {
+pub fn Region.rings_over(self, point: Point, shortest: F64) -> List<Cover> {
   var found = @holes.over(point, shortest)
   if @neighbors is some(near) {
     found.append(near.things.over(point, shortest))
@@ -111,8 +113,8 @@ pub fn Region.way_in(self, point: Point) -> Nearest {
 }
 
 fn Region.nearest_of_shape(self, box: Footprint, center: Point) -> Nearest {
-  var nearest = @frame.nearest(box, center)
-  @outline.find_nearer(box, center, edit nearest)
+  var nearest = @frame.edges.nearest(box, center)
+  @outline.edges.find_nearer(box, center, edit nearest)
   @holes.find_nearer(box, center, edit nearest)
   nearest
 }
@@ -140,7 +142,7 @@ fn Region.walk_shape_edges(
   distance: F64,
   visit: fn(Segment) -> Next,
 ) -> Next {
-  if @outline.walk_edges(area, distance, visit) is :stop { return :stop }
-  if @frame.walk_edges(area, distance, visit) is :stop { return :stop }
+  if @outline.edges.walk(area, distance, visit) is :stop { return :stop }
+  if @frame.edges.walk(area, distance, visit) is :stop { return :stop }
   @holes.walk_edges(area, distance, visit)
 }

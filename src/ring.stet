@@ -1,254 +1,35 @@
-// A closed ring of edges, indexed so that a query visits few of them.
-//
-// The index is a strip tree. It halves the ring's edges again and again, and keeps how far each run
-// of them strays from its chord. That doesn't depend on direction, so it serves boxes at any angle.
-// A run that goes to and fro strays so far that it seems to be everywhere, so it has an envelope
-// too.
+// A closed ring, and the open stretches that one can be cut into.
 
-import ./envelope { Envelope }
-import ./footprint { Footprint }
-import ./geometry { Point, Rect, Segment, negligible_length }
-import ./span { Span }
-import ./walk { Next }
+import ./geometry { Point, Rect }
+import ./polyline { Polyline }
 
-// A shorter run is quicker to search than to enclose.
-const fewest_enclosed = 16
+// The edges end where they began.
+pub type Ring { pub readonly edges: Polyline, pub readonly bounds: Rect }
 
-// A connected run of edges between the ends of `chord`, which stays within `spread` of it. A wall
-// that a box has to keep a spacing from has that taken off its spread.
-pub data Wall { chord: Segment, spread: F64 }
-
-// Returns a clearance that the box can't exceed, if it's at `center` and is clear of the wall. So a
-// negative answer means that it isn't clear. For a single edge, this is the exact gap.
-pub fn Wall.limit(self, box: Footprint, center: Point) -> F64 { box.gap(center, @chord) + @spread }
-
-// The wall with the lowest limit that a query has found.
-pub data Nearest { wall: Wall, gap: F64 }
-
-pub type Ring {
-  // The first point is repeated at the end, unless this is a stretch.
-  points: List<Point>,
-  // Each run is a Span of edges, where edge i goes from point i to the next.
-  spreads: List<F64>,
-  // These are boxed since few runs have one.
-  envelopes: List<Box<Envelope>?>,
-  // A run that strays no more than this is straight but for rounding, and counts as one wall. The
-  // search can settle a corridor between two long walls at once, but not one between many short
-  // ones.
-  straight_spread: F64,
-  pub readonly bounds: Rect,
-  // A stretch is a run of another ring's edges, which isn't closed and fills nothing. It keeps that
-  // ring's bounds, which say how much rounding to allow for.
-  is_stretch: Bool = false,
-} where spreads.size > 0 and points.size == spreads.size + 1 and envelopes.size == spreads.size
+// A run of a ring's edges, which fills nothing. Its ring's bounds say how much rounding to allow
+// for.
+pub data Stretch { edges: Polyline, ring_bounds: Rect }
 
 pub fn Ring.new(points: [Point]) -> Ring {
   require points.size > 0
 
   bounds = Rect.around(points)
-  largest = max(bounds.min.max_abs_component(), bounds.max.max_abs_component())
-  var ring = Ring {
-    points: points + [points[0]],
-    spreads: List.filled(points.size, 0.0),
-    envelopes: List.filled(points.size, none),
-    straight_spread: 4.0 * F64.epsilon() * largest,
-    bounds,
-  }
-
-  ring.measure_runs(ring.whole())
-  ring
+  Ring { edges: Polyline.new(points + [points[0]], bounds), bounds }
 }
 
-fn Ring.measure_runs(edit self, run: Span) {
-  require run.end <= @spreads.size
-
-  claim @spreads.size == old @spreads.size
-  decreases run.height()
-
-  if run.is_single() { return }
-  chord = @chord(run)
-  var spread = 0.0
-  for point in @points[run.start + 1..run.end] { spread = max(spread, chord.distance_to(point)) }
-  @spreads[run.middle()] = spread
-  if run.size() >= fewest_enclosed and spread > (chord.to - chord.from).length() / 4.0 {
-    @envelopes[run.middle()] = Box.of(Envelope.of_path(@points[run.start..=run.end]))
-  }
-
-  (early, late) = run.halves()
-  @measure_runs(early)
-  @measure_runs(late)
-}
-
-// Cuts the ring into stretches that stray no more than `most_spread` from their chords.
-pub fn Ring.stretches(self, most_spread: F64) -> List<Ring> { @stretches_of(@whole(), most_spread) }
-
-fn Ring.stretches_of(self, run: Span, most_spread: F64) -> List<Ring> {
-  require run.end <= @spreads.size
-
-  decreases run.height()
-
-  if not run.is_single() and @wall(run).spread > most_spread {
-    (early, late) = run.halves()
-    return @stretches_of(early, most_spread) + @stretches_of(late, most_spread)
-  }
-
-  // A run is halved the same way wherever it starts, so it needn't be measured again.
-  [
-    Ring {
-      points: copy @points[run.start..=run.end],
-      spreads: copy @spreads[run.start..run.end],
-      envelopes: copy @envelopes[run.start..run.end],
-      straight_spread: @straight_spread,
-      bounds: @bounds,
-      is_stretch: true,
-    },
-  ]
-}
-
-pub fn Ring.corners(self) -> [Point] { @points[..@spreads.size] }
-
-pub fn Ring.enclose(self) -> Envelope { Envelope.of_path(@points) }
-
-fn Ring.whole(self) -> Span { Span { start: 0, end: @spreads.size } }
-
-fn Ring.chord(self, run: Span) -> Segment {
-  require run.end <= @spreads.size
-
-  Segment { from: @points[run.start], to: @points[run.end] }
-}
-
-fn Ring.wall(self, run: Span) -> Wall {
-  require run.end <= @spreads.size
-
-  Wall { chord: @chord(run), spread: if run.is_single() { 0.0 } else { @spreads[run.middle()] } }
-}
-
-fn Ring.envelope(self, run: Span) -> read Envelope? {
-  require run.end <= @spreads.size
-
-  if not run.is_single() and @envelopes[run.middle()] is some(boxed) { boxed.value } else { none }
-}
-
-// The gap from a box to a run is at least `least`, and `most` is the limit that its wall gives.
-data Gaps { least: F64, most: F64 }
-
-inline fn Ring.gaps(self, run: Span, box: Footprint, center: Point) -> Gaps {
-  require run.end <= @spreads.size
-
-  wall = @wall(run)
-  chord_gap = box.gap(center, wall.chord)
-  var least = chord_gap - wall.spread
-  if @envelope(run) is some(around) { least = max(least, around.least_gap(box, center)) }
-  Gaps { least, most: chord_gap + wall.spread }
-}
-
-// Returns the wall that's nearest to the box. If the gap is positive, it's the distance from the
-// box to the ring, apart from rounding. Otherwise they touch.
-pub fn Ring.nearest(self, box: Footprint, center: Point) -> Nearest {
-  var nearest = Nearest { wall: @wall(@whole()), gap: F64.infinity() }
-  @find_nearer(box, center, edit nearest)
-  nearest
-}
-
-// Replaces `nearest` if one of this ring's walls is nearer.
-pub fn Ring.find_nearer(self, box: Footprint, center: Point, edit nearest: Nearest) {
-  @search_run(@whole(), @gaps(@whole(), box, center), box, center, edit nearest)
-}
-
-fn Ring.search_run(
-  self,
-  run: Span,
-  gaps: Gaps,
-  box: Footprint,
-  center: Point,
-  edit nearest: Nearest,
-) {
-  require run.end <= @spreads.size
-
-  decreases run.height()
-
-  wall = @wall(run)
-  if gaps.most < nearest.gap { nearest = Nearest { wall, gap: gaps.most } }
-  if run.is_single() or wall.spread <= @straight_spread or gaps.least >= nearest.gap { return }
-
-  // The nearer half goes first, since it often rules out the other.
-  var (near, far) = run.halves()
-  var near_gaps = @gaps(near, box, center), far_gaps = @gaps(far, box, center)
-  if far_gaps.least < near_gaps.least {
-    (near, far) = (far, near)
-    (near_gaps, far_gaps) = (far_gaps, near_gaps)
-  }
-
-  @search_run(near, near_gaps, box, center, edit nearest)
-  @search_run(far, far_gaps, box, center, edit nearest)
-}
-
-// Whether two filled rings are more than `distance` apart. It visits each of the other's edges.
-pub fn Ring.is_apart_from(self, other: Ring, distance: F64) -> Bool {
-  for i in 0..other.spreads.size {
-    (from, to) = (other.points[i], other.points[i + 1])
-    length = (to - from).length()
-    line = if length > negligible_length {
-      Footprint.line(length, (to - from) / length)
-    } else {
-      Footprint.point()
-    }
-
-    if not (@nearest(line, from.mix(to, 0.5)).gap > distance) { return false }
-  }
-
-  @winding(other.points[0]) == 0 and other.winding(@points[0]) == 0
-}
-
-// Visits the edges that are within `distance` of `area`, in order.
-pub fn Ring.walk_edges(
-  self,
-  area: Envelope,
-  distance: F64,
-  visit: fn(Segment) -> Next,
-) -> ignorable Next {
-  @walk_run(@whole(), area, distance, visit)
-}
-
-fn Ring.walk_run(
-  self,
-  run: Span,
-  area: Envelope,
-  distance: F64,
-  visit: fn(Segment) -> Next,
-) -> Next {
-  require run.end <= @spreads.size
-
-  decreases run.height()
-
-  if @gaps(run, area.box, area.center).least > distance { return :go_on }
-  if run.is_single() { return visit(@chord(run)) }
-  (early, late) = run.halves()
-  if @walk_run(early, area, distance, visit) is :stop { return :stop }
-  @walk_run(late, area, distance, visit)
-}
+// Returns the points that the ring was made from.
+pub fn Ring.corners(self) -> [Point] { @edges.points[..@edges.points.size - 1] }
 
 // Returns how many times the ring goes counterclockwise around a point. A point on the ring, or
 // within a rounding error of it, may count as being on either side.
-pub fn Ring.winding(self, point: Point) -> Int {
-  if @is_stretch { 0 } else { @crossings(@whole(), point) }
-}
+pub fn Ring.winding(self, point: Point) -> Int { @edges.ray_crossings(point) }
 
-fn Ring.crossings(self, run: Span, point: Point) -> Int {
-  require run.end <= @spreads.size
-
-  claim -run.size() <= result <= run.size()
-  decreases run.height()
-
-  // A run can't pass on the other side of a point that's beyond its spread or outside its envelope,
-  // so its chord will do.
-  wall = @wall(run)
-  if run.is_single()
-      or wall.chord.distance_to(point) > wall.spread
-      or (@envelope(run) is some(around) and not around.contains(point)) {
-    return wall.chord.ray_crossing(point)
+// Cuts the ring into stretches that stray no more than `most_spread` from their chords.
+pub fn Ring.stretches(self, most_spread: F64) -> List<Stretch> {
+  var stretches = List<Stretch>()
+  for edges in take @edges.stretches(most_spread) {
+    stretches.push(Stretch { edges, ring_bounds: @bounds })
   }
 
-  (early, late) = run.halves()
-  @crossings(early, point) + @crossings(late, point)
+  stretches
 }

@@ -3,6 +3,8 @@ import vectors { vec2 }
 import ../tests/model
 import ../tests/shapes { between, random_point }
 import ../test/support/outlines { turned }
+import ./figure { Figure }
+import ./footprint { Footprint }
 
 fn random_ring(edit rng: Rng) -> List<Point> {
   if rng.below(2) == 0 {
@@ -22,7 +24,7 @@ test "the index finds the same distance as a look at every edge" (seed: u64) {
     degrees = between(edit rng, -180.0, 180.0)
     box = Footprint.new(width, height, degrees)
 
-    nearest = ring.nearest(box, center)
+    nearest = ring.edges.nearest(box, center)
     expected = model.box_to_ring(model.box_corners(center, width, height, degrees), points)
     expect max(nearest.gap, 0.0).is_near(expected, 1e-12)
     expect nearest.wall.limit(box, center) == nearest.gap
@@ -38,7 +40,7 @@ test "a wall that's found in one spot limits the clearance in every other" (seed
     center = random_point(edit rng, 40.0)
     other = center + random_point(edit rng, 15.0)
     clearance = model.box_to_ring(box.corners(other), points)
-    expect clearance <= max(ring.nearest(box, center).wall.limit(box, other), 0.0) + 1e-12
+    expect clearance <= max(ring.edges.nearest(box, center).wall.limit(box, other), 0.0) + 1e-12
   }
 }
 
@@ -46,12 +48,13 @@ test "a ring's stretches have all of its edges, and fill nothing" (seed: u64) {
   var rng = random.new(seed)
   points = random_ring(edit rng)
   stretches = Ring.new(points).stretches([0.0, 3.0, 30.0][rng.below(3)])
-  expect stretches.flat_map(stretch => copy stretch.corners()) == points
+  lines = stretches.map(stretch => stretch.edges.points)
+  expect lines.flat_map(line => copy line[..line.size - 1]) == points
   for _ in 0..10 {
     (box, center) = (Footprint.new(5.0, 1.0, 30.0), random_point(edit rng, 50.0))
-    gap = stretches.map(stretch => stretch.nearest(box, center).gap).min() else F64.infinity()
+    gap = stretches.map(stretch => stretch.edges.nearest(box, center).gap).min() else F64.infinity()
     expect max(gap, 0.0).is_near(model.box_to_ring(box.corners(center), points), 1e-12)
-    expect stretches.all(stretch => stretch.winding(center) == 0)
+    expect stretches.all(stretch => not Figure.of_stretch(stretch).fills(center))
   }
 }
 

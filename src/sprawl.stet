@@ -4,7 +4,8 @@
 // that it goes around. Such a ring is indexed as nearly straight stretches of its edges instead,
 // and what it fills as tiles.
 
-import ./figures { Figure, Figures }
+import ./figure { Figure }
+import ./figures { Figures }
 import ./geometry { Point }
 import ./ring { Ring }
 import ./tiles { Tiles }
@@ -35,9 +36,10 @@ pub fn index(obstacles: [List<Point>]) -> (Figures, Tiles) {
 
   var parts = List<Figure>()
   for thing in sprawling {
-    grain = thing.ring().bounds.extent().max_abs_component() * fineness
-    for stretch in take thing.ring().stretches(grain) { things.push(Figure.sharing(stretch)) }
-    parts.append(tiles.cut(thing.ring().corners(), grain))
+    ring = thing.ring() else continue
+    grain = ring.bounds.extent().max_abs_component() * fineness
+    for stretch in take ring.stretches(grain) { things.push(Figure.of_stretch(stretch)) }
+    parts.append(tiles.cut(ring.corners(), grain))
   }
 
   (Figures.new(things), Tiles { parts: Figures.new(parts) })

@@ -3,7 +3,8 @@
 
 import ./clip
 import ./envelope { Envelope }
-import ./figures { Figure, Figures }
+import ./figure { Figure }
+import ./figures { Figures }
 import ./footprint { Footprint }
 import ./geometry { Point, Rect }
 import ./neighbors { Neighbors }
@@ -56,26 +57,26 @@ pub fn Taken.is_clear(self, mark: [Point], distance: F64) -> Bool {
 
   if @tiles.cover(mark[0]) { return false }
   reach = Reach.around(mark, distance)
-  @walk_near(reach, thing => stop_if(comes_within(thing.ring(), mark, distance))) is :go_on
+  @walk_near(reach, thing => stop_if(comes_within(thing, mark, distance))) is :go_on
 }
 
-fn comes_within(thing: Ring, mark: [Point], distance: F64) -> Bool {
-  points = clip.part_near(mark, thing.bounds, distance)
+fn comes_within(thing: Figure, mark: [Point], distance: F64) -> Bool {
+  points = clip.part_near(mark, thing.ring_bounds(), distance)
   if points.is_empty() { return false }
   nearby = Ring.new(points)
-  not thing.is_apart_from(nearby, distance + gap_error(thing.bounds, nearby.bounds))
+  not thing.is_apart_from(nearby, distance + gap_error(thing.ring_bounds(), nearby.bounds))
 }
 
 // Whether anything taken is within the spacing of the bounds, by more than rounding could explain.
 pub fn Taken.crowds(self, bounds: Rect) -> Bool {
   if @tiles.cover(bounds.center()) { return true }
   reach = Reach.around(bounds.corners(), @spacing)
-  @walk_near(reach, thing => stop_if(is_crowding(thing.ring(), bounds, @spacing))) is :stop
+  @walk_near(reach, thing => stop_if(is_crowding(thing, bounds, @spacing))) is :stop
 }
 
-fn is_crowding(thing: Ring, bounds: Rect, spacing: F64) -> Bool {
-  gap = thing.nearest(Footprint.covering(bounds), bounds.center()).gap
-  gap < spacing - gap_error(thing.bounds, bounds) or thing.winding(bounds.center()) != 0
+fn is_crowding(thing: Figure, bounds: Rect, spacing: F64) -> Bool {
+  gap = thing.edges().nearest(Footprint.covering(bounds), bounds.center()).gap
+  gap < spacing - gap_error(thing.ring_bounds(), bounds) or thing.fills(bounds.center())
 }
 
 // Returns the things that could limit the clearance of a box in the region. Those are within the
@@ -108,8 +109,8 @@ pub fn Taken.neighbors(self, region: Region) -> Neighbors {
 fn smothers(thing: Figure, bounds: Rect, spacing: F64) -> Bool {
   depth_needed = bounds.radius() - spacing
   if thing.envelope.box.inner_radius() <= depth_needed { return false }
-  gap = thing.ring().nearest(Footprint.point(), bounds.center()).gap
-  depth = if thing.ring().winding(bounds.center()) != 0 { gap } else { -gap }
+  gap = thing.edges().nearest(Footprint.point(), bounds.center()).gap
+  depth = if thing.fills(bounds.center()) { gap } else { -gap }
   depth > depth_needed
 }
 
@@ -144,7 +145,7 @@ fn Reach.walk(self, things: Figures, visit: fn(Figure) -> Next) -> ignorable Nex
 
 fn Reach.walk_marks(self, marks: Figures, visit: fn(Figure) -> Next) -> Next {
   @walk(marks, mark => {
-    points = clip.part_near(mark.ring().corners(), @window, @distance)
+    points = clip.part_near(mark.corners(), @window, @distance)
     if points.is_empty() { :go_on } else { visit(Figure.new(Ring.new(points))) }
   })
 }
@@ -161,6 +162,6 @@ fn Reach.may_meet(self, part: Envelope) -> Bool {
 // Whether a thing that's thicker than the area keeps further than `distance` from it.
 fn goes_around(thing: Figure, area: Envelope, distance: F64) -> Bool {
   thing.envelope.box.inner_radius() > area.box.half.max_abs_component()
-    and thing.ring().walk_edges(area, distance, _ => :stop) is :go_on
-    and thing.ring().winding(area.center) == 0
+    and thing.edges().walk(area, distance, _ => :stop) is :go_on
+    and not thing.fills(area.center)
 }

@@ -35,7 +35,7 @@ test "a shape's neighbors are the dots within the spacing of it, as obstacles or
   var taken = Taken.new(dots[..100], between(edit rng, 0.0, 3.0))
   for dot in dots[100..] { taken.add(dot) }
 
-  found = taken.neighbors(region).things.items().map(thing => thing.ring().corners()[0])
+  found = taken.neighbors(region).things.items().map(thing => thing.corners()[0])
   rings = [scene.outline, copy region.bounds().corners()[..]] + scene.holes
   for dot in dots {
     spot = [dot[0]; 4]

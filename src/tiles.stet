@@ -5,9 +5,10 @@
 
 import ./clip
 import ./envelope { Envelope }
-import ./figures { Figure, Figures }
+import ./figure { Figure }
+import ./figures { Figures }
 import ./geometry { Point, Rect }
-import ./ring { Nearest, Ring }
+import ./ring { Ring }
 import ./rounding
 import ./walk { stop_if }
 
@@ -20,7 +21,7 @@ pub data Tiles { parts: Figures }
 pub fn Tiles.cover(self, point: Point) -> Bool {
   @parts.walk(
     envelope => envelope.contains(point),
-    tile => stop_if(is_well_inside(tile.ring().bounds, point) and tile.ring().winding(point) != 0),
+    tile => stop_if(is_well_inside(tile.ring_bounds(), point) and tile.fills(point)),
   ) is :stop
 }
 

@@ -16,7 +16,7 @@ test "a ring's tiles cover what it fills, even along their cuts" (seed: u64) {
     var point = (random_point(edit rng, 50.0) + offset) * scale
     if not parts.is_empty() and rng.below(4) > 0 {
       // This is on a side of a tile's bounds, or a rounding error from it.
-      bounds = parts[rng.below(parts.size)].ring().bounds
+      bounds = parts[rng.below(parts.size)].ring_bounds()
       side = rng.below(4)
       on_side = bounds.corners()[side].mix(bounds.corners()[(side + 1) % 4], rng.float())
       point = on_side * (1.0 + F64(rng.below(5) - 2) * F64.epsilon())
@@ -38,12 +38,12 @@ test "a line that goes there and back has no tiles, wherever it starts" {
 test "a curved band's tiles lie close around it" {
   (outer, inner) = (circle(vec2(0.0, 0.0), 1002.0, 360), circle(vec2(0.0, 0.0), 1000.0, 360))
   for tile in cut(outer + inner.reversed(), 2.0) {
-    expect tile.ring().enclose().box.inner_radius() < 5.0
+    expect tile.edges().enclose().box.inner_radius() < 5.0
   }
 }
 
 test "a scribble's tiles have only a few times its points" {
   var rng = random.new(1)
   scribble = List.filled_by(3000, _ => random_point(edit rng, 50.0))
-  expect cut(scribble, 0.1).sum(tile => tile.ring().corners().size) < 10 * scribble.size
+  expect cut(scribble, 0.1).sum(tile => tile.corners().size) < 10 * scribble.size
 }
