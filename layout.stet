@@ -130,9 +130,9 @@ fn settle(
   taken: Taken,
 ) -> MapPlacement {
   claim covers_nothing(result, taken)
-  claim is_acceptable_entry(entry, precision, viewport, taken.margin)
+  claim is_acceptable_entry(entry, precision, viewport, taken.margin())
     == (result is not :invalid(_) or result is :invalid(:placing(:failed_check)))
-  claim if is_acceptable_entry(entry, precision, viewport, taken.margin) {
+  claim if is_acceptable_entry(entry, precision, viewport, taken.margin()) {
     (result is :hidden) == (place(entry.shape, precision, viewport) is :hidden)
       and reports(result, place_among(taken, entry.shape, precision, viewport))
   }
@@ -143,7 +143,7 @@ fn settle(
     else => true
   }
 
-  if entry.find_problem(precision, viewport, taken.margin) is some(problem) {
+  if entry.find_problem(precision, viewport, taken.margin()) is some(problem) {
     return :invalid(problem)
   }
 

@@ -25,7 +25,7 @@ spec fn are_settled_in_order(
 
 spec fn taken_after(start: Taken, placements: [MapPlacement]) -> Taken? {
   claim if result is some(taken) {
-    identical(taken.spacing, start.spacing) and identical(taken.margin, start.margin)
+    identical(taken.spacing, start.spacing) and identical(taken.margin(), start.margin())
   }
 
   last = placements.last() else return start

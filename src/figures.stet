@@ -4,7 +4,7 @@ import ./envelope { Envelope }
 import ./figure { Figure }
 import ./footprint { Footprint }
 import ./geometry { Point, Segment }
-import ./polyline { Nearest }
+import ./polyline { Nearest, Wall }
 import ./ring { Ring }
 import ./span { Span }
 import ./walk { Next, stop_if }
@@ -130,6 +130,14 @@ pub fn Figures.over(self, point: Point, shortest: F64) -> List<Cover> {
   )
 
   found
+}
+
+// The gap is infinite if there are no figures.
+pub fn Figures.nearest_to(self, point: Point) -> Nearest {
+  nowhere = Wall { chord: Segment { from: point, to: point }, spread: F64.infinity() }
+  var nearest = Nearest { wall: nowhere, gap: F64.infinity() }
+  @find_nearer(Footprint.point(), point, edit nearest)
+  nearest
 }
 
 // Replaces `nearest` if a wall of one of the figures is nearer.

@@ -60,14 +60,14 @@ pub fn visible_bounds(outline: [Point], viewport: Rect?) -> Rect? {
 
 // Returns what its neighbors leave of a region that had none.
 pub fn Region.among(take self, take neighbors: Neighbors) -> Region {
-  margin = max(@margin, neighbors.margin)
+  margin = max(@margin, neighbors.margin())
   Region { ..self, neighbors, margin }
 }
 
 pub fn Region.bounds(self) -> Rect { @frame.bounds }
 
 pub fn Region.contains(self, point: Point) -> Bool {
-  @is_in_shape(point) and not (@neighbors is some(near) and near.cover(point))
+  @is_in_shape(point) and not (@neighbors is some(near) and near.things.cover(point))
 }
 
 // Where rings cross themselves or each other, fill rules disagree. This accepts only the points
@@ -76,14 +76,11 @@ fn Region.is_in_shape(self, point: Point) -> Bool {
   @frame.bounds.contains(point) and @outline.winding(point) % 2 != 0 and not @holes.cover(point)
 }
 
-// Returns the holes, taken things and tiles that go around the point, apart from any that are
-// shorter than `shortest`. For a point on a tile's edge, that tile may be a mistake.
+// Returns rings that go around the point and have nothing visible in them, apart from any that are
+// shorter than `shortest`. For a point on a ring's edge, that ring may be a mistake.
 pub fn Region.rings_over(self, point: Point, shortest: F64) -> List<Cover> {
   var found = @holes.over(point, shortest)
-  if @neighbors is some(near) {
-    found.append(near.things.over(point, shortest))
-    found.append(near.tiles.parts.over(point, shortest))
-  }
+  if @neighbors is some(near) { found.append(near.things.over(point, shortest)) }
 
   found
 }

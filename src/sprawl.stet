@@ -8,6 +8,8 @@ import ./figure { Figure }
 import ./figures { Figures }
 import ./geometry { Point }
 import ./ring { Ring }
+import ./rounding
+import ./solids { Solids }
 import ./tiles { Tiles }
 
 // A stretch or a tile is thin enough at this fraction of its ring's longer side.
@@ -16,8 +18,7 @@ const fineness = 1.0 / 1024.0
 // Looking at this many hollow rings, one within another, is cheaper than cutting them up.
 const most_nested = 6
 
-// Returns the whole obstacles and the stretches, and then the tiles.
-pub fn index(obstacles: [List<Point>]) -> (Figures, Tiles) {
+pub fn index(obstacles: [List<Point>]) -> Solids {
   var things = List<Figure>(), hollow = List<Figure>(), sprawling = List<Figure>()
   for ring in obstacles {
     if ring.is_empty() { continue }
@@ -42,7 +43,7 @@ pub fn index(obstacles: [List<Point>]) -> (Figures, Tiles) {
     parts.append(tiles.cut(ring.corners(), grain))
   }
 
-  (Figures.new(things), Tiles { parts: Figures.new(parts) })
+  Solids.new(things, Tiles.new(parts), rounding.margin_of_rings(obstacles))
 }
 
 // The thing is one of `all`, and counts itself.

@@ -2,41 +2,33 @@
 // called marks here. All of them are solid.
 
 import ./clip
-import ./envelope { Envelope }
 import ./figure { Figure }
 import ./figures { Figures }
 import ./footprint { Footprint }
 import ./geometry { Point, Rect }
 import ./neighbors { Neighbors }
+import ./reach { Reach }
 import ./region { Region }
 import ./ring { Ring }
 import ./rounding { gap_error }
+import ./solids { Solids }
 import ./sprawl
-import ./tiles { Tiles }
-import ./walk { Next, gather, stop_if }
+import ./walk { Next, stop_if }
 
 pub type Taken {
-  // An obstacle that sprawls is here as stretches, and what it fills is in `tiles`.
-  obstacles: Figures,
-  tiles: Tiles,
+  obstacles: Solids,
   // A group can't be added to, so the marks are in several, whose sizes are falling powers of two.
   // Then each mark is only regrouped about log n times.
   marks: List<Figures>,
   pub readonly spacing: F64,
-  // The rounding margin of the obstacles.
-  pub readonly margin: F64,
 }
 
 pub fn Taken.new(obstacles: [List<Point>], spacing: F64) -> Taken {
-  (things, fills) = sprawl.index(obstacles)
-  Taken {
-    obstacles: things,
-    tiles: fills,
-    marks: [],
-    spacing,
-    margin: rounding.margin_of_rings(obstacles),
-  }
+  Taken { obstacles: sprawl.index(obstacles), marks: [], spacing }
 }
+
+// Returns the rounding margin of the obstacles.
+pub fn Taken.margin(self) -> F64 { @obstacles.margin }
 
 // The mark has to be convex.
 pub fn Taken.add(edit self, mark: [Point]) {
@@ -55,9 +47,8 @@ pub fn Taken.add(edit self, mark: [Point]) {
 pub fn Taken.is_clear(self, mark: [Point], distance: F64) -> Bool {
   require mark.size > 0
 
-  if @tiles.cover(mark[0]) { return false }
   reach = Reach.around(mark, distance)
-  @walk_near(reach, thing => stop_if(comes_within(thing, mark, distance))) is :go_on
+  not @intrudes(reach, mark[0], thing => comes_within(thing, mark, distance))
 }
 
 fn comes_within(thing: Figure, mark: [Point], distance: F64) -> Bool {
@@ -69,9 +60,8 @@ fn comes_within(thing: Figure, mark: [Point], distance: F64) -> Bool {
 
 // Whether anything taken is within the spacing of the bounds, by more than rounding could explain.
 pub fn Taken.crowds(self, bounds: Rect) -> Bool {
-  if @tiles.cover(bounds.center()) { return true }
   reach = Reach.around(bounds.corners(), @spacing)
-  @walk_near(reach, thing => stop_if(is_crowding(thing, bounds, @spacing))) is :stop
+  @intrudes(reach, bounds.center(), thing => is_crowding(thing, bounds, @spacing))
 }
 
 fn is_crowding(thing: Figure, bounds: Rect, spacing: F64) -> Bool {
@@ -92,17 +82,7 @@ pub fn Taken.neighbors(self, region: Region) -> Neighbors {
     stop_if(smothers(thing, bounds, @spacing))
   })
 
-  var parts = List<Figure>()
-  Reach { ..reach, distance: 0.0 }.walk(@tiles.parts, tile => gather(edit parts, tile))
-
-  // A mark has been cut down, so its coordinates only exceed the shape's by the spacing.
-  margin = max(@margin, rounding.spacing_margin(@spacing))
-  Neighbors {
-    things: Figures.new(things),
-    tiles: Tiles { parts: Figures.new(parts) },
-    spacing: @spacing,
-    margin,
-  }
+  Neighbors { things: @obstacles.narrowed(reach, things), spacing: @spacing }
 }
 
 // Whether the thing is within the spacing of every point in the circle around the bounds.
@@ -114,54 +94,29 @@ fn smothers(thing: Figure, bounds: Rect, spacing: F64) -> Bool {
   depth > depth_needed
 }
 
-// Visits what's taken and may be in reach. A mark may be cut down to the part that is.
-fn Taken.walk_near(self, reach: Reach, visit: fn(Figure) -> Next) -> ignorable Next {
-  next = reach.walk(@obstacles, thing => {
-    if goes_around(thing, reach.area, reach.distance + @margin) { :go_on } else { visit(thing) }
-  })
+// Whether anything taken is too near the reach's ring, which has the point `inside` in it.
+fn Taken.intrudes(self, reach: Reach, inside: Point, is_too_near: fn(Figure) -> Bool) -> Bool {
+  @obstacles.intrude(reach, inside, is_too_near)
+    or @walk_marks(reach, mark => stop_if(is_too_near(mark))) is :stop
+}
 
-  if next is :stop { return :stop }
+fn Taken.walk_near(self, reach: Reach, visit: fn(Figure) -> Next) -> ignorable Next {
+  if @obstacles.walk(reach, visit) is :stop { :stop } else { @walk_marks(reach, visit) }
+}
+
+// Visits the part of each mark that may be in reach.
+fn Taken.walk_marks(self, reach: Reach, visit: fn(Figure) -> Next) -> Next {
   for group in @marks {
-    if reach.walk_marks(group, visit) is :stop { return :stop }
+    next = group.walk(
+      part => reach.may_meet(part),
+      mark => {
+        points = clip.part_near(mark.corners(), reach.window, reach.distance)
+        if points.is_empty() { :go_on } else { visit(Figure.new(Ring.new(points))) }
+      },
+    )
+
+    if next is :stop { return :stop }
   }
 
   :go_on
-}
-
-// What's within `distance` of some points, which `area` and `window` are both around. If there's a
-// region, it also has to be that near its shape, which may fill very little of its bounds.
-data Reach { area: Envelope, window: Rect, distance: F64, region: read Region? = none }
-
-fn Reach.around(points: [Point], distance: F64) -> Reach {
-  require points.size > 0
-
-  Reach { area: Envelope.of_path(points), window: Rect.around(points), distance }
-}
-
-// Visits the things that may be in reach.
-fn Reach.walk(self, things: Figures, visit: fn(Figure) -> Next) -> ignorable Next {
-  things.walk(part => @may_meet(part), visit)
-}
-
-fn Reach.walk_marks(self, marks: Figures, visit: fn(Figure) -> Next) -> Next {
-  @walk(marks, mark => {
-    points = clip.part_near(mark.corners(), @window, @distance)
-    if points.is_empty() { :go_on } else { visit(Figure.new(Ring.new(points))) }
-  })
-}
-
-fn Reach.may_meet(self, part: Envelope) -> Bool {
-  if not part.may_be_within(@distance, @area) { return false }
-
-  // The shape is slower to ask, and would seldom rule out a part that's thicker than its bounds.
-  region = @region else return true
-  part.box.inner_radius() > @area.box.half.max_abs_component()
-    or region.may_be_within(@distance, part)
-}
-
-// Whether a thing that's thicker than the area keeps further than `distance` from it.
-fn goes_around(thing: Figure, area: Envelope, distance: F64) -> Bool {
-  thing.envelope.box.inner_radius() > area.box.half.max_abs_component()
-    and thing.edges().walk(area, distance, _ => :stop) is :go_on
-    and not thing.fills(area.center)
 }

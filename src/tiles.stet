@@ -6,16 +6,36 @@
 import ./clip
 import ./envelope { Envelope }
 import ./figure { Figure }
-import ./figures { Figures }
+import ./figures { Cover, Figures }
 import ./geometry { Point, Rect }
+import ./reach { Reach }
 import ./ring { Ring }
 import ./rounding
-import ./walk { stop_if }
+import ./walk { gather, stop_if }
 
 // This leaves both sides of a tile about a thousandth of its ring's longer one.
 const most_halvings = 20
 
-pub data Tiles { parts: Figures }
+pub type Tiles { parts: Figures }
+
+// The parts come from `cut`.
+pub fn Tiles.new(take parts: List<Figure>) -> Tiles { Tiles { parts: Figures.new(parts) } }
+
+// Returns the tiles that may be in reach.
+pub fn Tiles.within(self, reach: Reach) -> Tiles {
+  var found = List<Figure>()
+  @parts.walk(part => reach.may_meet(part), tile => gather(edit found, tile))
+  Tiles.new(found)
+}
+
+// Returns the tiles that go around the point, apart from any that are shorter than `shortest`. For
+// a point on a tile's edge, that tile may be a mistake.
+pub fn Tiles.over(self, point: Point, shortest: F64) -> List<Cover> { @parts.over(point, shortest) }
+
+// Returns how far the point is from the nearest edge of a tile, or none if it isn't covered.
+pub fn Tiles.depth(self, point: Point) -> F64? {
+  if @cover(point) { @parts.nearest_to(point).gap } else { none }
+}
 
 // Whether the point is in what the rings fill.
 pub fn Tiles.cover(self, point: Point) -> Bool {

@@ -10,7 +10,7 @@ test "a ring's tiles cover what it fills, even along their cuts" (seed: u64) {
   plain = shapes.random_winding_ring(edit rng)
   offset = [vec2(0.0, 0.0), origin][rng.below(2)]
   parts = cut(shapes.moved(plain, scale, offset), [0.1, 3.0][rng.below(2)] * scale)
-  tiles = Tiles { parts: Figures.new(parts) }
+  tiles = Tiles.new(parts)
 
   for _ in 0..100 {
     var point = (random_point(edit rng, 50.0) + offset) * scale
