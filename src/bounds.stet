@@ -4,21 +4,13 @@
 // tested against a model.
 
 import ./blocking
-import ./bundles
+import ./budget { Budget, most_bundles }
 import ./footprint { Footprint }
 import ./geometry { Point, Rect, Segment }
 import ./pieces { Piece }
 import ./polyline { Wall }
 import ./region { Region }
 import ./rounding
-
-// A cell that more bundles of edges cross than this is cheaper to split than to cut into pieces,
-// unless they lie side by side.
-const most_bundles = 8
-
-// Cutting takes time in proportion to the square of the number of edges. So a cell with more than
-// this many side by side is split first.
-const most_side_by_side = 1024
 
 // What was learned by trying the box at one point. If the box fits there, `score` is its clearance.
 // Either way, a spot at a distance d has no more clearance than score + d.
@@ -60,31 +52,26 @@ pub fn estimate_cell(
     bound = min(bound, bound_by_walls([a.wall, b.wall, c.wall, d.wall], rect.corners(), box))
   }
 
-  // Splitting would settle the outside of the shape only once the radius was down to this. The more
-  // cells that would take, the more cuts are worth making instead.
-  settling_radius = target + box.inner_radius()
-  most_cuts = (radius / settling_radius / 2.0).to_int_clamped(0, 1 << 40)
-  if bound > target and is_found_blocked(region, corners, most_cuts) {
+  budget = Budget.for_cell(radius, settling_radius: target + box.inner_radius())
+  if bound > target and is_found_blocked(region, corners, budget) {
     return Estimate { bound: min(bound, region.margin) }
   }
 
   if bound > target
-      and most_cuts >= most_bundles
-      and bound_by_pieces(region, box, rect, most_cuts, target) is some(tighter) {
+      and budget.allows_cutting()
+      and bound_by_pieces(region, box, rect, budget, target) is some(tighter) {
     return Estimate { ..tighter, bound: min(bound, tighter.bound) }
   }
 
   Estimate { bound }
 }
 
-// Whether a cell that seems to have nothing visible in it is quickly shown to have none. Splitting
-// it could take a cell for each cut each way, and this may take a small part of that many steps.
-fn is_found_blocked(region: Region, corners: [Sample; 4], most_cuts: Size) -> Bool {
-  side = min(most_cuts / 8, 1 << 30)
-  side >= 2
-    and corners.any(corner => not corner.is_inside)
+// Whether a cell that seems to have nothing visible in it is shown to have none, within the budget.
+fn is_found_blocked(region: Region, corners: [Sample; 4], budget: Budget) -> Bool {
+  most_steps = budget.survey_steps() else return false
+  corners.any(corner => not corner.is_inside)
     and corners.all(corner => corner.score <= region.margin)
-    and blocking.is_blocked(region, Rect { min: corners[0].at, max: corners[2].at }, side * side)
+    and blocking.is_blocked(region, Rect { min: corners[0].at, max: corners[2].at }, most_steps)
 }
 
 // Bounds the clearance over the convex polygon with these corners.
@@ -126,10 +113,10 @@ fn bound_by_pieces(
   region: Region,
   box: Footprint,
   rect: Rect,
-  most_cuts: Size,
+  budget: Budget,
   target: F64,
 ) -> Estimate? {
-  edges = try edges_to_cut_along(region, rect, most_cuts)
+  edges = try edges_to_cut_along(region, rect, budget)
   walls = edges.map(edge => Wall { chord: edge, spread: 0.0 })
   var estimate = Estimate { bound: -F64.infinity() }, best_score = 0.0
   for piece in pieces.cut(rect, edges, rounding.cut_tolerance(region.margin)) {
@@ -168,28 +155,19 @@ fn bound_of_piece(
 
 // Returns all the edges that cross a cell, or none if it's cheaper to split. It asks for a few at
 // first, since a large cell may have millions.
-fn edges_to_cut_along(region: Region, rect: Rect, most_cuts: Size) -> List<Segment>? {
+fn edges_to_cut_along(region: Region, rect: Rect, budget: Budget) -> List<Segment>? {
   // If one were left out, a piece could be partly inside and be dropped for its middle.
   claim if result is some(edges) { are_all_near(edges, region, rect) }
 
   var most = most_bundles
   loop {
-    decreases max(most_cuts, most_side_by_side) - most
+    decreases budget.most_cuts() - most
 
     edges = region.edges_near(Footprint.covering(rect), rect.center(), most + 1)
-    if not is_worth_cutting(edges, rect, most_cuts) { return none }
+    if not budget.allows_cuts_along(edges, rect) { return none }
     if edges.size <= most { return edges }
     most = 2 * most + 1
   }
-}
-
-fn is_worth_cutting(edges: [Segment], rect: Rect, most_cuts: Size) -> Bool {
-  if edges.size <= most_cuts and not bundles.exceed(edges, rect, most_bundles) { return true }
-
-  // Splitting would have to work its way along every corridor between these edges, where cutting
-  // makes each of them one piece. So more cuts are worth making.
-  edges.size <= min(8 * most_cuts, most_side_by_side)
-    and bundles.lie_side_by_side(edges, rect, most_bundles)
 }
 
 // The claim above is written in terms of this definition, which is never compiled.

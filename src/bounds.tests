@@ -3,6 +3,7 @@ import vectors { vec2 }
 import ../tests/model { Scene }
 import ../tests/shapes { between, random_point, region_of }
 import ../test/support/outlines { rectangle }
+import ./budget { most_side_by_side }
 
 fn bound_for(region: Region, box: Footprint, rect: Rect, target: F64) -> F64 {
   [a, b, c, d] = rect.corners()
@@ -17,7 +18,11 @@ fn bound_for(region: Region, box: Footprint, rect: Rect, target: F64) -> F64 {
 
 fn tightest_bound(region: Region, box: Footprint, rect: Rect) -> F64 {
   bound = bound_for(region, box, rect, 1e-6)
-  min(bound, bound_by_pieces(region, box, rect, 1000, -F64.infinity())?.bound else bound)
+  min(
+    bound,
+    bound_by_pieces(region, box, rect, Budget { cells_across: 1000 }, -F64.infinity())?.bound
+      else bound,
+  )
 }
 
 test "a sample's score limits the clearance around it, from inside or outside" {
@@ -180,7 +185,8 @@ test "a crowded cell is cut along every edge in it, and its bound covers its wid
     }
   }
 
-  edges = edges_to_cut_along(region, cell, 1 << 20) else panic("the cell is worth cutting")
+  edges = edges_to_cut_along(region, cell, Budget { cells_across: 1 << 20 })
+    else panic("the cell is worth cutting")
   expect edges.sorted_by(edge => edge.from.x) == crossing.sorted_by(edge => edge.from.x)
   expect bound_for(region, Footprint.point(), cell, 1e-3).is_near(room, 1e-9)
 }
