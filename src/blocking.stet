@@ -63,27 +63,41 @@ fn Survey.find_opening(self, rect: Rect, most_steps: Int) -> Segment? {
 }
 
 fn Survey.judge(self, piece: Piece) -> Verdict {
+  if piece.corners.is_empty() { return :blocked }
+  if @halving_cut(piece) is some(line) { return :cut(line) }
+  area = Envelope.of_path(piece.corners)
+  if @best_blocker(piece.middle(), area.box) is some(blocker) {
+    @judge_under(blocker, piece, area)
+  } else {
+    @judge_unblocked(piece)
+  }
+}
+
+// Returns a diagonal of the piece, if it has too many corners.
+fn Survey.halving_cut(self, piece: Piece) -> Line? {
   corners = piece.corners
-  if corners.is_empty() { return :blocked }
-  diagonal = Segment { from: corners[0], to: corners[corners.size / 2] }
-  if corners.size > most_corners and @cut_along(diagonal, piece) is some(line) { return :cut(line) }
+  if corners.size <= most_corners { return none }
+  @cut_along(Segment { from: corners[0], to: corners[corners.size / 2] }, piece)
+}
 
-  area = Envelope.of_path(corners)
-  blocker = @best_blocker(piece.middle(), area.box) else return @judge_unblocked(piece)
-
+// The blocker has the piece's middle, and so has all of the piece unless its edges pass through it.
+// `area` is the piece's envelope.
+fn Survey.judge_under(self, blocker: Blocker, piece: Piece, area: Envelope) -> Verdict {
   // Most edges have something visible beside them, so one is tried before all are gathered.
   first = @crossings(blocker.ring, piece, area, 1).first() else return :blocked
   if @is_exposed(first) { return :open(first.part) }
 
-  var crossings = @crossings(blocker.ring, piece, area)
-  if blocker.is_outline {
-    crossings = parity.unpaired(crossings)
-  } else if crossings.size > few_cuts
-      and @is_outline_retraced(blocker.ring, crossings, piece, area) {
-    return :blocked
-  }
+  borders = @borders(blocker, piece, area)
+  if borders.get(borders.size / 2) is some(median) { :cut(median.line) } else { :blocked }
+}
 
-  if crossings.get(crossings.size / 2) is some(median) { :cut(median.line) } else { :blocked }
+// Returns the blocker's edges in the piece that may have room beyond them. A retraced edge has
+// none, whether the outline runs along itself or a hole runs along the outline.
+fn Survey.borders(self, blocker: Blocker, piece: Piece, area: Envelope) -> List<Crossing> {
+  crossings = @crossings(blocker.ring, piece, area)
+  if blocker.is_outline { return parity.unpaired(crossings) }
+  if crossings.size <= few_cuts { return crossings }
+  if @is_outline_retraced(blocker.ring, crossings, piece, area) { [] } else { crossings }
 }
 
 // Whether the hole is wherever the outline has its inside, all over the piece. A visible point is
