@@ -51,6 +51,9 @@ MapProblem is Shown {
   }
 }
 
+// What a caller asks of every shape on a map.
+data Settings { precision: F64, viewport: Rect?, offsets: [Point], pixel_size: F64? }
+
 // Returns one placement for each shape, in the same order, so give the most important first. Each
 // is placed as by `place`, but further than `spacing` from the obstacles and from the earlier
 // shapes' labels, callout texts and leaders. An obstacle is a ring that's read as a hole is. A
@@ -67,23 +70,18 @@ pub fn lay_out(
   offsets: [Point] = [],
   pixel_size: F64? = none,
 ) -> List<MapPlacement> {
+  spec asked = Settings { precision, viewport, offsets, pixel_size }
+
   claim result.size == shapes.size
-  claim if is_acceptable_map(obstacles, spacing, offsets, pixel_size) {
-    are_settled_in_order(
-      result,
-      shapes,
-      precision,
-      viewport,
-      offsets,
-      pixel_size,
-      Taken.new(obstacles, spacing),
-    )
+  claim if is_acceptable_map(obstacles, spacing, asked) {
+    are_settled_in_order(result, shapes, asked, Taken.new(obstacles, spacing))
   } else {
-    find_map_problem(obstacles, spacing, offsets, pixel_size) is some(problem)
+    find_map_problem(obstacles, spacing, asked) is some(problem)
       and every placement in result { identical(placement, :invalid(problem)) }
   }
 
-  if find_map_problem(obstacles, spacing, offsets, pixel_size) is some(problem) {
+  settings = Settings { precision, viewport, offsets, pixel_size }
+  if find_map_problem(obstacles, spacing, settings) is some(problem) {
     return List.filled(shapes.size, :invalid(problem))
   }
 
@@ -91,17 +89,9 @@ pub fn lay_out(
   for done, entry in shapes {
     invariant placements.size == done
     invariant identical(some(taken), taken_after(Taken.new(obstacles, spacing), placements))
-    invariant are_settled_in_order(
-      placements,
-      shapes,
-      precision,
-      viewport,
-      offsets,
-      pixel_size,
-      Taken.new(obstacles, spacing),
-    )
+    invariant are_settled_in_order(placements, shapes, settings, Taken.new(obstacles, spacing))
 
-    placement = settle_and_nudge(entry, precision, viewport, offsets, pixel_size, taken)
+    placement = settle_and_nudge(entry, settings, taken)
     taken = with_marks_of(placement, taken)
     placements.push(placement)
   }
@@ -122,36 +112,28 @@ fn with_marks_of(placement: MapPlacement, take taken: Taken) -> Taken {
   taken
 }
 
-fn settle(
-  entry: MapShape,
-  precision: F64,
-  viewport: Rect?,
-  offsets: [Point],
-  taken: Taken,
-) -> MapPlacement {
+fn settle(entry: MapShape, settings: Settings, taken: Taken) -> MapPlacement {
   claim covers_nothing(result, taken)
-  claim is_acceptable_entry(entry, precision, viewport, taken.margin())
+  claim is_acceptable_entry(entry, settings, taken.margin())
     == (result is not :invalid(_) or result is :invalid(:placing(:failed_check)))
-  claim if is_acceptable_entry(entry, precision, viewport, taken.margin()) {
-    (result is :hidden) == (place(entry.shape, precision, viewport) is :hidden)
-      and reports(result, place_among(taken, entry.shape, precision, viewport))
+  claim if is_acceptable_entry(entry, settings, taken.margin()) {
+    (result is :hidden) == (place(entry.shape, settings.precision, settings.viewport) is :hidden)
+      and reports(result, place_among(entry.shape, settings, taken))
   }
 
   claim match result {
-    :callout(callout) => is_first_usable(callout, entry, viewport, offsets, taken)
-    :point(anchor) => none_usable(anchor, entry, viewport, offsets, taken)
+    :callout(callout) => is_first_usable(callout, entry, settings, taken)
+    :point(anchor) => none_usable(anchor, entry, settings.viewport, settings.offsets, taken)
     else => true
   }
 
-  if entry.find_problem(precision, viewport, taken.margin()) is some(problem) {
-    return :invalid(problem)
-  }
+  if entry.find_problem(settings, taken.margin()) is some(problem) { return :invalid(problem) }
 
-  placement = place_among(taken, entry.shape, precision, viewport) else return :covered
+  placement = place_among(entry.shape, settings, taken) else return :covered
   match placement {
     :label(label) => :label(label)
     :callout(anchor) => {
-      if first_callout(entry, anchor, viewport, offsets, taken) is some(callout) {
+      if first_callout(entry, anchor, settings, taken) is some(callout) {
         :callout(callout)
       } else {
         :point(anchor)
@@ -163,28 +145,30 @@ fn settle(
 }
 
 // Returns none if the shape is covered.
-fn place_among(taken: Taken, shape: Shape, precision: F64, viewport: Rect?) -> Placement? {
+fn place_among(shape: Shape, settings: Settings, taken: Taken) -> Placement? {
   claim if result is some(found) {
-    is_safe(found, shape, viewport) and keeps_spacing(found, taken)
+    is_safe(found, shape, settings.viewport) and keeps_spacing(found, taken)
   }
 
-  claim (result is some(:hidden)) == (place(shape, precision, viewport) is :hidden)
-  claim if is_undisturbed(taken, shape, precision, viewport) {
-    identical(result, some(place(shape, precision, viewport)))
+  claim (result is some(:hidden))
+    == (place(shape, settings.precision, settings.viewport) is :hidden)
+  claim if is_undisturbed(shape, settings, taken) {
+    identical(result, some(place(shape, settings.precision, settings.viewport)))
   } else {
-    wastes_none_left(result, taken, shape, precision, viewport)
+    wastes_none_left(result, shape, settings, taken)
   }
 
   // Whether a shape is hidden mustn't depend on the map, whose rounding margin may be far wider.
-  alone = place(shape, precision, viewport)
+  alone = place(shape, settings.precision, settings.viewport)
   if alone is :hidden | :invalid(_) { return alone }
-  bounds = visible_bounds(shape.outline, viewport) else return alone
+  bounds = visible_bounds(shape.outline, settings.viewport) else return alone
   if not taken.crowds(bounds) and keeps_spacing(alone, taken) { return alone }
 
-  whole = Region.new(shape.outline, shape.holes, viewport) else return alone
-  found = try choose_uncovered(whole.among(taken.neighbors(whole)), shape.alternatives, precision)
+  whole = Region.new(shape.outline, shape.holes, settings.viewport) else return alone
+  left = whole.among(taken.neighbors(whole))
+  found = try choose_uncovered(left, shape.alternatives, settings.precision)
   if keeps_spacing(found, taken) {
-    checked(found, shape, viewport)
+    checked(found, shape, settings.viewport)
   } else {
     :invalid(:failed_check)
   }
@@ -208,24 +192,18 @@ fn keeps_spacing(placement: Placement, taken: Taken) -> Bool {
   }
 }
 
-fn first_callout(
-  entry: MapShape,
-  anchor: Point,
-  viewport: Rect?,
-  offsets: [Point],
-  taken: Taken,
-) -> Callout? {
+fn first_callout(entry: MapShape, anchor: Point, settings: Settings, taken: Taken) -> Callout? {
   claim if result is some(callout) {
-    identical(callout.point, anchor) and is_first_usable(callout, entry, viewport, offsets, taken)
+    identical(callout.point, anchor) and is_first_usable(callout, entry, settings, taken)
   } else {
-    none_usable(anchor, entry, viewport, offsets, taken)
+    none_usable(anchor, entry, settings.viewport, settings.offsets, taken)
   }
 
   size = try entry.text
   margin = entry.shape.margin()
-  for index, offset in offsets {
+  for index, offset in settings.offsets {
     callout = callout_at(anchor, index, offset, size)
-    if callout.is_usable(viewport, taken, margin) { return callout }
+    if callout.is_usable(settings.viewport, taken, margin) { return callout }
   }
 
   none
@@ -264,43 +242,39 @@ fn is_well_inside(text: Rect, view: Rect, margin: F64) -> Bool {
   low.x > margin and low.y > margin and high.x > margin and high.y > margin
 }
 
-fn find_map_problem(
-  obstacles: [List<Point>],
-  spacing: F64,
-  offsets: [Point],
-  pixel_size: F64?,
-) -> MapProblem? {
-  claim (result is none) == is_acceptable_map(obstacles, spacing, offsets, pixel_size)
+fn find_map_problem(obstacles: [List<Point>], spacing: F64, settings: Settings) -> MapProblem? {
+  claim (result is none) == is_acceptable_map(obstacles, spacing, settings)
 
   if obstacles.find_where(ring => not is_in_range(ring)) is some(index) {
     return :bad_obstacle(index)
   }
 
-  if offsets.find_where(offset => not is_in_range([offset])) is some(index) {
+  if settings.offsets.find_where(offset => not is_in_range([offset])) is some(index) {
     return :bad_offset(index)
   }
 
   if not is_size(spacing) { return :bad_spacing }
-  if pixel_size is some(size) and not (0.0 < size <= max_coordinate) { return :bad_pixel_size }
+  if settings.pixel_size is some(size) and not (0.0 < size <= max_coordinate) {
+    return :bad_pixel_size
+  }
+
   none
 }
 
-fn MapShape.find_problem(
-  self,
-  precision: F64,
-  viewport: Rect?,
-  obstacle_margin: F64,
-) -> MapProblem? {
-  claim (result is none) == is_acceptable_entry(self, precision, viewport, obstacle_margin)
+fn MapShape.find_problem(self, settings: Settings, obstacle_margin: F64) -> MapProblem? {
+  claim (result is none) == is_acceptable_entry(self, settings, obstacle_margin)
   claim result is not some(:placing(:failed_check))
 
   // The precision is left until last, since the obstacles count toward it.
-  if find_problem(@shape, F64.infinity(), viewport) is some(problem) { return :placing(problem) }
+  if find_problem(@shape, F64.infinity(), settings.viewport) is some(problem) {
+    return :placing(problem)
+  }
+
   if @text is some(size) and not (is_size(size.width) and is_size(size.height)) {
     return :bad_text_size
   }
 
   own_margin = @shape.margin()
   finest = max(finest_precision(own_margin), finest_precision(obstacle_margin))
-  if precision >= finest { none } else { :placing(:bad_precision(finest)) }
+  if settings.precision >= finest { none } else { :placing(:bad_precision(finest)) }
 }

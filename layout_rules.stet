@@ -7,19 +7,13 @@ part of labelfit
 spec fn are_settled_in_order(
   placements: [MapPlacement],
   shapes: [MapShape],
-  precision: F64,
-  viewport: Rect?,
-  offsets: [Point],
-  pixel_size: F64?,
+  settings: Settings,
   start: Taken,
 ) -> Bool {
   placements.size <= shapes.size and every i, placement in placements {
     taken_after(start, placements[..i]) is some(earlier)
-      and settle_and_nudge(shapes[i], precision, viewport, offsets, pixel_size, earlier) returns _
-      and identical(
-        placement,
-        settle_and_nudge(shapes[i], precision, viewport, offsets, pixel_size, earlier),
-      )
+      and settle_and_nudge(shapes[i], settings, earlier) returns _
+      and identical(placement, settle_and_nudge(shapes[i], settings, earlier))
   }
 }
 
@@ -63,22 +57,26 @@ spec fn reports(placement: MapPlacement, found: Placement?) -> Bool {
 }
 
 // The shape has nothing to place, or else nothing taken is near its visible bounds or its name.
-spec fn is_undisturbed(taken: Taken, shape: Shape, precision: F64, viewport: Rect?) -> Bool {
-  alone = place(shape, precision, viewport)
-  bounds = visible_bounds(shape.outline, viewport) else return true
+spec fn is_undisturbed(shape: Shape, settings: Settings, taken: Taken) -> Bool {
+  alone = place(shape, settings.precision, settings.viewport)
+  bounds = visible_bounds(shape.outline, settings.viewport) else return true
   alone is :hidden | :invalid(_) or (not taken.crowds(bounds) and keeps_spacing(alone, taken))
 }
 
 spec fn wastes_none_left(
   found: Placement?,
-  taken: Taken,
   shape: Shape,
-  precision: F64,
-  viewport: Rect?,
+  settings: Settings,
+  taken: Taken,
 ) -> Bool {
-  whole = Region.new(shape.outline, shape.holes, viewport) else return false
+  whole = Region.new(shape.outline, shape.holes, settings.viewport) else return false
   found is some(:invalid(:failed_check))
-    or is_best_in(whole.among(taken.neighbors(whole)), found, shape.alternatives, precision)
+    or is_best_in(
+      whole.among(taken.neighbors(whole)),
+      found,
+      shape.alternatives,
+      settings.precision,
+    )
 }
 
 // The rules of `place` hold in the region, or it's covered.
@@ -106,15 +104,20 @@ spec fn is_best_in(
 spec fn is_first_usable(
   callout: Callout,
   entry: MapShape,
-  viewport: Rect?,
-  offsets: [Point],
+  settings: Settings,
   taken: Taken,
 ) -> Bool {
   size = entry.text else return false
-  used = offsets.get(callout.offset) else return false
+  used = settings.offsets.get(callout.offset) else return false
   identical(callout, callout_at(callout.point, callout.offset, used, size))
-    and callout.is_usable(viewport, taken, entry.shape.margin())
-    and none_usable(callout.point, entry, viewport, offsets[..callout.offset], taken)
+    and callout.is_usable(settings.viewport, taken, entry.shape.margin())
+    and none_usable(
+      callout.point,
+      entry,
+      settings.viewport,
+      settings.offsets[..callout.offset],
+      taken,
+    )
 }
 
 spec fn none_usable(
@@ -168,53 +171,21 @@ spec fn is_measured(label: Label, shape: Shape, viewport: Rect?, taken: Taken) -
 }
 
 // The limits that README.md gives, written apart from the code that tests them.
-spec fn is_acceptable_map(
-  obstacles: [List<Point>],
-  spacing: F64,
-  offsets: [Point],
-  pixel_size: F64?,
-) -> Bool {
+spec fn is_acceptable_map(obstacles: [List<Point>], spacing: F64, settings: Settings) -> Bool {
   (every ring in obstacles { is_within_limits(ring) })
-    and is_within_limits(offsets)
+    and is_within_limits(settings.offsets)
     and 0.0 <= spacing <= 1e100
-    and if pixel_size is some(size) { 0.0 < size <= 1e100 }
+    and if settings.pixel_size is some(size) { 0.0 < size <= 1e100 }
 }
 
-spec fn is_acceptable_entry(
-  entry: MapShape,
-  precision: F64,
-  viewport: Rect?,
-  obstacle_margin: F64,
-) -> Bool {
-  is_acceptable(entry.shape, precision, viewport)
-    and precision >= obstacle_margin * 8.0
+spec fn is_acceptable_entry(entry: MapShape, settings: Settings, obstacle_margin: F64) -> Bool {
+  is_acceptable(entry.shape, settings.precision, settings.viewport)
+    and settings.precision >= obstacle_margin * 8.0
     and if entry.text is some(size) { 0.0 <= size.width <= 1e100 and 0.0 <= size.height <= 1e100 }
 }
 
+// Adding shapes to the end of a map changes no earlier result, with or without a pixel size.
 pub proof fn later_shapes_change_nothing(
-  shapes: [MapShape],
-  count: Size,
-  precision: F64,
-  viewport: Rect?,
-  obstacles: [List<Point>],
-  spacing: F64,
-  offsets: [Point],
-) {
-  require count <= shapes.size
-  require Taken.new(obstacles, spacing) returns _  // It only doesn't if memory runs out.
-
-  spec few = lay_out(shapes[..count], precision, viewport, obstacles, spacing, offsets)
-  spec all = lay_out(shapes, precision, viewport, obstacles, spacing, offsets)
-
-  claim identical(few[..], all[..count])
-
-  later_shapes_change_no_nudge(
-    shapes, count, precision, viewport, obstacles, spacing, offsets, none,
-  )
-}
-
-// The same holds with any pixel size.
-pub proof fn later_shapes_change_no_nudge(
   shapes: [MapShape],
   count: Size,
   precision: F64,
@@ -232,18 +203,9 @@ pub proof fn later_shapes_change_no_nudge(
 
   claim identical(few[..], all[..count])
 
-  if is_acceptable_map(obstacles, spacing, offsets, pixel_size) {
-    settle_alike(
-      few,
-      all,
-      count,
-      shapes,
-      precision,
-      viewport,
-      offsets,
-      pixel_size,
-      Taken.new(obstacles, spacing),
-    )
+  settings = Settings { precision, viewport, offsets, pixel_size }
+  if is_acceptable_map(obstacles, spacing, settings) {
+    settle_alike(few, all, count, shapes, settings, Taken.new(obstacles, spacing))
   }
 }
 
@@ -252,19 +214,14 @@ proof fn settle_alike(
   other: [MapPlacement],
   count: Size,
   shapes: [MapShape],
-  precision: F64,
-  viewport: Rect?,
-  offsets: [Point],
-  pixel_size: F64?,
+  settings: Settings,
   start: Taken,
 ) {
   require count <= one.size and count <= other.size
-  require are_settled_in_order(one, shapes, precision, viewport, offsets, pixel_size, start)
-  require are_settled_in_order(other, shapes, precision, viewport, offsets, pixel_size, start)
+  require are_settled_in_order(one, shapes, settings, start)
+  require are_settled_in_order(other, shapes, settings, start)
 
   claim identical(one[..count], other[..count])
 
-  if count > 0 {
-    settle_alike(one, other, count - 1, shapes, precision, viewport, offsets, pixel_size, start)
-  }
+  if count > 0 { settle_alike(one, other, count - 1, shapes, settings, start) }
 }

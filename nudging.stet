@@ -3,26 +3,20 @@
 
 part of labelfit
 
-fn settle_and_nudge(
-  entry: MapShape,
-  precision: F64,
-  viewport: Rect?,
-  offsets: [Point],
-  pixel_size: F64?,
-  taken: Taken,
-) -> MapPlacement {
-  spec settled = settle(entry, precision, viewport, offsets, taken)
+fn settle_and_nudge(entry: MapShape, settings: Settings, taken: Taken) -> MapPlacement {
+  spec settled = settle(entry, settings, taken)
 
   claim identical(result, settled)
-    or (pixel_size is some(size) and is_nudge_of(result, settled, size, entry.shape))
+    or (settings.pixel_size is some(size) and is_nudge_of(result, settled, size, entry.shape))
   claim covers_nothing(result, taken)
   claim if result is :label(label) {
-    is_safe(:label(label), entry.shape, viewport)
-      and (identical(result, settled) or is_measured(label, entry.shape, viewport, taken))
+    is_safe(:label(label), entry.shape, settings.viewport)
+      and (identical(result, settled) or is_measured(label, entry.shape, settings.viewport, taken))
   }
 
-  chosen = settle(entry, precision, viewport, offsets, taken)
-  pixel = pixel_size else return chosen
+  chosen = settle(entry, settings, taken)
+  pixel = settings.pixel_size else return chosen
+  viewport = settings.viewport
   match chosen {
     :label(label) => :label(label.nudged(pixel, entry.shape, viewport, taken) else label)
     :callout(callout) => :callout(callout.nudged(pixel, entry.shape, viewport, taken) else callout)
