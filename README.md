@@ -1,8 +1,11 @@
 # labelfit
-Finds the roomiest place for a label within a polygon with holes. You give it a shape, and the boxes
-that its label could be set in: line wrappings, sizes and angles, in order of preference. It places
-the first box that fits as far as it can from every edge. If none fits, it gives you an interior
-point for a callout. It can also lay out a whole map, so that no name covers another.
+This package finds the roomiest place for a label within a polygon with holes. It's for programs that
+put names on maps and diagrams, where the center of a crescent or a ring would lie outside the shape.
+
+You give it a shape, and the boxes that its label could be set in: line wrappings, sizes and angles, in
+order of preference. It places the first box that fits as far as it can from every edge. If none fits,
+it gives you an interior point for a callout, which is a name outside the shape with a line that leads
+in. It can also lay out a whole map, so that no name covers another.
 
 Add it to a program with `stet add PATH/TO/THIS/FOLDER local/labelfit`, and then:
 
@@ -47,6 +50,7 @@ viewport)` returns one for each shape, in order. The viewport can be left out.
 - **Clearance** is the distance from the box to the nearest edge of the shape, a hole or the viewport.
 - **Precision** is a length. A label's clearance is within it of the best possible for that box, and
   a box is only passed over if its best clearance is no more than that. For pixels, try 0.25.
+- **The visible bounds** are the upright rectangle around the outline, cut down to the viewport.
 - **A callout's point** has at least half the clearance of the roomiest visible point, so a river's
   callout goes to its lake. It may have less only if the difference is too small to see: at most
   1/10,000 of the visible bounds' longer side, or the finest precision.
@@ -59,7 +63,7 @@ viewport)` returns one for each shape, in order. The viewport can be left out.
   your tool joins each hole to the outline by a seam, take them apart and pass the holes as holes,
   or you may get a callout where a label looks as if it would fit.
 - **Limits** come from floats. Coordinates and sizes go up to 1e100, and the precision down to about
-  1e-12 of the shape's largest coordinate.
+  1e-12 of the shape's largest coordinate. That's the shape's **finest precision**.
 
 These two calls label each shape on its own, so the labels of shapes that overlap may overlap too.
 
@@ -148,141 +152,133 @@ pixel size, but for rounding.
   in it. So round each line's baseline to a whole pixel as you draw it, as demo/main.stet does.
 
 ## Speed
-On one core, a shape of 100 points takes about 0.2 ms. A coast of a million points takes 0.25 s, a
-shape with 90,000 holes takes 0.6 s, one under 100 copies of itself takes 0.1 s, and a marina of
-1,000 long piers takes 1 s. test/large.stet has these cases.
+On a map of even density, time grows about in step with the number of shapes and obstacles. An obstacle
+costs little for a shape that it isn't near, however either one winds or is turned.
 
-A callout takes a second, closer search if the shape is thin all over, with no clearance above about
-1/256 of its length. A straight strip still takes microseconds. A winding river of 1,000 points that
-runs 1,920 px takes 0.07 s if it's 2 px wide, and 0.25 s if it's 0.5. A thin ring of 200,000 points
-takes 1.5 s, and the 1,000 piers or the 90,000 holes take about 2 s.
+Each alternative that's tried is a search of its own. A shape with something taken near it is searched
+twice, once alone, and those things cost it about what as many holes would. A callout takes a second,
+closer search if the shape is thin all over, with no clearance above about 1/256 of its length.
 
-On a map of even density, `lay_out` takes time about in step with the number of shapes and obstacles.
-20,000 overlapping squares among 10,000 dots take 0.5 s, and 115,200 take 3 s. test/maps.stet has
-these cases. A shape with something taken near it is searched twice, once alone, and those things
-cost it about what as many holes would. So a pile is slower: 1,000 names in one square take 6 s.
-A pixel size adds about 15% for the overlapping squares, and 0.1 s for a shape of a million points.
+These times are for one core. The scripts in test/ run most of these cases.
 
-An obstacle costs little for a shape that it isn't near, however either one winds or is turned. 40,000
-squares among 140 contours take 1.4 s, and 1.2 s if each contour is cut into its edges. 400 long streets
-among 160,000 dots take 0.2 s upright, and 0.6 s turned. test/contours.stet and test/streets.stet have
-these cases.
+| Input | Time |
+|-|-|
+| A shape of 100 points | 0.2 ms |
+| A coast of a million points | 0.25 s |
+| A shape with 90,000 holes | 0.6 s for a label, and 2 s for a callout |
+| A marina of 1,000 long piers | 1 s for a label, and 2 s for a callout |
+| A callout in a winding river of 1,000 points that runs 1,920 px | 0.07 s if it's 2 px wide, and 0.25 s if it's 0.5 |
+| A callout in a thin ring of 200,000 points | 1.5 s |
+| 20,000 overlapping squares among 10,000 dots | 0.5 s, and about 15% more with a pixel size |
+| 115,200 such squares | 3 s |
+| A pile of 1,000 names in one square | 6 s |
+| 40,000 squares among 140 contours | 1.4 s |
+| 400 long streets among 160,000 dots | 0.2 s upright, and 0.6 s turned |
+| A shape under a panel and 10,000 symbols | 0.04 s |
+| A shape under a fan of 3,600 triangles | 0.5 s |
+| A scribble of 1,000 points that's traced twice | 1 ms |
 
-A shape with no room is quick too. One under a panel and 10,000 symbols takes 0.04 s, one under a fan
-of 3,600 triangles takes 0.5 s, and a scribble of 1,000 points that's traced twice takes 1 ms.
-test/covers.stet has these cases.
-
-There's no time limit, so give a call on untrusted shapes one of your own. Each alternative that's
-tried is a search of its own, and these are slow:
-- **Tens of thousands of gaps that nearly tie.** Among 40,000 evenly spaced holes, each box that
-  doesn't fit takes 0.7 s. One that fits takes 45 s at a precision of 1e-6.
-- **Hundreds of equally wide corridors that curve,** or have many points along their sides. 250 long
-  ones take 5 to 30 s. A spiral of 30 turns takes 2 s, and one of 100 can take minutes.
-- **A ring that goes around hundreds of times,** crossing itself. That can take minutes if the box
-  is small enough to fit between its laps.
-- **A callout among thousands of narrow gaps or a thread of many turns.** One takes 20 s if holes
+There's no time limit, and a search never gives up. So give a call on untrusted shapes a limit of your
+own. These inputs are slow:
+- **Tens of thousands of gaps nearly tie.** Among 40,000 evenly spaced holes, each box that doesn't fit
+  takes 0.7 s. One that fits takes 45 s at a precision of 1e-6.
+- **Hundreds of equally wide corridors curve,** or have many points along their sides. 250 long ones
+  take 5 to 30 s. A spiral of 30 turns takes 2 s, and one of 100 can take minutes.
+- **A ring goes around hundreds of times,** crossing itself. That can take minutes if the box is small
+  enough to fit between its laps.
+- **A callout is among thousands of narrow gaps, or in a thread of many turns.** One takes 20 s if holes
   leave only 40,000 specks, or in a hair-thin spiral of 30 turns.
-- **A shape that only a tangle covers.** One under 100,000 small symbols and no panel takes 15 s. A
-  scribble of 1,000 points takes 15 s under an obstacle that's the same scribble, and 25 s under a fan.
-- **A hairline box in a hair-thin corridor that's partly blocked,** at a precision finer than the
+- **Only a tangle covers a shape.** One under 100,000 small symbols and no panel takes 15 s. A scribble
+  of 1,000 points takes 15 s under an obstacle that's the same scribble, and 25 s under a fan.
+- **A scribble is retraced with extra points, and a viewport cuts it.** One of 1,000 points can take 25 s.
+- **A hairline box is in a hair-thin corridor that's partly blocked,** at a precision finer than the
   corridor. That takes seconds if the corridor is 100,000 times as long as it's wide, and a much
   thinner one may in practice never finish.
 
 ## What's proved, checked and tested
-The proofs are about how a result is chosen. The **geometry** is only tested: how a size and an angle
-become a box, where the box could go, whether a spot is inside, how far it is from an edge, and the
-most room that a part of the shape could have, which is none if it's found to be wholly covered. So is
-working out the finest precision, and the **visible bounds**, which are the upright rectangle around
-the outline, cut down to the viewport.
+The proofs are about how a result is chosen. They take the **geometry** on trust, and that is only
+tested. It has these jobs:
+- It turns a size and an angle into a box, and finds where the box could go, whether a spot is inside,
+  and how far it is from an edge.
+- It finds the most room that a part of a shape could have, which is none if it's found to be wholly
+  covered.
+- It works out the finest precision and the visible bounds.
+- On a map, it records what each result takes, finds the taken things near a name, and measures the
+  distance to them. Finding them includes cutting up a winding obstacle, and leaving out of a shape's
+  search what's further than the spacing from it.
 
-**Proved:**
+The rules below for choosing a label, a point or an offset are about the result before any nudge.
+
+### Proved
 - `place`, `place_all` and `lay_out` never panic, and always end. That says nothing of how long they
   take, or of running out of memory. It doesn't cover `Rect`'s own methods: `Rect.around` panics if
   it's given no points. (`stet add` doesn't run the proofs, so it still warns of two loops.)
-- `place_all` gives each shape exactly one result, in order, and it's the one that `place` gives.
-- A shape is refused for its numbers exactly if they're outside the limits above. Which problem is
-  named is only tested.
-- A label uses the first alternative for which the search finds a spot. A shape only gets a callout
-  if the search found a spot for none, and the callout's point doesn't depend on the precision.
-
-**Proved, if the geometry is right:**
-- A label, or a callout's point, is inside its shape and clear of every edge. A label's `clearance`
-  is its distance from the nearest one.
-- A label's clearance is within the precision of the best.
-- No box with more room than the precision is passed over.
-- A callout's point has at least half the clearance of the roomiest point, unless the difference is
-  too small to see, as described above.
-- A callout's point falls short of the most clearance by at most 1/256 of the visible bounds' longer
-  side, or by the finest precision if that's more.
-- A shape is only hidden if it has under three points, its bounds have no area in view, or no
-  visible point in it is further from an edge than the finest precision.
-
-The search cuts a shape into ever smaller halves, at most 128 deep. All but the first of those rules
-assume that this is deep enough, which is only tested.
-
-**Checked on every call,** against every edge: a label, or a callout's point, is inside its shape and
-the viewport, and touches no hole. It's proved that no answer skips the check. But it measures with the
-same geometry as the search, so it could miss a mistake there.
-
-A shape whose answer fails a check gets `:invalid(:failed_check)`, and so no name. The proofs allow
-that for any shape, alone or on a map. That it never happens is only tested.
-
-**Only tested:**
-- The geometry. It, the check above and whole placements are compared with a plain, slow version on
-  random shapes, some of which cross themselves.
-- That the search never underrates the room in a part of a shape, and so skips a better spot. That's
-  tried where its estimate has nothing to spare, and where thousands of edges cross the part.
-- That a part with room in it is never taken to be wholly covered. That's tried on masks with a part
-  missing or a hair too small, and on rings that are traced again a hair off.
-- That rounding never lets a label touch an edge. Tight fits, far-off holes and extreme scales are
-  judged in exact arithmetic.
-- That a sliver about as thin as the finest precision still gets a callout.
-- That repeated rings are settled quickly at any precision, and so are straight corridors of any
-  length, alone or side by side.
-
-### For a whole map
-Every call checks that no name covers another, or an obstacle. But that check depends on three jobs
-that are only tested: recording what each result takes, finding the taken things near a name, and
-measuring the distance to them. On a map, those count as geometry too. Finding them includes cutting
-up a winding obstacle, and leaving out of a shape's search what's further than the spacing from it.
-
-The rules for choosing a label, a point or an offset are about the result before any nudge.
-
-**Proved:**
-- Each shape gets exactly one result, in order. Adding shapes to the end changes no earlier result.
-- A shape is refused for its own numbers, or the map's, exactly if they're outside the limits.
-- A valid shape is hidden exactly if `place` hides it.
-- A valid shape keeps the label or point that `place` gives it, if both that and its visible bounds
-  are found to be further than the spacing from everything taken.
+- Each shape gets exactly one result, in order. From `place_all`, it's the one that `place` gives. On a
+  map, adding shapes to the end changes no earlier result.
+- A shape is refused for its own numbers, or the map's, exactly if they're outside the limits above.
+- A label uses the first alternative for which the search finds a spot, and a shape only gets a callout
+  if the search found a spot for none. The point that `place` gives a callout doesn't depend on the
+  precision.
+- On a map, a valid shape is hidden exactly if `place` hides it. It keeps the label or point that `place`
+  gives it, if both that and its visible bounds are found to be further than the spacing from
+  everything taken.
 - A callout uses the first offset that's found usable, and is only a point alone if there's no text
   size or no such offset.
 - Nothing is nudged without a pixel size. With one, only upright names are, and they keep their
-  alternative, or their offset and point.
-- A nudged label's corners and clearance are worked out again at its new center.
+  alternative, or their offset and point. A nudged label's corners and clearance are worked out again
+  at its new center.
 
-**Proved, if the geometry is right** and the search goes deep enough:
-- Near something taken, the rules above for labels and callouts' points hold with the map's clearance.
+### Proved, if the geometry is right
+- A label, or a callout's point, is inside its shape and clear of every edge. A label's `clearance`
+  is its distance from the nearest one.
+- A label's clearance is within the precision of the best, and no box with more room than the precision
+  is passed over.
+- A callout's point has at least half the clearance of the roomiest point, unless the difference is
+  too small to see, as described above. It also falls short of the most clearance by at most 1/256 of
+  the visible bounds' longer side, or by the finest precision if that's more.
+- A shape is only hidden if it has under three points, its bounds have no area in view, or no
+  visible point in it is further from an edge than the finest precision.
 - A shape is only covered if no point has more clearance than 1/10,000 of the visible bounds' longer
   side, or than the finest precision if that's more.
 
-In those two, a precision that's finer than 2e-13 of the spacing counts as that much.
+Near something taken, the rules for labels, points and covered shapes use the map's clearance, and a
+precision that's finer than 2e-13 of the spacing counts as that much. All but the first rule assume that
+it's enough to halve a shape 128 times, which is as deep as the search goes.
 
-**Checked on every call,** and it's proved that no answer skips these:
-- A label or a point is inside its shape and the viewport, and touches no hole.
+### Checked on every call
+It's proved that no answer skips these checks. But they use the same geometry as the search, so they
+could miss a mistake there.
+- A label, or a callout's point, is inside its shape and the viewport, and touches no hole. This is
+  checked against every edge.
 - A label or a text is further than the spacing from the taken things that are found near it, and a
   leader touches none.
 - A nudge is only used if the name passes those checks again, and has moved by less than a pixel on
   each axis.
 
-**Only tested,** mostly against the slow version on random maps:
-- The three jobs above, at scales from 1e-90 to 1e87.
-- Where a text goes for an offset, and whether the offset is usable. That includes keeping the text
-  inside the viewport, before and after a nudge.
-- That names end up on whole pixels, by the shortest safe nudge if they have one.
-- That a nudged text keeps its size and stays at its leader's end, and that a nudged label loses no
-  more clearance than its nudge's length.
-- That texts and leaders as long as 1e100 cost their neighbors no precision.
-- How the time grows, and that winding obstacles, turned maps and covered shapes are quick.
+A shape whose answer fails a check gets `:invalid(:failed_check)`, and so no name. The proofs allow
+that for any shape, alone or on a map.
+
+### Only tested
+Most of these tests compare the package with a plain, slow version on random shapes and maps, some of
+whose rings cross themselves.
+- The geometry, the checks and whole placements agree with that version. The jobs on a map are tried at
+  scales from 1e-90 to 1e87.
+- No answer fails a check, and the search goes deep enough.
+- The search never underrates the room in a part of a shape, which would skip a better spot. That's
+  tried where its estimate has nothing to spare, and where thousands of edges cross the part.
+- A part with room in it is never taken to be wholly covered. That's tried on masks with a part
+  missing or a hair too small, and on rings that are traced again a hair off.
+- Rounding never lets a label touch an edge. Tight fits, far-off holes and extreme scales are judged in
+  exact arithmetic.
+- A sliver about as thin as the finest precision still gets a callout.
+- A shape that's refused is given the right problem.
+- A text goes where its offset says, and the offset is rightly found usable or not. That includes keeping
+  the text inside the viewport, before and after a nudge.
+- Texts and leaders as long as 1e100 cost their neighbors no precision.
+- Names end up on whole pixels, by the shortest safe nudge if they have one. A nudged text keeps its size
+  and stays at its leader's end, and a nudged label loses no more clearance than its nudge's length.
+- Time grows as described above, and winding obstacles, turned maps and covered shapes are quick. So are
+  repeated rings at any precision, and straight corridors of any length, alone or side by side.
 
 ## Working on the package
 A change has to pass `stet prove --thorough`, and then `stet test --thorough --scripts`.
