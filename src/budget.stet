@@ -41,8 +41,7 @@ pub fn Budget.survey_steps(self) -> Int? {
   if blocks_across >= fewest_blocks_across { blocks_across * blocks_across } else { none }
 }
 
-// Whether it's worth looking for the cell's edges, which is if a cut for each bundle could be
-// afforded.
+// The cell's edges are only worth looking for if a cut along each bundle could be afforded.
 pub fn Budget.allows_cutting(self) -> Bool { @most_bundled_cuts() >= most_bundles }
 
 pub fn Budget.allows_cuts_along(self, edges: [Segment], cell: Rect) -> Bool {

@@ -37,7 +37,7 @@ pub fn index(obstacles: [List<Point>]) -> Solids {
 
   var parts = List<Figure>()
   for thing in sprawling {
-    ring = thing.ring() else continue
+    ring = thing.ring() else continue  // None of these is a stretch.
     grain = ring.bounds.extent().max_abs_component() * fineness
     for stretch in take ring.stretches(grain) { things.push(Figure.of_stretch(stretch)) }
     parts.append(tiles.cut(ring.corners(), grain))

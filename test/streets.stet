@@ -1,6 +1,6 @@
 // Lays out long streets among many obstacles, which has to be quick however the map is turned.
 
-import labelfit { Alternative, MapShape, Point, Shape, point }
+import labelfit { Alternative, MapShape, Shape, point }
 import random { Rng }
 import ./support/charts { Chart, area, has_clearance }
 import ./support/outlines { rectangle, turned }
