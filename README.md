@@ -159,7 +159,7 @@ Each alternative that's tried is a search of its own. A shape with something tak
 twice, once alone, and those things cost it about what as many holes would. A callout takes a second,
 closer search if the shape is thin all over, with no clearance above about 1/256 of its length.
 
-These times are for one core. The scripts in test/ run most of these cases.
+These times are for one core. The scripts in test/ and bench/ run most of these cases.
 
 | Input | Time |
 |-|-|
@@ -288,4 +288,5 @@ A change has to pass `stet prove --thorough`, and then `stet test --thorough --s
 | x.tests | The tests of the module x.stet beside it. `stet test` runs them. |
 | tests/ | Tests of the whole package, which `stet test` runs too. The random scenes are here, with the slow model and the exact arithmetic that judge answers. Those two call none of the package's code. |
 | test/ | Scripts that time large inputs on a real clock. They're programs, and only run with `--scripts`. |
+| bench/ | Scripts whose limits are in seconds. test/bench.sh runs them on an optimized build. |
 | test/support/ | Helpers that the scripts need, and that tests may share. |

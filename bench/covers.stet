@@ -2,8 +2,8 @@
 
 import labelfit { Point, Rect, point }
 import random { Rng }
-import ./support/charts { Chart, area, has_clearance }
-import ./support/outlines { circle, direction, rectangle }
+import ../test/support/charts { Chart, area, has_clearance }
+import ../test/support/outlines { circle, direction, rectangle }
 
 const middle = point(500.0, 500.0)
 

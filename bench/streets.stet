@@ -2,8 +2,8 @@
 
 import labelfit { Alternative, MapShape, Shape, point }
 import random { Rng }
-import ./support/charts { Chart, area, has_clearance }
-import ./support/outlines { rectangle, turned }
+import ../test/support/charts { Chart, area, has_clearance }
+import ../test/support/outlines { rectangle, turned }
 
 const count = 400
 
